@@ -1,0 +1,47 @@
+// The outer code's symbols, which are the 16 elements of the field GF(16). A symbol's bits are the
+// coefficients of a polynomial, so adding is `^`, and multiplying is modulo x^4 + x + 1.
+import arrays
+
+pub type Symbol = u8 where it < 16
+
+// How likely each of the 16 symbols is. They add up to 1.
+pub type Likelihoods = [F32; 16]
+
+pub fn multiply(a: Symbol, b: Symbol) -> Symbol {
+  var product = u8(0), shifted: u8 = a
+  for bit in 0..4 {
+    if (b >> bit) & 1 == 1 { product ^= shifted }
+    shifted = if shifted < 8 { shifted << 1 } else { (shifted << 1) ^ 0b1_0011 }
+  }
+
+  product
+}
+
+// `products[a][b]` is a times b.
+pub const products: [[Symbol; 16]; 16] =
+  arrays.filled_by(a => arrays.filled_by(b => multiply(u8(a), u8(b))))
+
+// Splits each byte into two symbols, with the high half first.
+pub fn from_bytes(bytes: [u8]) -> List<Symbol> {
+  List.filled_by(2 * bytes.size, i => if i % 2 == 0 {
+    bytes[i / 2] >> 4
+  } else {
+    bytes[i / 2] & 15
+  })
+}
+
+pub fn to_bytes(symbols: [Symbol]) -> List<u8> {
+  require symbols.size % 2 == 0
+
+  List.filled_by(symbols.size / 2, i => (symbols[2 * i] << 4) | symbols[2 * i + 1])
+}
+
+// Of symbols that are equally likely, returns the lowest.
+pub fn likeliest(likelihoods: Likelihoods) -> Symbol {
+  var best: Symbol = 0
+  for symbol in 1..16 {
+    if likelihoods[symbol] > likelihoods[best] { best = u8(symbol) }
+  }
+
+  best
+}
