@@ -1,0 +1,55 @@
+// The bead alphabet, and the inner code, which lays symbols sparsely over a watermark.
+//
+// A symbol takes five beads. Symbol 0 leaves the watermark's five as they are, and each of the
+// other 15 changes one of them to one of its three alternatives. So at least four beads in five
+// are known to the decoder, which is what lets it follow the drift.
+import random
+import ./field { Symbol }
+
+pub const kinds = 4
+pub const per_symbol = 5
+
+pub type Bead = u8 where it < kinds
+pub type Place = Int where 0 <= it < per_symbol
+
+// What the sparse form of a symbol has at one of its places. It's combined with the watermark's
+// bead by `^`, so 0 leaves that bead alone.
+pub fn mark(symbol: Symbol, place: Place) -> Bead {
+  change = Int(symbol) - 3 * place
+  if 1 <= change <= 3 { u8(change) } else { 0 }
+}
+
+pub proof fn a_symbol_changes_at_most_one_bead(symbol: Symbol, a: Place, b: Place) {
+  claim if mark(symbol, a) != 0 and mark(symbol, b) != 0 { a == b }
+}
+
+pub proof fn different_symbols_have_different_marks(a: Symbol, b: Symbol) {
+  claim if every place in 0..per_symbol { mark(a, place) == mark(b, place) } { a == b }
+}
+
+// The inverse of `mark`: the symbol that makes this change at this place.
+pub fn marking_symbol(place: Place, change: Bead) -> Symbol {
+  require change != 0
+  claim mark(result, place) == change
+
+  u8(3 * place) + change
+}
+
+pub fn watermark(symbol_count: Size, edit rng: random.Rng) -> List<Bead> {
+  List.filled_by(symbol_count * per_symbol, _ => u8(rng.below(kinds)))
+}
+
+pub fn lay(symbols: [Symbol], watermark: [Bead]) -> List<Bead> {
+  require watermark.size == symbols.size * per_symbol
+
+  List.filled_by(watermark.size, i => watermark[i] ^ mark(symbols[i / per_symbol], i % per_symbol))
+}
+
+pub fn to_letter(bead: Bead) -> u8 { 'A' + bead }
+
+pub fn from_letter(letter: u8) -> Bead? {
+  claim (result is not none) == (letter is 'A'..='D')
+  claim if result is some(bead) { to_letter(bead) == letter }
+
+  if letter is 'A'..='D' { letter - 'A' } else { none }
+}

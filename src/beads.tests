@@ -1,0 +1,19 @@
+test "symbols are laid over the watermark, worked by hand" {
+  expect lay([0], [0, 1, 2, 3, 0]) == [0, 1, 2, 3, 0]
+  expect lay([1], [0, 1, 2, 3, 0]) == [1, 1, 2, 3, 0]
+  expect lay([8, 15], [0, 1, 2, 3, 0, 1, 1, 1, 1, 1]) == [0, 1, 0, 3, 0, 1, 1, 1, 1, 2]
+}
+
+test "a watermark uses the four beads about equally" {
+  var rng = random.new(1)
+  drawn = watermark(800, edit rng)
+  expect drawn.size == 4000
+  for kind in 0..kinds { expect 900 < drawn.count(bead => bead == kind) < 1100 }
+}
+
+test from_letter {
+  'A' => 0
+  'D' => 3
+  'E' => none
+  'a' => none
+}
