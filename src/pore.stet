@@ -1,0 +1,29 @@
+// The simulated pore, which reads a strand one bead at a time.
+import random
+import ./beads { Bead }
+
+pub type Rate = F64 where 0.0 <= it <= 1.0, "has to be from 0 to 1"
+
+pub data Pore {
+  drop: Rate,  // The chance that a bead is skipped.
+  // The chance that the pore stutters on a bead that it didn't skip, reading it twice.
+  insert: Rate,
+  misread: Rate,  // The chance that a reading gives one of the three other beads, each as likely.
+}
+
+pub fn Pore.uniform(noise: Rate) -> Pore { Pore { drop: noise, insert: noise, misread: noise } }
+
+pub fn Pore.read(self, strand: [Bead], edit rng: random.Rng) -> List<Bead> {
+  var seen = List<Bead>()
+  for bead in strand {
+    if rng.chance(@drop) { continue }
+    seen.push(@sense(bead, edit rng))
+    if rng.chance(@insert) { seen.push(@sense(bead, edit rng)) }
+  }
+
+  seen
+}
+
+fn Pore.sense(self, bead: Bead, edit rng: random.Rng) -> Bead {
+  if rng.chance(@misread) { bead ^ u8(rng.between(1, beads.kinds - 1)) } else { bead }
+}
