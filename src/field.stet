@@ -5,7 +5,7 @@ import arrays
 pub type Symbol = u8 where it < 16
 
 // How likely each of the 16 symbols is. They add up to 1.
-pub type Likelihoods = [F32; 16]
+pub type Likelihoods = [F64; 16]
 
 pub fn multiply(a: Symbol, b: Symbol) -> Symbol {
   var product = u8(0), shifted: u8 = a

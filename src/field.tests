@@ -25,7 +25,7 @@ test "bytes come back from their symbols" (bytes: List<u8>) {
 }
 
 test "the likeliest symbol is found wherever it is" (symbol: Symbol) {
-  var likelihoods = [F32(0.05); 16]
+  var likelihoods = [0.05; 16]
   likelihoods[symbol] = 0.25
   expect likeliest(likelihoods) == symbol
 }

@@ -1,0 +1,261 @@
+// The inner decoder: forward-backward inference over a lattice of position against drift.
+//
+// Row t of the lattice stands for the moment when t of the strand's beads have passed the pore,
+// and each of its cells for a number of readings that they may have given. The read's length fixes
+// both ends of the path, so the band follows the straight line between them: row t has the counts
+// that are within `reach` of t * readings / beads, rounded down.
+//
+// The inference is exact for symbols, and doesn't treat their beads as independent. Since a symbol
+// marks at most one bead, two rows are enough to carry all 16 symbols across its five beads: one
+// for the paths that have met no mark yet, and one for those that have.
+import math
+import ./beads { Bead, per_symbol }
+import ./field { Likelihoods }
+import ./pore { Pore, Rate }
+
+// The decoder never rules out a fault, or takes one for certain, whatever it's told of the pore.
+// So the path down the middle of the band is always possible, and weighs over 1e-66 for a symbol.
+const least_rate = 0.001
+
+// Rows are scaled to a sum of 1 after each symbol. That alone would let a cell far from the likely
+// drift fall to 0, and after a burst of faults it may be the only one that the rest of the read
+// agrees with. So every cell then gets this much, as if the drift had that chance of jumping there.
+// With `least_rate`, it keeps the total of a symbol's 16 weights above 1e-266.
+const jump_chance = 1e-100
+
+// A bead gives at most two readings, so a row has two zeros at each end for a step to read.
+const margin = 2
+
+// Returns the likelihoods of each symbol, given the whole read. Returns none if the read is too
+// long to have come from a strand of this length.
+pub fn infer(watermark: [Bead], read: [Bead], pore: Pore, reach: Size) -> List<Likelihoods>? {
+  require watermark.size > 0, watermark.size % per_symbol == 0
+
+  if read.size > 2 * watermark.size { return none }
+  Lattice(watermark, read, pore, reach).likelihoods()
+}
+
+// The drift is a random walk that's pinned at both ends. This is six of its standard deviations at
+// the middle, which fewer than one path in a million leaves, and a little more for rare faults.
+pub fn plausible_reach(bead_count: Size, pore: Pore) -> Size {
+  fates = Fates(pore)
+  variance = fates.dropped + fates.twice - (fates.twice - fates.dropped).powi(2)
+  deviation = (F64(bead_count) * variance).sqrt() / 2.0
+  4 + ((6.0 * deviation).ceil().to_int() else panic("a variance is positive and finite"))
+}
+
+fn hedged(rate: Rate) -> F64 { rate.clamp(least_rate, 1.0 - least_rate) }
+
+// The chances that a bead gives no reading, one or two.
+data Fates { dropped: F64, once: F64, twice: F64 }
+
+fn Fates.new(pore: Pore) -> Fates {
+  (drop, insert) = (hedged(pore.drop), hedged(pore.insert))
+  Fates { dropped: drop, once: (1.0 - drop) * (1.0 - insert), twice: (1.0 - drop) * insert }
+}
+
+type Lattice {
+  watermark: [Bead],
+  read_size: Size,
+  reach: Size,
+  fates: Fates,
+
+  // For each kind of bead, its chance of giving each of the readings. Zeros at both ends cover the
+  // cells that lie outside the read.
+  evidence: List<List<F64>>,
+}
+
+fn Lattice.new(watermark: [Bead], read: [Bead], pore: Pore, wanted_reach: Size) -> Lattice {
+  reach = min(wanted_reach, read.size)  // That's enough for every alignment.
+  misread = hedged(pore.misread)
+  (right, wrong) = (1.0 - misread, misread / F64(beads.kinds - 1))
+  evidence = List.filled_by(beads.kinds, kind => {
+    var chances = List.filled(read.size + 2 * (reach + margin), 0.0)
+    for i, seen in read {
+      chances[reach + margin + i] = if seen == kind { right } else { wrong }
+    }
+
+    chances
+  })
+
+  Lattice { watermark, read_size: read.size, reach, fates: Fates(pore), evidence }
+}
+
+fn Lattice.width(self) -> Size { 2 * @reach + 1 }
+fn Lattice.middle(self, row: Size) -> Size { row * @read_size / @watermark.size }
+
+fn Lattice.likelihoods(self) -> List<Likelihoods> {
+  symbol_count = @watermark.size / per_symbol
+  symbol_cells = per_symbol * @width()
+  var forward = Sweep(@width()), rows = List.filled(symbol_count * symbol_cells, 0.0)
+  for symbol in 0..symbol_count {
+    @advance(edit forward, symbol, edit rows[symbol * symbol_cells..][..symbol_cells])
+  }
+
+  var backward = Sweep(@width()), answers = List.filled(symbol_count, [0.0; 16])
+  for symbol in reverse 0..symbol_count {
+    answers[symbol] = @retreat(edit backward, symbol, rows[symbol * symbol_cells..][..symbol_cells])
+  }
+
+  answers
+}
+
+// Takes the forward sweep over a symbol, and saves its unmarked row from before each bead.
+fn Lattice.advance(self, edit sweep: Sweep, symbol: Size, edit saved: [F64]) {
+  width = @width()
+  for place in 0..per_symbol {
+    saved[place * width..][..width].copy_from(sweep.unmarked_cells())
+    sweep.cross(self, @forward_step(symbol * per_symbol + place))
+  }
+
+  sweep.end_symbol()
+}
+
+// Takes the backward sweep over a symbol, and joins it to the rows that `advance` saved.
+fn Lattice.retreat(self, edit sweep: Sweep, symbol: Size, saved: [F64]) -> Likelihoods {
+  width = @width()
+  var weights = [0.0; 16]
+  for place in reverse 0..per_symbol {
+    sweep.cross(self, @backward_step(symbol * per_symbol + place))
+    before = saved[place * width..][..width]
+    weights[beads.marking_symbol(place, 1)] = math.dot(before, sweep.marked_here.0)
+    weights[beads.marking_symbol(place, 2)] = math.dot(before, sweep.marked_here.1)
+    weights[beads.marking_symbol(place, 3)] = math.dot(before, sweep.marked_here.2)
+  }
+
+  weights[0] = math.dot(saved[..width], sweep.unmarked_cells())
+  sweep.end_symbol()
+
+  total = math.sum(weights)
+  for edit weight in weights { weight /= total }
+  weights
+}
+
+// How a new row lines up with the one across a bead. Each index is for the new row's first cell.
+data Step {
+  bead: Bead,  // The watermark's.
+
+  // The cells of the old row that it's joined to if the bead gave no reading, one or two.
+  dropped: Size,
+  once: Size,
+  twice: Size,
+
+  // The reading next to the cell, and the one beyond that, as indexes of the evidence.
+  near: Size,
+  far: Size,
+}
+
+fn Lattice.forward_step(self, at: Size) -> Step {
+  middle = @middle(at + 1)
+  level = margin + (middle - @middle(at))
+  Step {
+    bead: @watermark[at],
+    dropped: level,
+    once: level - 1,
+    twice: level - 2,
+    near: margin + middle - 1,
+    far: margin + middle - 2,
+  }
+}
+
+fn Lattice.backward_step(self, at: Size) -> Step {
+  middle = @middle(at)
+  level = margin - (@middle(at + 1) - middle)
+  Step {
+    bead: @watermark[at],
+    dropped: level,
+    once: level + 1,
+    twice: level + 2,
+    near: margin + middle,
+    far: margin + middle + 1,
+  }
+}
+
+// The weights of the paths that reach a row, by whether the current symbol has marked a bead yet.
+data Row { unmarked: List<F64>, marked: List<F64> }
+
+// A pass over the lattice, in either direction.
+type Sweep {
+  width: Size,
+  row: Row,
+  spare: Row,
+
+  // The part of `row.marked` that's due to each of the three marks on the bead last crossed.
+  marked_here: (List<F64>, List<F64>, List<F64>),
+}
+
+// At either end of the strand, every path is in the middle of the band.
+fn Sweep.new(width: Size) -> Sweep {
+  zeros = List.filled(width + 2 * margin, 0.0)
+  spare = Row { unmarked: zeros, marked: zeros }
+  var row = copy spare
+  row.unmarked[margin + width / 2] = 1.0
+  cells = List.filled(width, 0.0)
+  Sweep { width, row, spare, marked_here: (cells, cells, cells) }
+}
+
+fn Sweep.unmarked_cells(self) -> [F64] { @row.unmarked[margin..][..@width] }
+
+// Nearly all of the inner decoder's time is spent here.
+simd fn Sweep.cross(edit self, lattice: Lattice, step: Step) {
+  width = @width
+  fates = lattice.fates
+  unmarked = Sources(@row.unmarked, step, width)
+  marked = Sources(@row.marked, step, width)
+  as_is = Readings(lattice.evidence[step.bead], step, width)
+  with_1 = Readings(lattice.evidence[step.bead ^ 1], step, width)
+  with_2 = Readings(lattice.evidence[step.bead ^ 2], step, width)
+  with_3 = Readings(lattice.evidence[step.bead ^ 3], step, width)
+
+  edit new_unmarked = @spare.unmarked[margin..][..width]
+  edit new_marked = @spare.marked[margin..][..width]
+  edit here_1 = @marked_here.0[..width]
+  edit here_2 = @marked_here.1[..width]
+  edit here_3 = @marked_here.2[..width]
+  for cell in 0..width {
+    by_1 = weigh(unmarked, with_1, fates, cell)
+    by_2 = weigh(unmarked, with_2, fates, cell)
+    by_3 = weigh(unmarked, with_3, fates, cell)
+    new_unmarked[cell] = weigh(unmarked, as_is, fates, cell)
+    new_marked[cell] = weigh(marked, as_is, fates, cell) + by_1 + by_2 + by_3
+    here_1[cell] = by_1
+    here_2[cell] = by_2
+    here_3[cell] = by_3
+  }
+
+  swap(edit @row, edit @spare)
+}
+
+// Merges the two kinds of path for the next symbol, and scales them so that nothing underflows.
+simd fn Sweep.end_symbol(edit self) {
+  width = @width
+  edit unmarked = @row.unmarked[margin..][..width]
+  edit marked = @row.marked[margin..][..width]
+  scale = 1.0 / (math.sum(unmarked) + math.sum(marked))
+  for cell in 0..width {
+    unmarked[cell] = (unmarked[cell] + marked[cell]) * scale + jump_chance
+    marked[cell] = 0.0
+  }
+}
+
+// A step's views of an old row and of one bead's evidence, each lined up with the new row.
+data Sources { dropped: [F64], once: [F64], twice: [F64] }
+data Readings { near: [F64], far: [F64] }
+
+inline fn Sources.new(row: [F64], step: Step, width: Size) -> Sources {
+  Sources {
+    dropped: row[step.dropped..][..width],
+    once: row[step.once..][..width],
+    twice: row[step.twice..][..width],
+  }
+}
+
+inline fn Readings.new(evidence: [F64], step: Step, width: Size) -> Readings {
+  Readings { near: evidence[step.near..][..width], far: evidence[step.far..][..width] }
+}
+
+// The weight that reaches a cell across one bead, by each of the three things that can befall it.
+inline fn weigh(from: Sources, readings: Readings, fates: Fates, cell: Size) -> F64 {
+  seen = fates.once * from.once[cell] + fates.twice * from.twice[cell] * readings.far[cell]
+  fates.dropped * from.dropped[cell] + seen * readings.near[cell]
+}
