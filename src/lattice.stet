@@ -26,13 +26,20 @@ const jump_chance = 1e-100
 // A bead gives at most two readings, so a row has two zeros at each end for a step to read.
 const margin = 2
 
+// About how many cells of forward rows to keep at once. See `Lattice.likelihoods`.
+const cells_per_block = 1 << 20
+
 // Returns the likelihoods of each symbol, given the whole read. Returns none if the read is too
 // long to have come from a strand of this length.
 pub fn infer(watermark: [Bead], read: [Bead], pore: Pore, reach: Size) -> List<Likelihoods>? {
   require watermark.size > 0, watermark.size % per_symbol == 0
 
   if read.size > 2 * watermark.size { return none }
-  Lattice(watermark, read, pore, reach).likelihoods()
+  lattice = Lattice(watermark, read, pore, reach)
+
+  // Blocks smaller than the square root would take more memory for their starts than they save.
+  within_budget = cells_per_block / (per_symbol * lattice.width())
+  lattice.likelihoods(block_size: max(within_budget, (watermark.size / per_symbol).isqrt()))
 }
 
 // The drift is a random walk that's pinned at both ends. This is six of its standard deviations at
@@ -84,17 +91,36 @@ fn Lattice.new(watermark: [Bead], read: [Bead], pore: Pore, wanted_reach: Size) 
 fn Lattice.width(self) -> Size { 2 * @reach + 1 }
 fn Lattice.middle(self, row: Size) -> Size { row * @read_size / @watermark.size }
 
-fn Lattice.likelihoods(self) -> List<Likelihoods> {
+// The backward sweep needs the forward one's rows, and a long strand has gigabytes of them. So only
+// one block of symbols keeps its rows, and those of each earlier block are worked out again from
+// its start when the backward sweep gets there. A short strand is one block, and repeats nothing.
+fn Lattice.likelihoods(self, block_size: Size) -> List<Likelihoods> {
+  require block_size > 0
+
   symbol_count = @watermark.size / per_symbol
   symbol_cells = per_symbol * @width()
-  var forward = Sweep(@width()), rows = List.filled(symbol_count * symbol_cells, 0.0)
+  var rows = List.filled(min(block_size, symbol_count) * symbol_cells, 0.0)
+  var forward = Sweep(@width()), starts = List<Row>()
   for symbol in 0..symbol_count {
-    @advance(edit forward, symbol, edit rows[symbol * symbol_cells..][..symbol_cells])
+    slot = symbol % block_size
+    if slot == 0 { starts.push(forward.row) }
+    @advance(edit forward, symbol, edit rows[slot * symbol_cells..][..symbol_cells])
   }
 
   var backward = Sweep(@width()), answers = List.filled(symbol_count, [0.0; 16])
-  for symbol in reverse 0..symbol_count {
-    answers[symbol] = @retreat(edit backward, symbol, rows[symbol * symbol_cells..][..symbol_cells])
+  for block in reverse 0..starts.size {
+    first = block * block_size
+    if block < starts.size - 1 {
+      forward.row = starts[block]
+      for slot in 0..block_size {
+        @advance(edit forward, first + slot, edit rows[slot * symbol_cells..][..symbol_cells])
+      }
+    }
+
+    for slot in reverse 0..min(block_size, symbol_count - first) {
+      saved = rows[slot * symbol_cells..][..symbol_cells]
+      answers[first + slot] = @retreat(edit backward, first + slot, saved)
+    }
   }
 
   answers

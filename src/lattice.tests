@@ -143,3 +143,148 @@ test "the band holds the paths that the pore takes" {
     }
   }
 }
+
+data Sample { symbols: List<Symbol>, watermark: List<Bead>, read: List<Bead> }
+
+fn sample(symbol_count: Size, pore: Pore, seed: Int) -> Sample {
+  var rng = random.new(seed)
+  symbols: List<Symbol> = List.filled_by(symbol_count, _ => u8(rng.below(16)))
+  watermark = beads.watermark(symbol_count, edit rng)
+  Sample { symbols, watermark, read: pore.read(beads.lay(symbols, watermark), edit rng) }
+}
+
+fn are_probabilities(inferred: [Likelihoods]) -> Bool {
+  inferred.all(each => each.all(p => 0.0 <= p <= 1.0) and (math.sum(each) - 1.0).abs() < 1e-12)
+}
+
+fn share_right(inferred: [Likelihoods], symbols: [Symbol]) -> F64 {
+  var right = 0
+  for i, symbol in symbols { right += Int(field.likeliest(inferred[i]) == symbol) }
+  F64(right) / F64(symbols.size)
+}
+
+test "the size of a block doesn't change the answer" {
+  pore = Pore.uniform(0.05)
+  drawn = sample(23, pore, 1)
+  lattice = Lattice(drawn.watermark, drawn.read, pore, 6)
+  for block_size in 1..=24 {
+    expect lattice.likelihoods(block_size) == lattice.likelihoods(99)
+  }
+}
+
+// A plain version, which keeps logarithms and so can't underflow. It tries each symbol in turn.
+type LogRow = Map<Int, F64>  // The weight of each count of readings.
+
+fn log_add(a: F64, b: F64) -> F64 { max(a, b) + (-(a - b).abs()).exp().log1p() }
+
+fn add_weight(edit row: LogRow, count: Int, weight: F64) {
+  row[count] = if row.get(count) is some(before) { log_add(before, weight) } else { weight }
+}
+
+// Carries a row over one symbol of the given value. The direction is 1 or -1.
+fn log_cross(
+  row: LogRow,
+  drawn: Sample,
+  pore: Pore,
+  reach: Size,
+  index: Int,
+  value: Symbol,
+  direction: Int,
+) -> LogRow {
+  var current = copy row
+  for done in 0..5 {
+    at = 5 * index + if direction == 1 { done } else { 4 - done }
+    bead = drawn.watermark[at] ^ beads.mark(value, at % 5)
+    middle = (at + max(direction, 0)) * drawn.read.size / drawn.watermark.size
+    var next = Map<Int, F64>()
+    for count, weight in current {
+      for readings in 0..=2 {
+        to = count + direction * readings
+        if to < 0 or to > drawn.read.size or (to - middle).abs() > reach { continue }
+        chance = chance_of(bead, drawn.read[min(count, to)..max(count, to)], pore)
+        add_weight(edit next, to, weight + chance.ln())
+      }
+    }
+
+    current = next
+  }
+
+  current
+}
+
+test "a strand whose probability is too small for a float matches a version in logarithms" {
+  (symbol_count, reach, pore) = (250, 6, Pore.uniform(0.05))
+  drawn = sample(symbol_count, pore, 2)
+  inferred = infer(drawn.watermark, drawn.read, pore, reach) else panic("the pore made this read")
+
+  var forward: List<LogRow> = [Map.of_pairs([(0, 0.0)])]
+  for index in 0..symbol_count {
+    var next = Map<Int, F64>()
+    for value in 0..16 {
+      for count, weight in log_cross(forward[index], drawn, pore, reach, index, u8(value), 1) {
+        add_weight(edit next, count, weight - 16.0.ln())
+      }
+    }
+
+    forward.push(next)
+  }
+
+  total = forward[symbol_count].get(drawn.read.size) else panic("some path reaches the end")
+  expect total.exp() == 0.0
+
+  var backward: LogRow = Map.of_pairs([(drawn.read.size, 0.0)])
+  for index in reverse 0..symbol_count {
+    var next = Map<Int, F64>()
+    for value in 0..16 {
+      var expected = 0.0
+      for count, weight in log_cross(backward, drawn, pore, reach, index, u8(value), -1) {
+        add_weight(edit next, count, weight - 16.0.ln())
+        if forward[index].get(count) is some(before) {
+          expected += (before + weight - 16.0.ln() - total).exp()
+        }
+      }
+
+      expect (inferred[index][value] / expected - 1.0).abs() < 1e-9
+    }
+
+    backward = next
+  }
+}
+
+test "along 50,000 beads, symbols are right as often as the likelihoods say" {
+  pore = Pore.uniform(0.02)
+  drawn = sample(10_000, pore, 3)
+  reach = plausible_reach(drawn.watermark.size, pore)
+  inferred = infer(drawn.watermark, drawn.read, pore, reach) else panic("the pore made this read")
+  expect are_probabilities(inferred)
+  for first in 0..10_000 by 2_500 {
+    part = inferred[first..][..2_500]
+    confidence = part.sum(each => each[field.likeliest(each)]) / 2_500.0
+    right = share_right(part, drawn.symbols[first..][..2_500])
+    expect right > 0.75 and (right - confidence).abs() < 0.03
+  }
+}
+
+// To this pore, 300 drops in a row have a chance of 1e-900. Scaling alone leaves 0 / 0 here.
+test "a burst that the pore all but rules out spoils only the symbols near it" {
+  pore = Pore.uniform(0.0)
+  var drawn = sample(2_000, pore, 4)
+  drawn.read.remove_range(5_000, 5_300)
+  inferred = infer(drawn.watermark, drawn.read, pore, 200) else panic("the read is short")
+  expect are_probabilities(inferred)
+  expect share_right(inferred[..950], drawn.symbols[..950]) > 0.99
+  expect share_right(inferred[1_110..], drawn.symbols[1_110..]) > 0.99
+}
+
+test "any read gives probabilities, even from the most extreme pores" {
+  var rng = random.new(5)
+  watermark = beads.watermark(100, edit rng)
+  pore = Pore { drop: each(0.0, 1.0), insert: each(0.0, 1.0), misread: each(0.0, 1.0) }
+  for read_size in [0, 1, 500, 999, 1000] {
+    for read in [random_beads(read_size, edit rng), List.filled(read_size, Bead(0))] {
+      for reach in [0, 300] {
+        expect infer(watermark, read, pore, reach) is some(inferred) and are_probabilities(inferred)
+      }
+    }
+  }
+}
