@@ -37,10 +37,10 @@ pub fn to_bytes(symbols: [Symbol]) -> List<u8> {
 }
 
 // Of symbols that are equally likely, returns the lowest.
-pub fn likeliest(likelihoods: Likelihoods) -> Symbol {
+pub fn likeliest<Weight: Ordered>(weights: [Weight; 16]) -> Symbol {
   var best: Symbol = 0
   for symbol in 1..16 {
-    if likelihoods[symbol] > likelihoods[best] { best = u8(symbol) }
+    if weights[symbol] > weights[best] { best = u8(symbol) }
   }
 
   best

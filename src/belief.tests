@@ -1,0 +1,74 @@
+import random
+
+const unknown = [1.0 / 16.0; 16]
+
+fn leaning_to(symbol: Symbol, confidence: F64) -> Likelihoods {
+  var likelihoods = [(1.0 - confidence) / 15.0; 16]
+  likelihoods[symbol] = confidence
+  likelihoods
+}
+
+fn random_codeword(code: Code, edit rng: random.Rng) -> List<Symbol> {
+  code.encode(List.filled_by(code.data_size, _ => u8(rng.below(16))))
+}
+
+test "a check's messages match a sum over every word that meets it" (seed: u16) {
+  var rng = random.new(seed)
+  code = Code(3, 9, edit rng)
+  check = code.checks[4]
+  expect check.size == 3
+  var likelihoods = List.filled(12, unknown)
+  for edit each in likelihoods { each = arrays.map(each, _ => 0.01 + rng.float()) }
+
+  var expected = [[0.0; 16]; 3]
+  for packed in 0..16 * 16 * 16 {
+    values = [packed % 16, packed / 16 % 16, packed / 256]
+    var sum = u8(0), weight = 1.0
+    for i, term in check {
+      sum ^= field.multiply(term.factor, u8(values[i]))
+      weight *= likelihoods[term.position][values[i]]
+    }
+
+    if sum != 0 { continue }
+    for i in 0..3 { expected[i][values[i]] += weight }
+  }
+
+  var decoder = Decoder(code, likelihoods)
+  decoder.update(check, 0)
+  for i, term in check {
+    belief = decoder.beliefs[term.position]
+    for symbol in 0..16 {
+      expect F64(belief[symbol] / belief.sum())
+        .is_near(expected[i][symbol] / expected[i].sum(), 1e-5)
+    }
+  }
+}
+
+test "a fifth of the symbols can be wrong" {
+  var rng = random.new(each(0..5))
+  code = Code(512, 512, edit rng)
+  word = random_codeword(code, edit rng)
+  seen = word.map(symbol => if rng.chance(0.2) { symbol ^ u8(rng.between(1, 15)) } else { symbol })
+  expect decode(code, seen.map(symbol => leaning_to(symbol, 0.8))) == word
+}
+
+test "a third of the symbols can be unknown, with the rest certain" {
+  var rng = random.new(each(0..5))
+  code = Code(512, 512, edit rng)
+  word = random_codeword(code, edit rng)
+  likelihoods = word.map(symbol => if rng.chance(0.33) { unknown } else { leaning_to(symbol, 1.0) })
+  expect decode(code, likelihoods) == word
+}
+
+test "certainties that contradict each other leave every belief a positive number" {
+  var rng = random.new(1)
+  code = Code(40, 40, edit rng)
+  var decoder = Decoder(code, List.filled_by(80, _ => leaning_to(u8(rng.below(16)), 1.0)))
+  for _ in 0..max_rounds { decoder.run_round(code) }
+  expect decoder.beliefs.all(belief => belief.all(weight => 1e-31 < weight < 1.1))
+}
+
+test "with no parity, each symbol is taken as it looks" {
+  var rng = random.new(1)
+  expect decode(Code(2, 0, edit rng), [leaning_to(7, 0.2), leaning_to(3, 0.9)]) == [7, 3]
+}
