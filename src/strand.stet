@@ -1,0 +1,85 @@
+// Turns one numbered piece of a file into a strand of beads, and a read of that strand back.
+//
+// The outer code's message is a frame, combined with a pseudorandom mask so that a file of zeros is
+// no harder to read than any other:
+//
+//   4 bytes        the strand's number, big-endian
+//   strand_bytes   the piece of the file
+//   4 bytes        the CRC-32 of the file's checksum and the two fields above, big-endian
+//
+// Since the CRC covers the file's checksum, a strand of another file doesn't pass for one of this.
+import crc
+import random
+import ./beads { Bead }
+import ./belief
+import ./field
+import ./lattice
+import ./ldpc
+import ./pore { Pore }
+
+const number_size = 4
+const crc_size = 4
+
+pub type StrandBytes = Int where 1 <= it <= 65_536, "has to be from 1 to 65536"
+pub type Parity = Int where 0 <= it <= 400, "has to be from 0 to 400"
+
+// All that the encoder and the decoder have to agree on.
+pub data Design {
+  strand_bytes: StrandBytes,
+  parity: Parity,  // Parity symbols for every 100 of the frame, rounded up.
+  watermark: u64,  // The seed of the watermark, the outer code's checks and the mask.
+}
+
+// A file's SHA-256.
+pub type Checksum = [u8; 32]
+
+pub data Piece { number: u32, bytes: List<u8> }
+
+// What the decoder is told. Without a `band`, it chooses one that suits the pore.
+pub data Assumptions { pore: Pore, band: Size? = none }
+
+pub type Codec {
+  design: Design,
+  checksum: Checksum,
+  mask: List<u8>,
+  code: ldpc.Code,
+  watermark: List<Bead>,
+}
+
+pub fn Codec.new(design: Design, checksum: Checksum) -> Codec {
+  var rng = random.new(design.watermark)
+  mask = rng.bytes(number_size + design.strand_bytes + crc_size)
+  data_size = 2 * mask.size
+  code = ldpc.Code(data_size, (data_size * design.parity).ceil_div(100), edit rng)
+  watermark = beads.watermark(code.size(), edit rng)
+  Codec { design, checksum, mask, code, watermark }
+}
+
+pub fn Codec.encode(self, piece: Piece) -> List<Bead> {
+  require piece.bytes.size == @design.strand_bytes
+
+  var frame = List<u8>()
+  frame.put_be32(piece.number)
+  frame.extend(piece.bytes)
+  frame.put_be32(@crc_of(frame))
+  @toggle_mask(edit frame)
+  beads.lay(@code.encode(field.from_bytes(frame)), @watermark)
+}
+
+// Returns none if the read is beyond repair.
+pub fn Codec.decode(self, read: [Bead], assumed: Assumptions) -> Piece? {
+  reach = assumed.band else lattice.plausible_reach(@watermark.size, assumed.pore)
+  likelihoods = try lattice.infer(@watermark, read, assumed.pore, reach)
+  var frame = field.to_bytes(belief.decode(@code, likelihoods)[..@code.data_size])
+  @toggle_mask(edit frame)
+
+  end = frame.size - crc_size
+  if frame.load_be32(end) != @crc_of(frame[..end]) { return none }
+  Piece { number: frame.load_be32(0), bytes: frame[number_size..end] }
+}
+
+fn Codec.crc_of(self, fields: [u8]) -> u32 { crc.crc32(crc.crc32(0, @checksum), fields) }
+
+fn Codec.toggle_mask(self, edit frame: [u8]) {
+  for i, edit byte in frame { byte ^= @mask[i] }
+}
