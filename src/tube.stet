@@ -1,0 +1,56 @@
+// A tube holds a file's strands, or their reads, in any order. Its label doesn't go through the
+// pore, and doesn't say which strand is which: each carries its own number.
+import parallel
+import random
+import sha256
+import ./beads { Bead }
+import ./pore { Pore }
+import ./strand { Checksum, Codec, Design, Piece }
+
+// A strand's number has four bytes.
+const max_strands = 1 << 32
+
+pub data Label { size: Size, checksum: Checksum, design: Design }
+  where can_number_strands(size, design)
+
+pub data Tube {
+  label: Label,
+  pore: Pore?,  // The pore that made these reads, or none if they're the strands as written.
+  strands: List<List<Bead>>,
+}
+
+pub fn can_number_strands(size: Size, design: Design) -> Bool {
+  size <= max_strands * design.strand_bytes
+}
+
+pub fn Label.strand_count(self) -> Size { @size.ceil_div(@design.strand_bytes) }
+
+// Where a strand's piece starts in the file. For the number after the last, it's the file's end.
+pub fn Label.offset(self, number: Size) -> Size { min(number * @design.strand_bytes, @size) }
+
+// Numbers the strands from 0, and pads the last one's piece with zeros.
+pub fn encode(file: [u8], design: Design) -> Tube {
+  require can_number_strands(file.size, design)
+
+  label = Label { size: file.size, checksum: sha256.sha256(file), design }
+  codec = Codec(design, label.checksum)
+  strands = parallel.filled_by(label.strand_count(), number => {
+    var bytes = copy file[label.offset(number)..label.offset(number + 1)]
+    bytes.grow_to(design.strand_bytes, 0)
+    codec.encode(Piece { number: u32(number), bytes })
+  })
+
+  Tube { label, pore: none, strands }
+}
+
+// Reads every strand once. Each has its own random stream, so the cores' timing doesn't matter.
+pub fn Tube.damaged(self, pore: Pore, seed: u64) -> Tube {
+  require @pore is none
+
+  reads = parallel.filled_by(@strands.size, index => {
+    var rng = random.stream(seed, index)
+    pore.read(@strands[index], edit rng)
+  })
+
+  Tube { label: @label, pore, strands: reads }
+}
