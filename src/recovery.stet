@@ -1,0 +1,81 @@
+// Puts a file back together from its reads, or says why it can't.
+import parallel
+import sha256
+import ./strand { Assumptions, Codec, Piece }
+import ./tube { Label, Tube }
+
+// The strands from `first` to `last`, including both.
+pub data Run { first: Size, last: Size }
+
+pub type Outcome =
+  | recovered(List<u8>)
+  | beyond_repair(List<Run>)
+  | wrong_checksum  // Every strand passed its own CRC, but together they aren't the label's file.
+
+pub fn recover(tube: Tube, assumed: Assumptions) -> Outcome {
+  claim if result is :recovered(file) { sha256.sha256(file) == tube.label.checksum }
+
+  // A strand is named exactly when it's one of the file's and no read decodes to it.
+  claim every number: Int {
+    (result is :beyond_repair(runs) and covers(runs, number))
+      == (0 <= number
+        and number * tube.label.design.strand_bytes < tube.label.size
+        and not any read in tube.strands {
+          Codec(tube.label.design, tube.label.checksum).decode(read, assumed) is some(piece)
+            and piece.number == number
+        })
+  }
+
+  codec = Codec(tube.label.design, tube.label.checksum)
+  decoded = parallel.map(tube.strands, read => codec.decode(read, assumed))
+  assemble(tube.label, decoded.filter_map(piece => piece))
+}
+
+// The pieces may come in any order, and more than once.
+fn assemble(label: Label, take pieces: List<Piece>) -> Outcome {
+  claim if result is :recovered(file) { sha256.sha256(file) == label.checksum }
+
+  claim every number: Int {
+    (result is :beyond_repair(runs) and covers(runs, number))
+      == (0 <= number < label.strand_count() and not has_piece(old pieces, number))
+  }
+
+  pieces.sort_by(piece => piece.number)
+  lost = gaps(pieces, label.strand_count())
+  if not lost.is_empty() { return :beyond_repair(lost) }
+
+  var file = List<u8>()
+  pieces.dedup_by(piece => piece.number)
+  for piece in pieces { file.extend(piece.bytes) }
+  file.truncate(label.size)
+  if sha256.sha256(file) == label.checksum { :recovered(file) } else { :wrong_checksum }
+}
+
+spec fn covers(runs: [Run], number: Int) -> Bool {
+  any run in runs { run.first <= number <= run.last }
+}
+
+spec fn has_piece(pieces: [Piece], number: Int) -> Bool {
+  any piece in pieces { piece.number == number }
+}
+
+// Lists what's missing as runs, so a label that promises billions of strands costs nothing.
+fn gaps(pieces: [Piece], count: Size) -> List<Run> {
+  proved require every i in 0..pieces.size {
+    every j in 0..i { pieces[j].number <= pieces[i].number }
+  }
+
+  claim every number: Int {
+    covers(result, number) == (0 <= number < count and not has_piece(pieces, number))
+  }
+
+  var runs = List<Run>(), next = 0
+  for piece in pieces {
+    if piece.number >= count { break }
+    if piece.number > next { runs.push(Run { first: next, last: piece.number - 1 }) }
+    next = Int(piece.number) + 1
+  }
+
+  if next < count { runs.push(Run { first: next, last: count - 1 }) }
+  runs
+}
