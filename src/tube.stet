@@ -5,13 +5,13 @@ import random
 import sha256
 import ./beads { Bead }
 import ./pore { Pore }
-import ./strand { Checksum, Codec, Design, Piece }
+import ./strand { Checksum, Codec, Design, Piece, StrandBytes }
 
 // A strand's number has four bytes.
 const max_strands = 1 << 32
 
 pub data Label { size: Size, checksum: Checksum, design: Design }
-  where can_number_strands(size, design)
+  where can_number_strands(size, design.strand_bytes)
 
 pub data Tube {
   label: Label,
@@ -19,8 +19,8 @@ pub data Tube {
   strands: List<List<Bead>>,
 }
 
-pub fn can_number_strands(size: Size, design: Design) -> Bool {
-  size <= max_strands * design.strand_bytes
+pub fn can_number_strands(size: Size, strand_bytes: StrandBytes) -> Bool {
+  size <= max_strands * strand_bytes
 }
 
 pub fn Label.strand_count(self) -> Size { @size.ceil_div(@design.strand_bytes) }
@@ -30,7 +30,7 @@ pub fn Label.offset(self, number: Size) -> Size { min(number * @design.strand_by
 
 // Numbers the strands from 0, and pads the last one's piece with zeros.
 pub fn encode(file: [u8], design: Design) -> Tube {
-  require can_number_strands(file.size, design)
+  require can_number_strands(file.size, design.strand_bytes)
 
   label = Label { size: file.size, checksum: sha256.sha256(file), design }
   codec = Codec(design, label.checksum)

@@ -1,0 +1,127 @@
+// A tube as text: seven lines of label, and then a line of letters for each strand.
+//
+//   beadlab 1
+//   size 11
+//   sha256 (64 hex digits)
+//   strand-bytes 248
+//   parity 100
+//   watermark 1
+//   pore insert 0.03 drop 0.03 misread 0.01    (or "pore none", before any damage)
+//   CADDBCA...
+//
+// An empty line is a read in which every bead was dropped.
+import arrays
+import codec
+import ./beads { Bead }
+import ./pore { Pore, Rate }
+import ./strand { Checksum, Design, Parity, StrandBytes }
+import ./tube { Label, Tube }
+
+const signature = "beadlab 1"
+
+pub data Malformed { line_number: Size, expected: Text }
+
+pub fn write(tube: Tube) -> List<u8> {
+  label = tube.label
+  header = """
+    {signature}
+    size {label.size}
+    sha256 {codec.hex(label.checksum)}
+    strand-bytes {label.design.strand_bytes}
+    parity {label.design.parity}
+    watermark {label.design.watermark}
+    pore {write_pore(tube.pore)}
+    """
+
+  var text = concat([header, "\n"])
+  for strand in tube.strands {
+    for bead in strand { text.push(beads.to_letter(bead)) }
+    text.push('\n')
+  }
+
+  text
+}
+
+fn write_pore(used: Pore?) -> Text {
+  pore = used else return "none"
+  "insert {pore.insert} drop {pore.drop} misread {pore.misread}"
+}
+
+pub fn parse(text: [u8]) -> Tube fails Malformed {
+  var lines = Lines { rest: text }
+  if lines.next() != signature.bytes { fail lines.lacks("'{signature}'") }
+  label = parse_label(edit lines)
+  pore_text = lines.value("pore") else fail lines.lacks(pore_line)
+  pore = if pore_text == "none" {
+    none
+  } else {
+    some(parse_pore(pore_text) else fail lines.lacks(pore_line))
+  }
+
+  var strands = List<List<Bead>>()
+  while not lines.rest.is_empty() {
+    letters = lines.next()
+    strand = letters.filter_map(beads.from_letter)
+    if strand.size != letters.size { fail lines.lacks("only the beads A, B, C and D") }
+    strands.push(strand)
+  }
+
+  Tube { label, pore, strands }
+}
+
+fn parse_label(edit lines: Lines) -> Label fails Malformed {
+  size = lines.number("size", n => Size.of(n)) else fail lines.lacks("'size' and a number of bytes")
+  checksum = parse_checksum(edit lines) else fail lines.lacks("'sha256' and 64 hex digits")
+  strand_bytes = lines.number("strand-bytes", n => StrandBytes.of(n))
+    else fail lines.lacks("'strand-bytes' and a number from 1 to 65536")
+  if not tube.can_number_strands(size, strand_bytes) {
+    fail lines.lacks("strands that are long enough for 2^32 of them to hold the file")
+  }
+
+  parity = lines.number("parity", n => Parity.of(n))
+    else fail lines.lacks("'parity' and a number from 0 to 400")
+  watermark =
+    lines.number("watermark", n => some(n)) else fail lines.lacks("'watermark' and a seed")
+  Label { size, checksum, design: Design { strand_bytes, parity, watermark } }
+}
+
+fn parse_checksum(edit lines: Lines) -> Checksum? {
+  arrays.from_list(try codec.from_hex(try lines.value("sha256")))
+}
+
+const pore_line = "'pore none', or 'pore insert RATE drop RATE misread RATE' with rates from 0 to 1"
+
+fn parse_pore(text: Str) -> Pore? {
+  ["insert", insert, "drop", drop, "misread", misread] = text.split(' ').list() else return none
+  Pore {
+    insert: try parse_rate(insert),
+    drop: try parse_rate(drop),
+    misread: try parse_rate(misread),
+  }
+}
+
+fn parse_rate(text: Str) -> Rate? { Rate.of(try text.to_float()) }
+
+type Lines { rest: [u8], line_number: Size = 0 }
+
+// Lines end with LF or CR LF. Past the end of the text, they're empty.
+fn Lines.next(edit self) -> [u8] {
+  (line, after) = @rest.cut('\n')
+  @rest = after else []
+  @line_number += 1
+  line.strip_suffix("\r") else line
+}
+
+// Returns what follows the key on the next line.
+fn Lines.value(edit self, key: Str) -> Str? {
+  (name, value) = (try @next().utf8()).cut(' ')
+  if name == key { value } else { none }
+}
+
+fn Lines.number<T>(edit self, key: Str, in_range: fn(u64) -> T?) -> T? {
+  in_range(try (try @value(key)).to_u64())
+}
+
+fn Lines.lacks(self, expected: Str) -> Malformed {
+  Malformed { line_number: @line_number, expected }
+}
