@@ -27,3 +27,7 @@ pub fn Pore.read(self, strand: [Bead], edit rng: random.Rng) -> List<Bead> {
 fn Pore.sense(self, bead: Bead, edit rng: random.Rng) -> Bead {
   if rng.chance(@misread) { bead ^ u8(rng.between(1, beads.kinds - 1)) } else { bead }
 }
+
+pub Pore is Shown {
+  fn text(self) -> Text { "insert {@insert}, drop {@drop} and misread {@misread}" }
+}
