@@ -1,10 +1,12 @@
 // The command line. This is the only module that touches files or the terminal.
 import cli
 import io
+import sha256
 import system
 import ./pore { Pore, Rate }
-import ./strand { Design, Parity, StrandBytes }
-import ./tube { Tube }
+import ./recovery { Run }
+import ./strand { Assumptions, Design, Parity, StrandBytes }
+import ./tube { Label, Tube }
 import ./tube_file
 
 // Writes files onto simulated polymer strands, reads them through a pore that stutters and skips,
@@ -12,6 +14,7 @@ import ./tube_file
 type Command =
   | encode(file: cli.File, Output, DesignOptions)    // write a file onto strands
   | damage(strands: cli.File, Output, Noise, Rates)  // read the strands through a noisy pore
+  | recover(reads: cli.File, Output, Rates, Band)    // decode, by default with the label's rates
 
 data Output {
   out: cli.File,  // where to save the result
@@ -32,6 +35,10 @@ data Rates {
   insert: Rate?,   // the chance that a bead is read twice, unless it's dropped
   drop: Rate?,     // the chance that a bead is skipped
   misread: Rate?,  // the chance that a reading gives the wrong bead
+}
+
+data Band {
+  band: Size?,  // follow drifts of up to N beads off course (by default, enough for the rates)
 }
 
 Command is cli.Cli
@@ -63,10 +70,17 @@ fn Rates.over(self, pore: Pore) -> Pore {
 // Input that the command can't work with.
 data Refusal { message: Text }
 
+// The reads didn't give the file. The report may have several lines.
+data NotRecovered { report: Text }
+
 fn main() -> u8 {
   command = cli.read<Command>("beadlab") catch e { return cli.report(e) }
   run(command) catch failure {
     return match failure {
+      NotRecovered(loss) => {
+        io.print_error("beadlab: not recovered: {loss.report}")
+        1
+      }
       Refusal(refusal) => report(2, refusal.message)
       io.Error(error) => report(2, "{error.unquoted()}")
     }
@@ -84,6 +98,10 @@ fn run(command: Command) {
     :encode(file, output, options) => encode(file, output.out.path(), options.design())
     :damage(strands, output, noise, rates) =>
       damage(strands, output.out.path(), rates.over(Pore.uniform(noise.noise)), noise.seed)
+    :recover(reads, output, rates, band) => {
+      refuse_to_overwrite(reads, output.out.path())
+      recover(read_tube(reads), output.out.path(), rates, band.band)
+    }
   }
 }
 
@@ -104,6 +122,42 @@ fn damage(strands: cli.File, out: Path, pore: Pore, seed: u64) {
   reads = written.damaged(pore, seed)
   io.save(out, tube_file.write(reads))
   Console.print("read {contents(reads)}, with {pore}")
+}
+
+fn recover(reads: Tube, out: Path, rates: Rates, band: Size?) {
+  // Only a file whose checksum agrees is saved, and only a saved file is reported as recovered.
+  claim before io.save(_, bytes, _) { sha256.sha256(bytes) == reads.label.checksum }
+  claim before Console.print(_) { io.save returned _ }
+  claim if succeeds { io.save returned _ }
+  claim never uses files except [io.save]
+
+  pore = rates.over(reads.pore else Pore.uniform(0.0))
+  file = match recovery.recover(reads, Assumptions { pore, band }) {
+    :recovered(file) => file
+    :beyond_repair(runs) => fail NotRecovered { report: name_lost_strands(reads.label, runs) }
+    :wrong_checksum => fail NotRecovered {
+      report: "every strand was decoded, but the file's checksum disagrees",
+    }
+  }
+
+  io.save(out, file)
+  Console.print("recovered {file.size.with_noun("byte", "bytes")}, and the checksum agrees")
+}
+
+fn name_lost_strands(label: Label, runs: [Run]) -> Text {
+  lost = runs.sum(run => run.last - run.first + 1)
+  total = label.strand_count().with_noun("strand", "strands")
+  var text = "{lost.with_commas()} of {total} beyond repair"
+  for run in runs {
+    bytes = span("byte", label.offset(run.first), label.offset(run.last + 1) - 1)
+    text.add("\n  {span("strand", run.first, run.last)} ({bytes})")
+  }
+
+  text
+}
+
+fn span(noun: Str, first: Int, last: Int) -> Text {
+  if first == last { "{noun} {first}" } else { "{noun}s {first}-{last}" }
 }
 
 fn contents(tube: Tube) -> Text {

@@ -67,3 +67,78 @@ test "input that can't be used is refused, and nothing is written" with scenario
     expect read_file("out") is none and text_of("poem") == poem
   })
 }
+
+const poem_recovered = "recovered 72 bytes, and the checksum agrees"
+
+fn not_recovered(report: Str) -> CommandResult {
+  CommandResult { exit_code: 1, stderr: "beadlab: not recovered: {report}\n" }
+}
+
+test "a file comes back through the pore" with scenarios {
+  with_strands(() => {
+    expect run_command("damage strands -o reads --noise 0.02").exit_code == 0
+    expect run_command("recover reads -o back") == printed(poem_recovered)
+    expect text_of("back") == poem
+  })
+}
+
+test "an empty file has no strands, and comes back" with scenarios {
+  with_strands(() => {
+    write_file("empty", "")
+    expect run_command("encode empty -o tube") == printed("wrote 0 bytes onto 0 strands (0 beads)")
+    expect run_command("damage tube -o reads").exit_code == 0
+    expect run_command("recover reads -o back")
+      == printed("recovered 0 bytes, and the checksum agrees")
+    expect text_of("back") == ""
+  })
+}
+
+test "strands that were edited by hand are repaired" with scenarios {
+  with_strands(() => {
+    var lines = text_of("strands").lines().map(line => "{line}")
+    lines[7] = "{lines[7][..100]}{lines[7][102..]}"
+    lines[8] = "C{lines[8]}"
+    lines.swap(7, 11)
+    write_file("edited", lines.join("\n"))
+    expect run_command("recover edited -o back") == printed(poem_recovered)
+  })
+}
+
+test "strands beyond repair are named, and the output is left alone" with scenarios {
+  with_strands(() => {
+    var lines = text_of("strands").lines().map(line => "{line}")
+    lines[8] = lines[8].replace("A", "B").replace("C", "D")
+    write_file("reads", lines[..10].join("\n"))
+    write_file("back", "earlier")
+    expect run_command("recover reads -o back") == not_recovered(
+      "3 of 5 strands beyond repair\n  strand 1 (bytes 16-31)\n  strands 3-4 (bytes 48-71)"
+    )
+    expect text_of("back") == "earlier"
+  })
+}
+
+test "a file whose checksum disagrees isn't written" with scenarios {
+  with_strands(() => {
+    write_file("reads", text_of("strands").replace("size 72", "size 71"))
+    expect run_command("recover reads -o back")
+      == not_recovered("every strand was decoded, but the file's checksum disagrees")
+    expect read_file("back") is none
+  })
+}
+
+test "recover follows the rates and the band that it's given" with scenarios {
+  with_strands(() => {
+    all_lost = not_recovered("5 of 5 strands beyond repair\n  strands 0-4 (bytes 0-71)")
+    expect run_command("damage strands -o reads --noise 0.03 --misread 0").exit_code == 0
+    expect run_command("recover reads -o back --band 0") == all_lost
+    expect run_command("recover reads -o back --misread 0.9") == all_lost
+    expect run_command("recover reads -o back --band 1000000000") == printed(poem_recovered)
+    expect run_command("recover reads -o back --band -1").exit_code == 2
+    expect run_command("recover reads -o reads")
+      == refused("reads is both the input and the output")
+  })
+}
+
+test "a crash or a failing disk never leaves part of a recovered file" with scenarios {
+  with_strands(() => check_all_or_nothing("recover strands -o back"))
+}
