@@ -3,6 +3,7 @@ import cli
 import io
 import sha256
 import system
+import ./chart { Count, Point, Style }
 import ./pore { Pore, Rate }
 import ./recovery { Run }
 import ./strand { Assumptions, Design, Parity, StrandBytes }
@@ -12,9 +13,10 @@ import ./tube_file
 // Writes files onto simulated polymer strands, reads them through a pore that stutters and skips,
 // and recovers them by inferring the drift.
 type Command =
-  | encode(file: cli.File, Output, DesignOptions)    // write a file onto strands
+  | encode(file: cli.File, Output, DesignOptions)  // write a file onto strands
   | damage(strands: cli.File, Output, Noise, Rates)  // read the strands through a noisy pore
-  | recover(reads: cli.File, Output, Rates, Band)    // decode, by default with the label's rates
+  | recover(reads: cli.File, Output, Rates, Band)  // decode, by default with the label's rates
+  | chart(file: cli.File, Sweep, Rates, DesignOptions, Band)  // plot success against noise
 
 data Output {
   out: cli.File,  // where to save the result
@@ -38,7 +40,16 @@ data Rates {
 }
 
 data Band {
-  band: Size?,  // follow drifts of up to N beads off course (by default, enough for the rates)
+  band: Size?,  // how many beads of drift to allow either way, if not as the rates suggest
+}
+
+data Sweep {
+  from: Rate = 0.0,   // the first level of noise, for each fault that isn't given its own rate
+  to: Rate = 0.1,     // the last level
+  steps: Count = 10,  // how many steps to take between them
+  trials: Count = 5,  // how many times to damage and recover the file at each level
+  seed: u64 = 1,      // the seed of the first trial's faults
+  csv: Bool,          // print a table in place of bars
 }
 
 Command is cli.Cli
@@ -49,6 +60,8 @@ DesignOptions is cli.Cli {
 }
 
 Noise is cli.Cli { noise as "--noise RATE" }
+
+Sweep is cli.Cli { from as "--from RATE", to as "--to RATE" }
 
 Rates is cli.Cli {
   insert as "--insert RATE", drop as "--drop RATE", misread as "--misread RATE"
@@ -102,6 +115,8 @@ fn run(command: Command) {
       refuse_to_overwrite(reads, output.out.path())
       recover(read_tube(reads), output.out.path(), rates, band.band)
     }
+    :chart(file, sweep, rates, options, band) =>
+      draw_chart(file, sweep, rates, options.design(), band.band)
   }
 }
 
@@ -145,7 +160,7 @@ fn recover(reads: Tube, out: Path, rates: Rates, band: Size?) {
 }
 
 fn name_lost_strands(label: Label, runs: [Run]) -> Text {
-  lost = runs.sum(run => run.last - run.first + 1)
+  lost = recovery.strands_in(runs)
   total = label.strand_count().with_noun("strand", "strands")
   var text = "{lost.with_commas()} of {total} beyond repair"
   for run in runs {
@@ -158,6 +173,27 @@ fn name_lost_strands(label: Label, runs: [Run]) -> Text {
 
 fn span(noun: Str, first: Int, last: Int) -> Text {
   if first == last { "{noun} {first}" } else { "{noun}s {first}-{last}" }
+}
+
+fn draw_chart(file: cli.File, sweep: Sweep, rates: Rates, design: Design, band: Size?) {
+  if rates.insert is not none and rates.drop is not none and rates.misread is not none {
+    fail Refusal { message: "every rate is fixed, so leave one out for the chart to vary" }
+  }
+
+  written = tube.encode(read_payload(file, design), design)
+  if written.strands.is_empty() {
+    fail Refusal { message: "{file.text()} is empty, so it has no strands to chart" }
+  }
+
+  // Each row is written as soon as it's known, since a long sweep can take minutes.
+  style: Style = if sweep.csv { :csv } else { :bars }
+  io.write_stdout("{style.heading()}\n")
+  for step in 0..=sweep.steps {
+    noise = chart.noise_at(sweep.from, sweep.to, step, sweep.steps)
+    pore = rates.over(Pore.uniform(noise))
+    (strands, files) = chart.measure(written, Assumptions { pore, band }, sweep.trials, sweep.seed)
+    io.write_stdout("{style.row(Point { noise, pore, strands, files })}\n")
+  }
 }
 
 fn contents(tube: Tube) -> Text {

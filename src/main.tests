@@ -142,3 +142,36 @@ test "recover follows the rates and the band that it's given" with scenarios {
 test "a crash or a failing disk never leaves part of a recovered file" with scenarios {
   with_strands(() => check_all_or_nothing("recover strands -o back"))
 }
+
+test "chart draws success against noise" with scenarios {
+  with_strands(() => {
+    expect run_command("chart poem --strand-bytes 16 --to 0.3 --steps 1 --trials 2") == printed("""
+       noise  strands recovered                                  files
+      0.0000  │████████████████████████████████████████│ 100.0%  2/2
+      0.3000  │                                        │   0.0%  0/2
+      """)
+  })
+}
+
+test "chart holds the rates that it's given, and varies the others" with scenarios {
+  with_strands(() => {
+    sweep = "--from 0.02 --to 0.62 --steps 1 --trials 1 --insert 0.01 --misread 0 --csv"
+    expect run_command("chart poem --strand-bytes 36 {sweep}") == printed("""
+      noise,insert,drop,misread,strands_recovered,strands,files_recovered,files
+      0.02,0.01,0.02,0,2,2,1,1
+      0.62,0.01,0.62,0,0,2,0,1
+      """)
+  })
+}
+
+test "chart refuses a sweep that would show nothing" with scenarios {
+  with_strands(() => {
+    write_file("empty", "")
+    expect run_command("chart empty") == refused("empty is empty, so it has no strands to chart")
+    expect run_command("chart poem --insert 0 --drop 0 --misread 0")
+      == refused("every rate is fixed, so leave one out for the chart to vary")
+    for options in ["--steps 0", "--trials 0", "--to 2"] {
+      expect run_command("chart poem {options}").exit_code == 2
+    }
+  })
+}

@@ -7,6 +7,8 @@ import ./tube { Label, Tube }
 // The strands from `first` to `last`, including both.
 pub data Run { first: Size, last: Size }
 
+pub fn strands_in(runs: [Run]) -> Size { runs.sum(run => run.last - run.first + 1) }
+
 pub type Outcome =
   | recovered(List<u8>)
   | beyond_repair(List<Run>)
