@@ -67,8 +67,8 @@ type Lattice {
   reach: Size,
   fates: Fates,
 
-  // For each kind of bead, its chance of giving each of the readings. Zeros at both ends cover the
-  // cells that lie outside the read.
+  // For each kind of bead, its chance of giving each of the readings, times that reading's
+  // surprise. Zeros at both ends cover the cells that lie outside the read.
   evidence: List<List<F64>>,
 }
 
@@ -76,16 +76,39 @@ fn Lattice.new(watermark: [Bead], read: [Bead], pore: Pore, wanted_reach: Size) 
   reach = min(wanted_reach, read.size)  // That's enough for every alignment.
   misread = hedged(pore.misread)
   (right, wrong) = (1.0 - misread, misread / F64(beads.kinds - 1))
+  surprise = surprises(read, hedged(pore.insert), right, wrong)
   evidence = List.filled_by(beads.kinds, kind => {
     var chances = List.filled(read.size + 2 * (reach + margin), 0.0)
     for i, seen in read {
-      chances[reach + margin + i] = if seen == kind { right } else { wrong }
+      chances[reach + margin + i] = surprise[i] * if seen == kind { right } else { wrong }
     }
 
     chances
   })
 
   Lattice { watermark, read_size: read.size, reach, fates: Fates(pore), evidence }
+}
+
+// Returns 1 over the chance of each reading, given the earlier ones, if the strand were unknown.
+//
+// Every whole path has each reading once, so these factors cancel out of the answer. They're there
+// to make the cells of a row comparable. Without them, a cell would be about four times heavier for
+// each reading that it had yet to explain, and in a wide band the true drift would underflow.
+fn surprises(read: [Bead], insert: F64, right: F64, wrong: F64) -> List<F64> {
+  // The chances that a bead's second reading is the same as its first, and that it's a given other.
+  same = right * right + F64(beads.kinds - 1) * wrong * wrong
+  other = (1.0 - same) / F64(beads.kinds - 1)
+
+  var factors = List<F64>(), stutter = 0.0  // The chance that the next reading is a second one.
+  for i, seen in read {
+    as_first = (1.0 - stutter) / F64(beads.kinds)
+    as_second = stutter * if i > 0 and seen == read[i - 1] { same } else { other }
+    factor = 1.0 / (as_first + as_second)
+    factors.push(factor)
+    stutter = insert * as_first * factor
+  }
+
+  factors
 }
 
 fn Lattice.width(self) -> Size { 2 * @reach + 1 }

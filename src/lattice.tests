@@ -288,3 +288,15 @@ test "any read gives probabilities, even from the most extreme pores" {
     }
   }
 }
+
+// Far from the true drift, paths that have explained fewer readings once outweighed the true one
+// until it underflowed. That lost a strand of three million beads, whose band is as wide as this.
+test "widening the band far past the plausible drifts changes nothing" {
+  pore = each(Pore.uniform(0.2), Pore { drop: 0.7, insert: 0.9, misread: 0.001 })
+  drawn = sample(2_000, pore, 6)
+  narrow = infer(drawn.watermark, drawn.read, pore, 400) else panic("the pore made this read")
+  wide = infer(drawn.watermark, drawn.read, pore, 1_500) else panic("the pore made this read")
+  for i in 0..2_000 {
+    for symbol in 0..16 { expect (wide[i][symbol] - narrow[i][symbol]).abs() < 1e-9 }
+  }
+}
