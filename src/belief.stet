@@ -1,5 +1,4 @@
 // The outer decoder: belief propagation, one check at a time.
-import arrays
 import ./field { Likelihoods, Symbol, products }
 import ./ldpc { Code, Term }
 
@@ -50,11 +49,20 @@ fn Decoder.new(code: Code, likelihoods: [Likelihoods]) -> Decoder {
   }
 
   Decoder {
-    beliefs: likelihoods.map(each => arrays.map(each, p => F32(max(p, least_likelihood)))),
+    beliefs: likelihoods.map(first_belief),
     messages: List.filled(term_count, [F32(1); 16]),
     spectra: List.filled(longest, [F32(0); 16]),
     earlier: List.filled(longest, [F32(0); 16]),
   }
+}
+
+fn first_belief(likelihoods: Likelihoods) -> Weights {
+  var belief = [F32(0); 16]
+  for symbol in 0..16 {
+    belief[symbol] = F32(max(likelihoods[symbol], least_likelihood))
+  }
+
+  belief
 }
 
 simd fn Decoder.run_round(edit self, code: Code) {

@@ -18,7 +18,9 @@ test "a check's messages match a sum over every word that meets it" (seed: u16) 
   check = code.checks[4]
   expect check.size == 3
   var likelihoods = List.filled(12, unknown)
-  for edit each in likelihoods { each = arrays.map(each, _ => 0.01 + rng.float()) }
+  for edit each in likelihoods {
+    for edit chance in each { chance = 0.01 + rng.float() }
+  }
 
   var expected = [[0.0; 16]; 3]
   for packed in 0..16 * 16 * 16 {

@@ -1,6 +1,5 @@
 // The outer code's symbols, which are the 16 elements of the field GF(16). A symbol's bits are the
 // coefficients of a polynomial, so adding is `^`, and multiplying is modulo x^4 + x + 1.
-import arrays
 
 pub type Symbol = u8 where it < 16
 
@@ -18,8 +17,16 @@ pub fn multiply(a: Symbol, b: Symbol) -> Symbol {
 }
 
 // `products[a][b]` is a times b.
-pub const products: [[Symbol; 16]; 16] =
-  arrays.filled_by(a => arrays.filled_by(b => multiply(u8(a), u8(b))))
+pub const products = multiplication_table()
+
+fn multiplication_table() -> [[Symbol; 16]; 16] {
+  var rows: [[Symbol; 16]; 16] = [[0; 16]; 16]
+  for a in 0..16 {
+    for b in 0..16 { rows[a][b] = multiply(u8(a), u8(b)) }
+  }
+
+  rows
+}
 
 // Splits each byte into two symbols, with the high half first.
 pub fn from_bytes(bytes: [u8]) -> List<Symbol> {

@@ -10,7 +10,6 @@
 //   CADDBCA...
 //
 // An empty line is a read in which every bead was dropped.
-import arrays
 import codec
 import ./beads { Bead }
 import ./pore { Pore, Rate }
@@ -86,7 +85,11 @@ fn parse_label(edit lines: Lines) -> Label fails Malformed {
 }
 
 fn parse_checksum(edit lines: Lines) -> Checksum? {
-  arrays.from_list(try codec.from_hex(try lines.value("sha256")))
+  bytes = try codec.from_hex(try lines.value("sha256"))
+  var checksum = [u8(0); 32]
+  if bytes.size != checksum.size { return none }
+  checksum.copy_from(bytes)
+  checksum
 }
 
 const pore_line = "'pore none', or 'pore insert RATE drop RATE misread RATE' with rates from 0 to 1"
