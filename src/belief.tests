@@ -50,7 +50,11 @@ test "a fifth of the symbols can be wrong" {
   var rng = random.new(each(0..5))
   code = Code(512, 512, edit rng)
   word = random_codeword(code, edit rng)
-  seen = word.map(symbol => if rng.chance(0.2) { symbol ^ u8(rng.between(1, 15)) } else { symbol })
+  var seen = copy word
+  for position in rng.sample(List.filled_by(1024, i => i), 205) {
+    seen[position] ^= u8(rng.between(1, 15))
+  }
+
   expect decode(code, seen.map(symbol => leaning_to(symbol, 0.8))) == word
 }
 

@@ -38,31 +38,53 @@ pub fn Code.new(data_size: Size, parity_size: Size, edit rng: random.Rng) -> Cod
 
 fn draw_factor(edit rng: random.Rng) -> Factor { u8(rng.between(1, 15)) }
 
-// Gives each check an equal share of the data symbols, at random. Decoding suffers if two symbols
-// meet in two checks, so it draws again when that would happen.
+// Gives each check an equal share of the data symbols, at random, but for drawing again where a
+// check would close a short cycle. Errors around such a cycle can hide each other.
 fn deal_data_symbols(data_size: Size, edit checks: [List<Term>], edit rng: random.Rng) {
-  var vacancies = List.filled_by(checks_per_data_symbol * data_size, i => i % checks.size)
-  var linked = Set<(Int, Int)>()
+  term_count = checks_per_data_symbol * data_size
+  var vacancies = List.filled_by(term_count, i => i * checks.size / term_count)
+  var links = Links { spacing: checks.size.isqrt(), pairs: Set() }
   for position in 0..data_size {
     var chosen = List<Int>()
     for _ in 0..checks_per_data_symbol {
-      var drawn = 0
+      var best = 0, least_harm = Int.max_value()
       for _ in 0..draws_per_term {
         drawn = rng.below(vacancies.size)
-        if not chosen.any(other => share_a_symbol(vacancies[drawn], other, linked)) { break }
+        harm = chosen.sum(other => links.harm(vacancies[drawn], other))
+        if harm < least_harm { (best, least_harm) = (drawn, harm) }
+        if harm == 0 { break }
       }
 
-      check = vacancies.swap_remove(drawn)
-      for other in chosen { linked.add((min(check, other), max(check, other))) }
-      chosen.push(check)
+      check = vacancies.swap_remove(best)
       checks[check].push(Term { position, factor: draw_factor(edit rng) })
+      chosen.push(check)
     }
+
+    links.add(chosen)
   }
 }
 
-// Neighboring checks always share a parity symbol.
-fn share_a_symbol(a: Int, b: Int, linked: Set<(Int, Int)>) -> Bool {
-  (a - b).abs() <= 1 or linked.has((min(a, b), max(a, b)))
+// The pairs of checks that share a data symbol, with the lower one first.
+type Links { spacing: Size, pairs: Set<(Int, Int)> }
+
+fn Links.add(edit self, checks: [Int]) {
+  for i, a in checks {
+    for b in checks[..i] { @pairs.add((min(a, b), max(a, b))) }
+  }
+}
+
+// How bad it would be for one more data symbol to join these checks. The parity symbols chain each
+// check to the next, so a cycle is short if the two are close, or are close to a pair that's
+// joined.
+fn Links.harm(self, a: Int, b: Int) -> Int {
+  var harm = 100 * max(@spacing + 1 - (a - b).abs(), 0)
+  for i in -2..=2 {
+    for j in -2..=2 {
+      if @pairs.has((min(a, b) + i, max(a, b) + j)) { harm += 5 - i.abs() - j.abs() }
+    }
+  }
+
+  harm
 }
 
 pub fn Code.size(self) -> Size { @data_size + @checks.size }

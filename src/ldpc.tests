@@ -57,3 +57,31 @@ test "checks are of even size, and hardly any two symbols meet twice" {
 
   expect meetings.count((_, times) => times > 1) <= 1
 }
+
+test "a data symbol's checks are far apart, and no other symbol has two near them" {
+  var rng = random.new(1)
+  code = Code(512, 512, edit rng)
+  var checks_of = List.filled(512, List<Int>())
+  for index, check in code.checks {
+    for term in check {
+      if term.position < 512 { checks_of[term.position].push(index) }
+    }
+  }
+
+  // The last symbols to be dealt have to take what's left.
+  expect checks_of.all(checks => checks.size == 3)
+  expect checks_of[..505].all(checks => checks[1] - checks[0] > 22 and checks[2] - checks[1] > 22)
+  for i, mine in checks_of[..505] {
+    for theirs in checks_of[..i] {
+      expect mine.count(a => theirs.any(b => (a - b).abs() <= 2)) <= 1
+    }
+  }
+}
+
+test "with more checks than data terms, the terms are spread along all of them" {
+  var rng = random.new(1)
+  code = Code(100, 400, edit rng)
+  for four in code.checks.chunks(4) {
+    expect four.sum(check => check.count(term => term.position < 100)) == 3
+  }
+}
