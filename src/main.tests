@@ -175,3 +175,29 @@ test "chart refuses a sweep that would show nothing" with scenarios {
     }
   })
 }
+
+// The label only has a seed, so a change to how the code is drawn from it would strand old files.
+test "the strands of format 1 never change" with scenarios {
+  with_strands(() => {
+    letters = [
+      "CBBDAABDDBCCCBDBBABBBBACDDBDCADBAADBBCCCCDDABABBDC",
+      "BABCDABAAACBDAADCAADDACCCDADAACCDCBCCABCCBCBDBCADA",
+      "AAAACBAABACDCDADCCCCBCADCDCBDDCBADABBDBACBDDCDDCCB",
+      "AADAABAABCCBDCCBDDDCAADCCCCABAACDDAABBABBACDDACABB",
+    ]
+
+    write_file("hi", "hi")
+    expect run_command("encode hi -o tube --strand-bytes 2").exit_code == 0
+    expect text_of("tube") == """
+      beadlab 1
+      size 2
+      sha256 8f434346648f6b96df89dda901c5176b10a6d83961dd3c1ac88b59b2dc327aa4
+      strand-bytes 2
+      parity 100
+      watermark 1
+      pore none
+      {letters.join("")}
+
+      """
+  })
+}

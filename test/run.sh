@@ -1,0 +1,37 @@
+#!/bin/sh
+# Runs the built program, $PROGRAM, on files of real size. It runs in an empty folder.
+set -eu
+
+seq 100000 | head -c 20480 > file
+
+# Twenty kilobytes decode in seconds. It usually takes a tenth of one.
+"$PROGRAM" encode file -o strands
+"$PROGRAM" damage strands -o reads --noise 0.06
+timeout 10 "$PROGRAM" recover reads -o back
+cmp file back
+
+# Hopeless reads are the slowest, since the outer decoder uses all of its rounds on each.
+"$PROGRAM" damage strands -o reads --noise 0.2
+code=0
+timeout 20 "$PROGRAM" recover reads -o lost 2> report || code=$?
+[ "$code" = 1 ]
+[ ! -e lost ]
+cat > expected <<END
+beadlab: not recovered: 83 of 83 strands beyond repair
+  strands 0-82 (bytes 0-20479)
+END
+diff expected report
+
+# The whole file as one strand of 409,760 beads, close to the most noise that it can bear.
+"$PROGRAM" encode file -o strands --strand-bytes 20480
+"$PROGRAM" damage strands -o reads --noise 0.08
+"$PROGRAM" recover reads -o long
+cmp file long
+
+"$PROGRAM" chart file --from 0.06 --to 0.12 --steps 1 --trials 2 --csv > chart
+cat > expected <<END
+noise,insert,drop,misread,strands_recovered,strands,files_recovered,files
+0.06,0.06,0.06,0.06,166,166,2,2
+0.12,0.12,0.12,0.12,0,166,0,2
+END
+diff expected chart
