@@ -187,12 +187,13 @@ fn draw_chart(file: cli.File, sweep: Sweep, rates: Rates, design: Design, band: 
 
   // Each row is written as soon as it's known, since a long sweep can take minutes.
   style: Style = if sweep.csv { :csv } else { :bars }
-  io.write_stdout("{style.heading()}\n")
+  Console.print(style.heading())
   for step in 0..=sweep.steps {
     noise = chart.noise_at(sweep.from, sweep.to, step, sweep.steps)
     pore = rates.over(Pore.uniform(noise))
     (strands, files) = chart.measure(written, Assumptions { pore, band }, sweep.trials, sweep.seed)
-    io.write_stdout("{style.row(Point { noise, pore, strands, files })}\n")
+    Console.print(style.row(Point { noise, pore, strands, files }))
+    _ = Stdout.flush()  // The runtime reports lost output as the program exits.
   }
 }
 

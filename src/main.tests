@@ -1,5 +1,7 @@
 // These tests run the real main on a simulated machine.
-import server/scenarios { CommandResult, check_all_or_nothing, read_file, run_command, write_file }
+import server/scenarios {
+  CommandResult, check_all_or_nothing, read_file, run_command, start_command, write_file,
+}
 
 const poem = "Beads on a string, in a row, in a row, and a pore that reads them slow.\n"
 
@@ -161,6 +163,14 @@ test "chart holds the rates that it's given, and varies the others" with scenari
       0.02,0.01,0.02,0,2,2,1,1
       0.62,0.01,0.62,0,0,2,0,1
       """)
+  })
+}
+
+test "chart stops quietly when its reader goes away" with scenarios {
+  with_strands(() => {
+    process = start_command("chart poem --strand-bytes 16")
+    process.close_output()
+    expect process.wait_for_exit(1m) == 141
   })
 }
 
