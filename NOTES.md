@@ -11,3 +11,15 @@
 4. Long strands never underflow into meaningless answers.
 5. A file that's read through a mildly noisy pore comes back byte for byte, and one of twenty kilobytes does so in seconds.
 6. The same command with the same seed gives the same result, so an experiment can be repeated.
+
+## Other rules
+- The decoder takes a rate below 0.001 as 0.001, and one above 0.999 as 0.999. So strands that were edited by hand can be repaired, even if their label says `pore none`.
+- Strands and bytes are numbered from 0.
+- A read may be missing or repeated, and a read of another file's strand is ignored.
+- If every strand decodes but the checksum disagrees, `recover` says so, names no strand and exits with 1.
+- A character other than A to D in a read makes the whole file malformed, and isn't treated as a misreading.
+- `damage` refuses reads that have already been through a pore, since the decoder models a single pass.
+- A command refuses to overwrite its own input. It replaces any other output file, all at once.
+- An empty file has no strands. It can be recovered, but not charted. A file can have at most 2^32 strands.
+- `chart` refuses to run with all three rates fixed. Its trials use the seeds from `--seed` upward at every level, so `damage` can repeat any one of them. Its bars and percentages round down.
+- The strands that format 1 gives for a file and a label never change. A change to how the code is drawn from its seed needs a new format number.
