@@ -42,15 +42,12 @@ type Decoder {
 }
 
 fn Decoder.new(code: Code, likelihoods: [Likelihoods]) -> Decoder {
-  var term_count = 0, longest = 0
-  for check in code.checks {
-    term_count += check.size
-    longest = max(longest, check.size)
-  }
+  var longest = 0
+  for index in 0..code.check_count() { longest = max(longest, code.check(index).size) }
 
   Decoder {
     beliefs: likelihoods.map(first_belief),
-    messages: List.filled(term_count, [F32(1); 16]),
+    messages: List.filled(code.terms.size, [F32(1); 16]),
     spectra: List.filled(longest, [F32(0); 16]),
     earlier: List.filled(longest, [F32(0); 16]),
   }
@@ -67,7 +64,8 @@ fn first_belief(likelihoods: Likelihoods) -> Weights {
 
 simd fn Decoder.run_round(edit self, code: Code) {
   var first_message = 0
-  for check in code.checks {
+  for index in 0..code.check_count() {
+    check = code.check(index)
     @update(check, first_message)
     first_message += check.size
   }

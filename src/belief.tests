@@ -15,7 +15,7 @@ fn random_codeword(code: Code, edit rng: random.Rng) -> List<Symbol> {
 test "a check's messages match a sum over every word that meets it" (seed: u16) {
   var rng = random.new(seed)
   code = Code(3, 9, edit rng)
-  check = code.checks[4]
+  check = code.check(4)
   expect check.size == 3
   var likelihoods = List.filled(12, unknown)
   for edit each in likelihoods {

@@ -12,64 +12,106 @@ const checks_per_data_symbol = 3
 const draws_per_term = 20
 
 pub type Factor = Symbol where it != 0
-pub data Term { position: Size, factor: Factor }
+pub data Term { position: u32, factor: Factor }
 
 pub type Code {
   pub readonly data_size: Size,
 
-  // The last term of each check is its own parity symbol, times 1.
-  pub readonly checks: List<List<Term>>,
+  // The terms of each check in turn. The last of a check's is its own parity symbol, times 1.
+  pub readonly terms: List<Term>,
+
+  // Where each check's terms start, and then where the last one's end.
+  starts: List<u32>,
 }
 
 pub fn Code.new(data_size: Size, parity_size: Size, edit rng: random.Rng) -> Code {
-  var checks = List.filled(parity_size, List<Term>())
-  if parity_size > 0 { deal_data_symbols(data_size, edit checks, edit rng) }
-  for index, edit check in checks {
-    own = data_size + index
-    if index > 0 {
-      check.push(Term { position: own - 1, factor: draw_factor(edit rng) })
-    }
+  if parity_size == 0 { return Code { data_size, terms: [], starts: [0] } }
 
-    check.push(Term { position: own, factor: 1 })
+  // Each check has an equal share of the vacancies for data symbols.
+  vacancy_count = checks_per_data_symbol * data_size
+  var vacancies = List<u32>(), starts: List<u32> = [0]
+  for check in 0..parity_size {
+    vacancies.grow_to(((check + 1) * vacancy_count).ceil_div(parity_size), u32(check))
+    starts.push(u32(vacancies.size + 2 * check + 1))
   }
 
-  Code { data_size, checks }
+  var terms = List.filled(starts[parity_size], Term { position: 0, factor: 1 })
+  deal_data_symbols(data_size, vacancies, starts[..parity_size], edit terms, edit rng)
+  for check in 0..parity_size {
+    (own, end) = (u32(data_size + check), Int(starts[check + 1]))
+    if check > 0 {
+      terms[end - 2] = Term { position: own - 1, factor: draw_factor(edit rng) }
+    }
+
+    terms[end - 1] = Term { position: own, factor: 1 }
+  }
+
+  Code { data_size, terms, starts }
 }
 
 fn draw_factor(edit rng: random.Rng) -> Factor { u8(rng.between(1, 15)) }
 
-// Gives each check an equal share of the data symbols, at random, but for drawing again where a
-// check would close a short cycle. Errors around such a cycle can hide each other.
-fn deal_data_symbols(data_size: Size, edit checks: [List<Term>], edit rng: random.Rng) {
-  term_count = checks_per_data_symbol * data_size
-  var vacancies = List.filled_by(term_count, i => i * checks.size / term_count)
-  var links = Links { spacing: checks.size.isqrt(), pairs: Set() }
+// Fills the checks' vacancies at random, but for drawing again where a check would close a short
+// cycle. Errors around such a cycle can hide each other.
+fn deal_data_symbols(
+  data_size: Size,
+  take vacancies: List<u32>,
+  take next_terms: List<u32>,
+  edit terms: [Term],
+  edit rng: random.Rng,
+) {
+  var links = Links(next_terms.size, vacancies.size)
   for position in 0..data_size {
-    var chosen = List<Int>()
-    for _ in 0..checks_per_data_symbol {
+    var chosen = [0; checks_per_data_symbol]
+    for turn in 0..checks_per_data_symbol {
       var best = 0, least_harm = Int.max_value()
       for _ in 0..draws_per_term {
         drawn = rng.below(vacancies.size)
-        harm = chosen.sum(other => links.harm(vacancies[drawn], other))
+        harm = chosen[..turn].sum(other => links.harm(vacancies[drawn], other))
         if harm < least_harm { (best, least_harm) = (drawn, harm) }
         if harm == 0 { break }
       }
 
       check = vacancies.swap_remove(best)
-      checks[check].push(Term { position, factor: draw_factor(edit rng) })
-      chosen.push(check)
+      terms[next_terms[check]] = Term { position: u32(position), factor: draw_factor(edit rng) }
+      next_terms[check] += 1
+      chosen[turn] = check
     }
 
     links.add(chosen)
   }
 }
 
-// The pairs of checks that share a data symbol, with the lower one first.
-type Links { spacing: Size, pairs: Set<(Int, Int)> }
+// The pairs of checks that share a data symbol, as points (lower, higher) on a grid. The grid is
+// cut into tiles of 8 by 8, and those that have a point are kept in a hash table.
+type Links { spacing: Size, tiles: List<Tile> }
+
+// A bit for each point, row by row. With no points, it's a free slot of the table.
+data Tile { row: u32 = 0, column: u32 = 0, points: u64 = 0 }
+
+fn Links.new(check_count: Size, pair_count: Size) -> Links {
+  Links { spacing: check_count.isqrt(), tiles: List.filled(2 * pair_count + 1, Tile {}) }
+}
+
+// Returns the slot that has this tile, or else the free one where it would go.
+inline fn Links.slot(self, row: Size, column: Size) -> Size {
+  hash = (u64(row) <<% 32 | u64(column)) *% 0x9e37_79b9_7f4a_7c15
+  var slot = Int(hash.mul_high(u64(@tiles.size)))
+  loop {
+    tile = @tiles[slot]
+    if tile.points == 0 or (tile.row == row and tile.column == column) { return slot }
+    slot = if slot + 1 < @tiles.size { slot + 1 } else { 0 }
+  }
+}
 
 fn Links.add(edit self, checks: [Int]) {
   for i, a in checks {
-    for b in checks[..i] { @pairs.add((min(a, b), max(a, b))) }
+    for b in checks[..i] {
+      (low, high) = (min(a, b), max(a, b))
+      edit tile = @tiles[@slot(low / 8, high / 8)]
+      points = tile.points | (u64(1) << (8 * (low % 8) + high % 8))
+      tile = Tile { row: u32(low / 8), column: u32(high / 8), points }
+    }
   }
 }
 
@@ -77,33 +119,51 @@ fn Links.add(edit self, checks: [Int]) {
 // check to the next, so a cycle is short if the two are close, or are close to a pair that's
 // joined.
 fn Links.harm(self, a: Int, b: Int) -> Int {
-  var harm = 100 * max(@spacing + 1 - (a - b).abs(), 0)
-  for i in -2..=2 {
-    for j in -2..=2 {
-      if @pairs.has((min(a, b) + i, max(a, b) + j)) { harm += 5 - i.abs() - j.abs() }
+  (low, high) = (min(a, b), max(a, b))
+  var harm = 100 * max(@spacing + 1 - (high - low), 0)
+  for row in max(low - 2, 0) / 8..=(low + 2) / 8 {
+    for column in max(high - 2, 0) / 8..=(high + 2) / 8 {
+      var points = @tiles[@slot(row, column)].points
+      while points != 0 {
+        bit = points.trailing_zeros()
+        points &= points - 1
+        (i, j) = ((8 * row + bit / 8 - low).abs(), (8 * column + bit % 8 - high).abs())
+        if i <= 2 and j <= 2 { harm += 5 - i - j }
+      }
     }
   }
 
   harm
 }
 
-pub fn Code.size(self) -> Size { @data_size + @checks.size }
+pub fn Code.check_count(self) -> Size { @starts.size - 1 }
+pub fn Code.size(self) -> Size { @data_size + @check_count() }
+pub inline fn Code.check(self, index: Size) -> [Term] { @terms[@starts[index]..@starts[index + 1]] }
 
 pub fn Code.encode(self, take message: List<Symbol>) -> List<Symbol> {
   require message.size == @data_size
 
   // Adding is its own inverse, so the parity symbol is the sum of the check's other terms.
-  for check in @checks { message.push(sum_of(check[..check.size - 1], message)) }
+  message.grow_by(@check_count(), 0)
+  for index in 0..@check_count() {
+    check = @check(index)
+    message[@data_size + index] = sum_of(check[..check.size - 1], message)
+  }
+
   message
 }
 
 pub fn Code.is_codeword(self, word: [Symbol]) -> Bool {
   require word.size == @size()
 
-  @checks.all(check => sum_of(check, word) == 0)
+  for index in 0..@check_count() {
+    if sum_of(@check(index), word) != 0 { return false }
+  }
+
+  true
 }
 
-fn sum_of(terms: [Term], word: [Symbol]) -> Symbol {
+inline fn sum_of(terms: [Term], word: [Symbol]) -> Symbol {
   var sum: Symbol = 0
   for term in terms { sum ^= products[term.factor][word[term.position]] }
   sum
