@@ -1,55 +1,51 @@
 // The outer decoder: belief propagation, one check at a time.
+//
+// Near the code's limit it can wander for many rounds, and then its last bits decide whether a
+// strand is lost. So to keep experiments repeatable, keep the order of its arithmetic.
 import ./field { Likelihoods, Symbol, products }
+import ./lanes { divided, multiplied }
 import ./ldpc { Code, Term }
+import ./weights {
+  Weights, hedged, least_likelihood, normalized, of_symbol, of_term, ones, sixteenths, transform,
+  transforms,
+}
 
-const max_rounds = 100
-
-// Nothing is ever taken as certain. That lets a message be divided out again, and absorbs the
-// transform's rounding, which can fall below 0. A belief is one likelihood times at most three
-// messages, so it stays above 1e-30, which an F32 can hold.
-const least_likelihood = 1e-12
-const least_message: F32 = 1e-6
-
-// A weight for each symbol.
-type Weights = [F32; 16]
+pub const max_rounds = 100
 
 // Returns the codeword that the likelihoods point to. If it finds none, it returns its last guess,
 // whose data may still be right, so the caller has to judge either by a checksum.
 pub fn decode(code: Code, likelihoods: [Likelihoods]) -> List<Symbol> {
   require likelihoods.size == code.size()
 
-  var decoder = Decoder(code, likelihoods), guess = likelihoods.map(field.likeliest)
+  guess = likelihoods.map(field.likeliest)
+  if code.is_codeword(guess) { return guess }
+
+  var decoder = Decoder(code, likelihoods)
   for _ in 0..max_rounds {
-    if code.is_codeword(guess) { break }
     decoder.run_round(code)
-    for position, belief in decoder.beliefs { guess[position] = field.likeliest(belief) }
+    if decoder.has_codeword(code) { break }
   }
 
-  guess
+  decoder.guess()
 }
 
 type Decoder {
   // For each position, its likelihoods times the latest message from each of its checks.
   beliefs: List<Weights>,
 
-  // For each term of each check in turn, what the check's other terms say of its symbol.
+  // For each of the code's terms, what its check's other terms say of its symbol.
   messages: List<Weights>,
 
   // Scratch space for the terms of one check: each one's transform, and the product of those
   // before it.
-  spectra: List<Weights>,
-  earlier: List<Weights>,
+  spectra: List<(Weights, Weights)>,
 }
 
 fn Decoder.new(code: Code, likelihoods: [Likelihoods]) -> Decoder {
-  var longest = 0
-  for index in 0..code.check_count() { longest = max(longest, code.check(index).size) }
-
   Decoder {
     beliefs: likelihoods.map(first_belief),
-    messages: List.filled(code.terms.size, [F32(1); 16]),
-    spectra: List.filled(longest, [F32(0); 16]),
-    earlier: List.filled(longest, [F32(0); 16]),
+    messages: List.filled(code.terms.size, ones),
+    spectra: List.filled(code.longest_check(), (ones, ones)),
   }
 }
 
@@ -62,66 +58,91 @@ fn first_belief(likelihoods: Likelihoods) -> Weights {
   belief
 }
 
+// Of symbols that are equally likely, returns the lowest.
+inline fn likeliest(belief: Weights) -> Symbol {
+  u8(lanes.at_least(belief, lanes.largest(belief)).trailing_zeros())
+}
+
+simd fn Decoder.guess(self) -> List<Symbol> { @beliefs.map(belief => likeliest(belief)) }
+
+// In most rounds, one of the first few checks fails.
+simd fn Decoder.has_codeword(self, code: Code) -> Bool {
+  for index in 0..code.check_count() {
+    var sum: Symbol = 0
+    for term in code.check(index) {
+      sum ^= products[term.factor][likeliest(@beliefs[term.position])]
+    }
+
+    if sum != 0 { return false }
+  }
+
+  true
+}
+
 simd fn Decoder.run_round(edit self, code: Code) {
   var first_message = 0
   for index in 0..code.check_count() {
     check = code.check(index)
-    @update(check, first_message)
+
+    // A symbol that's in a check twice has its two terms together.
+    if check.size == 5 and check[0].position < check[1].position < check[2].position {
+      @update_five(check, first_message)
+    } else {
+      @update(check, first_message)
+    }
+
     first_message += check.size
   }
 }
 
-// A term has to equal the sum of the others, so its message is the convolution of their
-// distributions. The Walsh-Hadamard transform turns that into a product.
 inline fn Decoder.update(edit self, check: [Term], first_message: Size) {
-  var product = [F32(1); 16]
+  edit messages = @messages[first_message..][..check.size]
+  edit spectra = @spectra[..check.size]
+  var product = ones
   for i, term in check {
-    outside = divided(@beliefs[term.position], @messages[first_message + i])
-    var of_term = [F32(0); 16]
-    for symbol in 0..16 { of_term[products[term.factor][symbol]] = outside[symbol] }
-
-    // A transform's first item is the sum of the weights.
-    spectrum = transform(of_term)
-    @spectra[i] = divided(spectrum, [spectrum[0]; 16])
-    @earlier[i] = product
-    product = multiplied(product, @spectra[i])
+    outside = divided(@beliefs[term.position], messages[i])
+    spectrum = normalized(transform(of_term(outside, term.factor)))
+    spectra[i] = (spectrum, product)
+    product = multiplied(product, spectrum)
   }
 
-  var later = [F32(1.0 / 16.0); 16]  // The transform is its own inverse, but for this factor.
+  var later = sixteenths
   for i, term in reverse check {
-    of_term = transform(multiplied(@earlier[i], later))
-    later = multiplied(later, @spectra[i])
-
-    var message = [F32(0); 16]
-    for symbol in 0..16 { message[symbol] = of_term[products[term.factor][symbol]] }
-    for symbol in 0..16 { message[symbol] = max(message[symbol], least_message) }
+    (spectrum, earlier) = spectra[i]
+    message = hedged(of_symbol(transform(multiplied(earlier, later)), term.factor))
+    later = multiplied(later, spectrum)
     edit belief = @beliefs[term.position]
-    belief = multiplied(divided(belief, @messages[first_message + i]), message)
-    @messages[first_message + i] = message
+    belief = multiplied(divided(belief, messages[i]), message)
+    messages[i] = message
   }
 }
 
-inline fn transform(weights: Weights) -> Weights {
-  butterflies(butterflies(butterflies(butterflies(weights, 1), 2), 4), 8)
-}
+// The same in registers, for five different symbols, which is what a code of rate 1/2 has.
+inline fn Decoder.update_five(edit self, check: [Term], first_message: Size) {
+  require check.size == 5
 
-inline fn butterflies(weights: Weights, bit: Symbol) -> Weights {
-  var out = [F32(0); 16]
-  for k in 0..16 {
-    out[k] = weights[k ^ bit] + if k & bit == 0 { weights[k] } else { -weights[k] }
+  edit messages = @messages[first_message..][..5]
+  var outside = [ones; 5], spectra = [ones; 5]
+  for i in 0..5 {
+    outside[i] = divided(@beliefs[check[i].position], messages[i])
+    spectra[i] = of_term(outside[i], check[i].factor)
   }
 
-  out
-}
+  spectra = transforms(spectra)
+  for i in 0..5 { spectra[i] = normalized(spectra[i]) }
 
-inline fn multiplied(a: Weights, b: Weights) -> Weights {
-  var out = a
-  for k in 0..16 { out[k] *= b[k] }
-  out
-}
+  var others = [ones; 5], later = sixteenths
+  others[1] = spectra[0]
+  for i in 2..5 { others[i] = multiplied(others[i - 1], spectra[i - 1]) }
+  for i in reverse 0..5 {
+    others[i] = multiplied(others[i], later)
+    later = multiplied(later, spectra[i])
+  }
 
-inline fn divided(a: Weights, b: Weights) -> Weights {
-  var out = a
-  for k in 0..16 { out[k] /= b[k] }
-  out
+  others = transforms(others)
+  for i in reverse 0..5 {
+    message = hedged(of_symbol(others[i], check[i].factor))
+    @beliefs[check[i].position] = multiplied(outside[i], message)
+    messages[i] = message
+  }
 }

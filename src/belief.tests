@@ -78,3 +78,75 @@ test "with no parity, each symbol is taken as it looks" {
   var rng = random.new(1)
   expect decode(Code(2, 0, edit rng), [leaning_to(7, 0.2), leaning_to(3, 0.9)]) == [7, 3]
 }
+
+// The plain version, a weight at a time. It has the same arithmetic in the same order.
+data Plain { beliefs: List<Weights>, messages: List<Weights> }
+
+fn plain_transform(take row: Weights) -> Weights {
+  for bit in [1, 2, 4, 8] {
+    for k in 0..16 {
+      if k & bit == 0 {
+        (row[k], row[k + bit]) = (row[k] + row[k + bit], row[k] - row[k + bit])
+      }
+    }
+  }
+
+  row
+}
+
+fn Plain.update(edit self, check: [Term], first: Size) {
+  var spectra = List<Weights>(), earlier: List<Weights> = [[1.0; 16]]
+  for i, term in check {
+    var row = [F32(0); 16], product = copy earlier[i]
+    for k in 0..16 {
+      row[field.multiply(term.factor, u8(k))] = @beliefs[term.position][k] / @messages[first + i][k]
+    }
+
+    row = plain_transform(row)
+    for k in reverse 0..16 { row[k] /= row[0] }
+    for k in 0..16 { product[k] *= row[k] }
+    spectra.push(row)
+    earlier.push(product)
+  }
+
+  var later = [F32(1.0 / 16.0); 16]
+  for i, term in reverse check {
+    for k in 0..16 { earlier[i][k] *= later[k] }
+    for k in 0..16 { later[k] *= spectra[i][k] }
+    row = plain_transform(earlier[i])
+    for k in 0..16 {
+      message = max(row[field.multiply(term.factor, u8(k))], 1e-6)
+      @beliefs[term.position][k] = @beliefs[term.position][k] / @messages[first + i][k] * message
+      @messages[first + i][k] = message
+    }
+  }
+}
+
+type Small = Int where 1 <= it <= 24
+
+test "each round matches the plain version to the bit" (
+  data_size: Small,
+  parity_size: Small?,
+  seed: u16,
+) {
+  var rng = random.new(seed)
+  code = Code(data_size, parity_size else data_size, edit rng)
+  likelihoods = random_codeword(code, edit rng).map(symbol => {
+    leaning_to(if rng.chance(0.2) { u8(rng.below(16)) } else { symbol }, rng.float())
+  })
+
+  var decoder = Decoder(code, likelihoods)
+  var plain = Plain { beliefs: decoder.beliefs, messages: decoder.messages }
+  for _ in 0..4 {
+    decoder.run_round(code)
+    var first = 0
+    for index in 0..code.check_count() {
+      plain.update(code.check(index), first)
+      first += code.check(index).size
+    }
+
+    expect decoder.beliefs == plain.beliefs
+    expect decoder.guess() == plain.beliefs.map(field.likeliest)
+    expect decoder.has_codeword(code) == code.is_codeword(decoder.guess())
+  }
+}

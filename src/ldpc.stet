@@ -140,6 +140,12 @@ pub fn Code.check_count(self) -> Size { @starts.size - 1 }
 pub fn Code.size(self) -> Size { @data_size + @check_count() }
 pub inline fn Code.check(self, index: Size) -> [Term] { @terms[@starts[index]..@starts[index + 1]] }
 
+pub fn Code.longest_check(self) -> Size {
+  var longest = 0
+  for index in 0..@check_count() { longest = max(longest, @check(index).size) }
+  longest
+}
+
 pub fn Code.encode(self, take message: List<Symbol>) -> List<Symbol> {
   require message.size == @data_size
 
