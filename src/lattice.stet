@@ -23,11 +23,16 @@ const least_rate = 0.001
 // With `least_rate`, it keeps the total of a symbol's 16 weights above 1e-266.
 const jump_chance = 1e-100
 
-// A bead gives at most two readings, so a row has two zeros at each end for a step to read.
-const margin = 2
+// Cells are worked out a vector at a time.
+const lanes = 8
+type Cells = [F64; lanes]
+
+// A bead gives at most two readings, so a step reads two zeros past each end of a row. A whole
+// vector of them keeps the rows aligned.
+const margin = lanes
 
 // About how many cells of forward rows to keep at once. See `Lattice.likelihoods`.
-const cells_per_block = 1 << 20
+const cells_per_block = 1 << 18
 
 // Returns the likelihoods of each symbol, given the whole read. Returns none if the read is too
 // long to have come from a strand of this length.
@@ -38,7 +43,7 @@ pub fn infer(watermark: [Bead], read: [Bead], pore: Pore, reach: Size) -> List<L
   lattice = Lattice(watermark, read, pore, reach)
 
   // Blocks smaller than the square root would take more memory for their starts than they save.
-  within_budget = cells_per_block / (per_symbol * lattice.width())
+  within_budget = cells_per_block / lattice.width()
   lattice.likelihoods(block_size: max(within_budget, (watermark.size / per_symbol).isqrt()))
 }
 
@@ -78,7 +83,7 @@ fn Lattice.new(watermark: [Bead], read: [Bead], pore: Pore, wanted_reach: Size) 
   (right, wrong) = (1.0 - misread, misread / F64(beads.kinds - 1))
   surprise = surprises(read, hedged(pore.insert), right, wrong)
   evidence = List.filled_by(beads.kinds, kind => {
-    var chances = List.filled(read.size + 2 * (reach + margin), 0.0)
+    var chances = List.filled(read.size + 2 * (reach + margin) + lanes, 0.0)
     for i, seen in read {
       chances[reach + margin + i] = surprise[i] * if seen == kind { right } else { wrong }
     }
@@ -114,65 +119,91 @@ fn surprises(read: [Bead], insert: F64, right: F64, wrong: F64) -> List<F64> {
 fn Lattice.width(self) -> Size { 2 * @reach + 1 }
 fn Lattice.middle(self, row: Size) -> Size { row * @read_size / @watermark.size }
 
-// The backward sweep needs the forward one's rows, and a long strand has gigabytes of them. So only
-// one block of symbols keeps its rows, and those of each earlier block are worked out again from
-// its start when the backward sweep gets there. A short strand is one block, and repeats nothing.
+// The backward sweep needs the forward one's row from before each symbol, and a long strand has
+// gigabytes of them. So only one block of symbols keeps its rows, and those of each earlier block
+// are worked out again from its start when the backward sweep gets there. A short strand is one
+// block.
 fn Lattice.likelihoods(self, block_size: Size) -> List<Likelihoods> {
   require block_size > 0
 
-  symbol_count = @watermark.size / per_symbol
-  symbol_cells = per_symbol * @width()
-  var rows = List.filled(min(block_size, symbol_count) * symbol_cells, 0.0)
-  var forward = Sweep(@width()), starts = List<Row>()
+  (symbol_count, width) = (@watermark.size / per_symbol, @width())
+  var rows = List.filled(min(block_size, symbol_count) * width, 0.0)
+  var forward = Sweep(width), starts = List<List<F64>>()
   for symbol in 0..symbol_count {
     slot = symbol % block_size
-    if slot == 0 { starts.push(forward.row) }
-    @advance(edit forward, symbol, edit rows[slot * symbol_cells..][..symbol_cells])
+    if slot == 0 { starts.push(forward.row.unmarked) }
+    @advance(edit forward, symbol, edit rows[slot * width..][..width])
   }
 
-  var backward = Sweep(@width()), answers = List.filled(symbol_count, [0.0; 16])
+  var backward = Sweep(width), answers = List.filled(symbol_count, [0.0; 16])
+  var unmarked = List.filled(per_symbol, blank_row(width))
   for block in reverse 0..starts.size {
     first = block * block_size
     if block < starts.size - 1 {
-      forward.row = starts[block]
+      forward.row.unmarked = starts[block]
       for slot in 0..block_size {
-        @advance(edit forward, first + slot, edit rows[slot * symbol_cells..][..symbol_cells])
+        @advance(edit forward, first + slot, edit rows[slot * width..][..width])
       }
     }
 
     for slot in reverse 0..min(block_size, symbol_count - first) {
-      saved = rows[slot * symbol_cells..][..symbol_cells]
-      answers[first + slot] = @retreat(edit backward, first + slot, saved)
+      @retrace(first + slot, rows[slot * width..][..width], edit unmarked)
+      answers[first + slot] = @retreat(edit backward, first + slot, unmarked)
     }
   }
 
   answers
 }
 
-// Takes the forward sweep over a symbol, and saves its unmarked row from before each bead.
+// Saves the forward sweep's row, and takes it over a symbol.
 fn Lattice.advance(self, edit sweep: Sweep, symbol: Size, edit saved: [F64]) {
-  width = @width()
+  saved.copy_from(sweep.unmarked_cells())
   for place in 0..per_symbol {
-    saved[place * width..][..width].copy_from(sweep.unmarked_cells())
-    sweep.cross(self, @forward_step(symbol * per_symbol + place))
+    sweep.cross_forward(self, @forward_step(symbol * per_symbol + place))
   }
 
   sweep.end_symbol()
 }
 
-// Takes the backward sweep over a symbol, and joins it to the rows that `advance` saved.
-fn Lattice.retreat(self, edit sweep: Sweep, symbol: Size, saved: [F64]) -> Likelihoods {
+// Works out the forward sweep's unmarked row from before each of a symbol's beads, given the first.
+simd fn Lattice.retrace(self, symbol: Size, saved: [F64], edit rows: [List<F64>]) {
+  (width, size) = (@width(), @width().round_up(lanes))
+  rows[0][margin..][..width].copy_from(saved)
+  for place in 0..per_symbol - 1 {
+    step = @forward_step(symbol * per_symbol + place)
+    retrace_bead(
+      Readings(@evidence[step.bead], step, size),
+      @fates,
+      rows[place],
+      step,
+      edit rows[place + 1][margin..][..size],
+    )
+    clear_past_band(edit rows[place + 1], width)
+  }
+}
+
+inline fn retrace_bead(readings: Readings, fates: Fates, row: [F64], step: Step, edit next: [F64]) {
+  sources = Sources(row, step, next.size)
+  for vector in 0..next.size / lanes {
+    at = vector * lanes
+    weights = sources.shares(fates, at).weigh(readings, at)
+    for k in 0..lanes { next[at + k] = weights[k] }
+  }
+}
+
+// Takes the backward sweep over a symbol, and joins it to the rows that `retrace` gave.
+fn Lattice.retreat(self, edit sweep: Sweep, symbol: Size, rows: [List<F64>]) -> Likelihoods {
   width = @width()
   var weights = [0.0; 16]
   for place in reverse 0..per_symbol {
-    sweep.cross(self, @backward_step(symbol * per_symbol + place))
-    before = saved[place * width..][..width]
-    weights[beads.marking_symbol(place, 1)] = math.dot(before, sweep.marked_here.0)
-    weights[beads.marking_symbol(place, 2)] = math.dot(before, sweep.marked_here.1)
-    weights[beads.marking_symbol(place, 3)] = math.dot(before, sweep.marked_here.2)
+    sweep.cross_backward(self, @backward_step(symbol * per_symbol + place))
+    before = rows[place][margin..][..width]
+    weights[beads.marking_symbol(place, 1)] = math.dot(before, sweep.marked_here.0[..width])
+    weights[beads.marking_symbol(place, 2)] = math.dot(before, sweep.marked_here.1[..width])
+    weights[beads.marking_symbol(place, 3)] = math.dot(before, sweep.marked_here.2[..width])
   }
 
-  weights[0] = math.dot(saved[..width], sweep.unmarked_cells())
+  weights[0] = math.dot(rows[0][margin..][..width], sweep.unmarked_cells())
   sweep.end_symbol()
 
   total = math.sum(weights)
@@ -223,6 +254,11 @@ fn Lattice.backward_step(self, at: Size) -> Step {
 // The weights of the paths that reach a row, by whether the current symbol has marked a bead yet.
 data Row { unmarked: List<F64>, marked: List<F64> }
 
+fn blank_row(width: Size) -> List<F64> { List.filled(width.round_up(lanes) + 2 * margin, 0.0) }
+
+// A row's last vector runs past the edge of the band.
+inline fn clear_past_band(edit row: [F64], width: Size) { row[margin + width..][..2].fill(0.0) }
+
 // A pass over the lattice, in either direction.
 type Sweep {
   width: Size,
@@ -235,43 +271,58 @@ type Sweep {
 
 // At either end of the strand, every path is in the middle of the band.
 fn Sweep.new(width: Size) -> Sweep {
-  zeros = List.filled(width + 2 * margin, 0.0)
-  spare = Row { unmarked: zeros, marked: zeros }
+  spare = Row { unmarked: blank_row(width), marked: blank_row(width) }
   var row = copy spare
   row.unmarked[margin + width / 2] = 1.0
-  cells = List.filled(width, 0.0)
+  cells = List.filled(width.round_up(lanes), 0.0)
   Sweep { width, row, spare, marked_here: (cells, cells, cells) }
 }
 
 fn Sweep.unmarked_cells(self) -> [F64] { @row.unmarked[margin..][..@width] }
 
-// Nearly all of the inner decoder's time is spent here.
-simd fn Sweep.cross(edit self, lattice: Lattice, step: Step) {
-  width = @width
-  fates = lattice.fates
-  unmarked = Sources(@row.unmarked, step, width)
-  marked = Sources(@row.marked, step, width)
-  as_is = Readings(lattice.evidence[step.bead], step, width)
-  with_1 = Readings(lattice.evidence[step.bead ^ 1], step, width)
-  with_2 = Readings(lattice.evidence[step.bead ^ 2], step, width)
-  with_3 = Readings(lattice.evidence[step.bead ^ 3], step, width)
+simd fn Sweep.cross_forward(edit self, lattice: Lattice, step: Step) {
+  @cross(lattice, step, keeps_marks: false)
+}
 
-  edit new_unmarked = @spare.unmarked[margin..][..width]
-  edit new_marked = @spare.marked[margin..][..width]
-  edit here_1 = @marked_here.0[..width]
-  edit here_2 = @marked_here.1[..width]
-  edit here_3 = @marked_here.2[..width]
-  for cell in 0..width {
-    by_1 = weigh(unmarked, with_1, fates, cell)
-    by_2 = weigh(unmarked, with_2, fates, cell)
-    by_3 = weigh(unmarked, with_3, fates, cell)
-    new_unmarked[cell] = weigh(unmarked, as_is, fates, cell)
-    new_marked[cell] = weigh(marked, as_is, fates, cell) + by_1 + by_2 + by_3
-    here_1[cell] = by_1
-    here_2[cell] = by_2
-    here_3[cell] = by_3
+simd fn Sweep.cross_backward(edit self, lattice: Lattice, step: Step) {
+  @cross(lattice, step, keeps_marks: true)
+}
+
+// Nearly all of the lattice's time is spent here.
+inline fn Sweep.cross(edit self, lattice: Lattice, step: Step, keeps_marks: Bool) {
+  size = @width.round_up(lanes)
+  fates = lattice.fates
+  unmarked = Sources(@row.unmarked, step, size)
+  marked = Sources(@row.marked, step, size)
+  as_is = Readings(lattice.evidence[step.bead], step, size)
+  with_1 = Readings(lattice.evidence[step.bead ^ 1], step, size)
+  with_2 = Readings(lattice.evidence[step.bead ^ 2], step, size)
+  with_3 = Readings(lattice.evidence[step.bead ^ 3], step, size)
+
+  edit new_unmarked = @spare.unmarked[margin..][..size]
+  edit new_marked = @spare.marked[margin..][..size]
+  edit here_1 = @marked_here.0[..size]
+  edit here_2 = @marked_here.1[..size]
+  edit here_3 = @marked_here.2[..size]
+  for vector in 0..size / lanes {
+    at = vector * lanes
+    from = unmarked.shares(fates, at)
+    (by_1, by_2, by_3) = (from.weigh(with_1, at), from.weigh(with_2, at), from.weigh(with_3, at))
+    (by_none, by_earlier) = (from.weigh(as_is, at), marked.shares(fates, at).weigh(as_is, at))
+    for k in 0..lanes { new_unmarked[at + k] = by_none[k] }
+    for k in 0..lanes {
+      new_marked[at + k] = by_earlier[k] + by_1[k] + by_2[k] + by_3[k]
+    }
+
+    if keeps_marks {
+      for k in 0..lanes { here_1[at + k] = by_1[k] }
+      for k in 0..lanes { here_2[at + k] = by_2[k] }
+      for k in 0..lanes { here_3[at + k] = by_3[k] }
+    }
   }
 
+  clear_past_band(edit @spare.unmarked, @width)
+  clear_past_band(edit @spare.marked, @width)
   swap(edit @row, edit @spare)
 }
 
@@ -303,8 +354,24 @@ inline fn Readings.new(evidence: [F64], step: Step, width: Size) -> Readings {
   Readings { near: evidence[step.near..][..width], far: evidence[step.far..][..width] }
 }
 
-// The weight that reaches a cell across one bead, by each of the three things that can befall it.
-inline fn weigh(from: Sources, readings: Readings, fates: Fates, cell: Size) -> F64 {
-  seen = fates.once * from.once[cell] + fates.twice * from.twice[cell] * readings.far[cell]
-  fates.dropped * from.dropped[cell] + seen * readings.near[cell]
+// The weights of an old row, times the chances of the three things that can befall a bead.
+data Shares { dropped: Cells, once: Cells, twice: Cells }
+
+inline fn Sources.shares(self, fates: Fates, at: Size) -> Shares {
+  var dropped = [0.0; lanes], once = [0.0; lanes], twice = [0.0; lanes]
+  for k in 0..lanes { dropped[k] = fates.dropped * @dropped[at + k] }
+  for k in 0..lanes { once[k] = fates.once * @once[at + k] }
+  for k in 0..lanes { twice[k] = fates.twice * @twice[at + k] }
+  Shares { dropped, once, twice }
+}
+
+// The weight that reaches each cell across one bead.
+inline fn Shares.weigh(self, readings: Readings, at: Size) -> Cells {
+  var weights = [0.0; lanes]
+  for k in 0..lanes {
+    seen = @once[k] + @twice[k] * readings.far[at + k]
+    weights[k] = @dropped[k] + seen * readings.near[at + k]
+  }
+
+  weights
 }

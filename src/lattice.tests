@@ -300,3 +300,66 @@ test "widening the band far past the plausible drifts changes nothing" {
     for symbol in 0..16 { expect (wide[i][symbol] - narrow[i][symbol]).abs() < 1e-9 }
   }
 }
+
+// The plain version, a cell at a time. It keeps every row, and has the same arithmetic in the same
+// order. This takes a row over a bead.
+fn Lattice.plain_cross(self, row: [F64], step: Step, change: Bead) -> List<F64> {
+  padded = List.filled(margin, 0.0) + row + List.filled(margin, 0.0)
+  evidence = @evidence[step.bead ^ change]
+  List.filled_by(row.size, cell => {
+    seen = @fates.once * padded[step.once + cell]
+      + @fates.twice * padded[step.twice + cell] * evidence[step.far + cell]
+    @fates.dropped * padded[step.dropped + cell] + seen * evidence[step.near + cell]
+  })
+}
+
+// Takes a row over a symbol. Returns the unmarked row from before each step and after the last.
+fn Lattice.plain_symbol(self, edit row: List<F64>, steps: [Step]) -> List<List<F64>> {
+  var unmarked: List<List<F64>> = [row], marked = List.filled(row.size, 0.0)
+  for i, step in steps {
+    marked = @plain_cross(marked, step, 0)
+    for change in 1..4 {
+      for cell, weight in @plain_cross(unmarked[i], step, u8(change)) { marked[cell] += weight }
+    }
+
+    unmarked.push(@plain_cross(unmarked[i], step, 0))
+  }
+
+  scale = 1.0 / (math.sum(unmarked[5]) + math.sum(marked))
+  row = List.filled_by(row.size, cell => (unmarked[5][cell] + marked[cell]) * scale + jump_chance)
+  unmarked
+}
+
+fn Lattice.plain_likelihoods(self) -> List<Likelihoods> {
+  middle = List.filled_by(@width(), cell => if cell == @reach { 1.0 } else { 0.0 })
+  var row = copy middle, before = List<List<List<F64>>>(), answers = List<Likelihoods>()
+  for first in 0..@watermark.size by 5 {
+    before.push(@plain_symbol(edit row, List.filled_by(5, i => @forward_step(first + i))))
+  }
+
+  row = copy middle
+  for symbol in reverse 0..before.size {
+    steps = List.filled_by(5, i => @backward_step(5 * symbol + 4 - i))
+    after = @plain_symbol(edit row, steps)
+    var weights = [math.dot(before[symbol][0], after[5]); 16]
+    for value in 1..16 {
+      (place, change) = ((value - 1) / 3, u8((value - 1) % 3 + 1))
+      marked = @plain_cross(after[4 - place], steps[4 - place], change)
+      weights[value] = math.dot(before[symbol][place], marked)
+    }
+
+    total = math.sum(weights)
+    for edit weight in weights { weight /= total }
+    answers.push(weights)
+  }
+
+  answers.reversed()
+}
+
+type Reach = Int where 0 <= it <= 40
+
+test "the likelihoods match the plain version to the bit" (rates: Rates, reach: Reach, seed: u16) {
+  drawn = sample(12, rates.pore(), seed)
+  lattice = Lattice(drawn.watermark, drawn.read, rates.pore(), reach)
+  expect lattice.likelihoods(5) == lattice.plain_likelihoods()
+}
