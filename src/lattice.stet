@@ -56,12 +56,12 @@ pub fn plausible_reach(bead_count: Size, pore: Pore) -> Size {
   4 + ((6.0 * deviation).ceil().to_int() else panic("a variance is positive and finite"))
 }
 
-fn hedged(rate: Rate) -> F64 { rate.clamp(least_rate, 1.0 - least_rate) }
+pub fn hedged(rate: Rate) -> F64 { rate.clamp(least_rate, 1.0 - least_rate) }
 
 // The chances that a bead gives no reading, one or two.
-data Fates { dropped: F64, once: F64, twice: F64 }
+pub data Fates { dropped: F64, once: F64, twice: F64 }
 
-fn Fates.new(pore: Pore) -> Fates {
+pub fn Fates.new(pore: Pore) -> Fates {
   (drop, insert) = (hedged(pore.drop), hedged(pore.insert))
   Fates { dropped: drop, once: (1.0 - drop) * (1.0 - insert), twice: (1.0 - drop) * insert }
 }

@@ -74,3 +74,16 @@ inline fn butterflies(weights: Weights, bit: Int) -> Weights {
 
 // A transform's first item is the sum of the weights, so this is as if they added up to 1.
 pub inline fn normalized(spectrum: Weights) -> Weights { divided(spectrum, [spectrum[0]; 16]) }
+
+// All the weights that the quick decoder keeps for a strand. A data symbol has four rows and a
+// parity symbol three: first its likelihoods, and then a message from each of its checks.
+pub data Board { data_size: Size, rows: List<Weights> }
+
+// No check has anything to say yet.
+pub fn Board.new(data_size: Size, size: Size) -> Board {
+  Board { data_size, rows: List.filled(3 * size + data_size, ones) }
+}
+
+pub inline fn Board.first_row(self, position: Size) -> Size {
+  3 * position + min(position, @data_size)
+}
