@@ -169,6 +169,14 @@ pub fn Code.is_codeword(self, word: [Symbol]) -> Bool {
   true
 }
 
+pub fn Code.failed_checks(self, word: [Symbol]) -> Size {
+  require word.size == @size()
+
+  var count = 0
+  for index in 0..@check_count() { count += Int(sum_of(@check(index), word) != 0) }
+  count
+}
+
 inline fn sum_of(terms: [Term], word: [Symbol]) -> Symbol {
   var sum: Symbol = 0
   for term in terms { sum ^= products[term.factor][word[term.position]] }

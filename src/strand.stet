@@ -11,11 +11,13 @@
 import crc
 import random
 import ./beads { Bead }
+import ./beam
 import ./belief
-import ./field
+import ./field { Symbol }
 import ./lattice
 import ./ldpc
 import ./pore { Pore }
+import ./quick_belief { Plan }
 
 const number_size = 4
 const crc_size = 4
@@ -43,6 +45,7 @@ pub type Codec {
   checksum: Checksum,
   mask: List<u8>,
   code: ldpc.Code,
+  plan: Plan,
   watermark: List<Bead>,
 }
 
@@ -52,7 +55,7 @@ pub fn Codec.new(design: Design, checksum: Checksum) -> Codec {
   data_size = 2 * mask.size
   code = ldpc.Code(data_size, (data_size * design.parity).ceil_div(100), edit rng)
   watermark = beads.watermark(code.size(), edit rng)
-  Codec { design, checksum, mask, code, watermark }
+  Codec { design, checksum, mask, plan: Plan(code), code, watermark }
 }
 
 pub fn Codec.encode(self, piece: Piece) -> List<Bead> {
@@ -66,11 +69,31 @@ pub fn Codec.encode(self, piece: Piece) -> List<Bead> {
   beads.lay(@code.encode(field.from_bytes(frame)), @watermark)
 }
 
-// Returns none if the read is beyond repair.
+// Returns none if the read is beyond repair. Only the full decoder can say that.
 pub fn Codec.decode(self, read: [Bead], assumed: Assumptions) -> Piece? {
-  reach = assumed.band else lattice.plausible_reach(@watermark.size, assumed.pore)
-  likelihoods = try lattice.infer(@watermark, read, assumed.pore, reach)
-  var frame = field.to_bytes(belief.decode(@code, likelihoods)[..@code.data_size])
+  claim if result is none { @decode_in_full(read, assumed) is none }
+
+  if @quick_word(read, assumed) is some(word) and @unframe(word) is some(piece) { return piece }
+  @decode_in_full(read, assumed)
+}
+
+fn Codec.reach(self, assumed: Assumptions) -> Size {
+  assumed.band else lattice.plausible_reach(@watermark.size, assumed.pore)
+}
+
+fn Codec.quick_word(self, read: [Bead], assumed: Assumptions) -> List<Symbol>? {
+  board = try beam.infer(@watermark, read, assumed.pore, @reach(assumed), @code.data_size)
+  @plan.decode(@code, board)
+}
+
+fn Codec.decode_in_full(self, read: [Bead], assumed: Assumptions) -> Piece? {
+  likelihoods = try lattice.infer(@watermark, read, assumed.pore, @reach(assumed))
+  @unframe(belief.decode(@code, likelihoods))
+}
+
+// Returns none if the CRC disagrees.
+fn Codec.unframe(self, word: [Symbol]) -> Piece? {
+  var frame = field.to_bytes(word[..@code.data_size])
   @toggle_mask(edit frame)
 
   end = frame.size - crc_size

@@ -49,3 +49,54 @@ test "a strand of another file is refused" {
   strand = Codec(usual, [7; 32]).encode(Piece { number: 1, bytes: List.filled(248, u8(1)) })
   expect Codec(usual, [8; 32]).decode(strand, quiet) is none
 }
+
+fn read_of(codec: Codec, pore: Pore, edit rng: random.Rng) -> List<Bead> {
+  piece = Piece { number: 5, bytes: rng.bytes(codec.design.strand_bytes) }
+  pore.read(codec.encode(piece), edit rng)
+}
+
+test "an ordinary read needs only the quick decoder" {
+  var rng = random.new(1)
+  codec = Codec(Design { ..usual, parity: each(60, 100, 250) }, [7; 32])
+  pore = Pore.uniform(each(0.0, 0.04))
+  word = codec.quick_word(read_of(codec, pore, edit rng), Assumptions { pore })
+  expect word is some(found) and codec.unframe(found) is not none
+}
+
+// Each noise is about the most that its design can bear.
+test "at a code's limit, the quick decoder's verdicts are the full one's" {
+  set_time_limit(120s)
+  (strand_bytes, parity, noise) = each(
+    (248, 100, 0.09),
+    (60, 100, 0.09),
+    (4, 100, 0.07),
+    (60, 50, 0.055),
+    (40, 10, 0.01),
+    (30, 200, 0.12),
+  )
+  var rng = random.new(1), verdicts = 0
+  codec = Codec(Design { ..usual, strand_bytes, parity }, [7; 32])
+  assumed = Assumptions { pore: Pore.uniform(noise) }
+  for _ in 0..12 {
+    read = read_of(codec, assumed.pore, edit rng)
+    word = codec.quick_word(read, assumed) else continue
+    expect codec.unframe(word) == codec.decode_in_full(read, assumed)
+    verdicts += 1
+  }
+
+  expect verdicts >= 3
+}
+
+test "a read with a burst of drops or of stray readings decodes as the full decoder has it" {
+  var rng = random.new(1)
+  codec = Codec(Design { ..usual, strand_bytes: 20, parity: each(20, 100) }, [7; 32])
+  assumed = Assumptions { pore: Pore.uniform(each(0.0, 0.03)), band: 40 }
+  for length in 1..=24 {
+    read = read_of(codec, assumed.pore, edit rng)
+    short = read[..150] + read[150 + length..]
+    long = read[..150] + List.filled(length, Bead(2)) + read[150..]
+    for edited in [short, long] {
+      expect codec.decode(edited, assumed) == codec.decode_in_full(edited, assumed)
+    }
+  }
+}
