@@ -1,7 +1,8 @@
 // Measures how often a file survives each level of noise, and lays the results out.
+import parallel
 import ./pore { Pore, Rate }
 import ./recovery
-import ./strand { Assumptions }
+import ./strand { Assumptions, Codec }
 import ./tube { Tube }
 
 const bar_width = 40
@@ -25,21 +26,36 @@ pub fn noise_at(from: Rate, to: Rate, step: Int, steps: Count) -> Rate {
 pub fn measure(written: Tube, assumed: Assumptions, trials: Count, seed: u64) -> (Tally, Tally) {
   require not written.strands.is_empty()
 
-  var strands = 0, files = 0
-  for trial in 0..trials {
-    reads = written.damaged(assumed.pore, seed +% u64(trial))
-    strands += written.strands.size
-    match recovery.recover(reads, assumed) {
-      :recovered(_) => files += 1
-      :beyond_repair(runs) => strands -= recovery.strands_in(runs)
-      :wrong_checksum => {}
-    }
-  }
+  codec = Codec(written.label.design, written.label.checksum)
+  (strands, files) = parallel.fold(
+    trials,
+    min(trials, 256),
+    (0, 0),
+    (edit sum, trial) => {
+      (strands, files) = run_trial(written, codec, assumed, seed +% u64(trial))
+      sum = (sum.0 + strands, sum.1 + files)
+    },
+    (edit sum, take part) => { sum = (sum.0 + part.0, sum.1 + part.1) },
+  )
 
   (
     Tally { recovered: strands, tried: trials * written.strands.size },
     Tally { recovered: files, tried: trials },
   )
+}
+
+// Returns how many strands came back, and how many files.
+fn run_trial(written: Tube, codec: Codec, assumed: Assumptions, seed: u64) -> (Int, Int) {
+  decoded = parallel.filled_by(written.strands.size, index => {
+    read = tube.read_strand(written.strands[index], index, assumed.pore, seed)
+    codec.decode_simulated(read, assumed)
+  })
+
+  match recovery.assemble(written.label, decoded.filter_map(piece => piece)) {
+    :recovered(_) => (written.strands.size, 1)
+    :beyond_repair(runs) => (written.strands.size - recovery.strands_in(runs), 0)
+    :wrong_checksum => (written.strands.size, 0)
+  }
 }
 
 pub type Style = bars | csv

@@ -34,7 +34,7 @@ pub fn recover(tube: Tube, assumed: Assumptions) -> Outcome {
 }
 
 // The pieces may come in any order, and more than once.
-fn assemble(label: Label, take pieces: List<Piece>) -> Outcome {
+pub fn assemble(label: Label, take pieces: List<Piece>) -> Outcome {
   claim if result is :recovered(file) { sha256.sha256(file) == label.checksum }
 
   claim every number: Int {

@@ -77,6 +77,13 @@ pub fn Codec.decode(self, read: [Bead], assumed: Assumptions) -> Piece? {
   @decode_in_full(read, assumed)
 }
 
+// The same, for a read that the assumed pore really made. Then the quick decoder's likelihoods are
+// as good as the full one's, so it can also be believed when it comes to rest on the wrong word.
+pub fn Codec.decode_simulated(self, read: [Bead], assumed: Assumptions) -> Piece? {
+  word = @quick_word(read, assumed) else return @decode_in_full(read, assumed)
+  @unframe(word)
+}
+
 fn Codec.reach(self, assumed: Assumptions) -> Size {
   assumed.band else lattice.plausible_reach(@watermark.size, assumed.pore)
 }

@@ -43,14 +43,17 @@ pub fn encode(file: [u8], design: Design) -> Tube {
   Tube { label, pore: none, strands }
 }
 
-// Reads every strand once. Each has its own random stream, so the cores' timing doesn't matter.
+// Each strand has its own random stream, so the cores' timing doesn't matter.
+pub fn read_strand(strand: [Bead], index: Size, pore: Pore, seed: u64) -> List<Bead> {
+  var rng = random.stream(seed, index)
+  pore.read(strand, edit rng)
+}
+
+// Reads every strand once.
 pub fn Tube.damaged(self, pore: Pore, seed: u64) -> Tube {
   require @pore is none
 
-  reads = parallel.filled_by(@strands.size, index => {
-    var rng = random.stream(seed, index)
-    pore.read(@strands[index], edit rng)
-  })
-
+  reads =
+    parallel.filled_by(@strands.size, index => read_strand(@strands[index], index, pore, seed))
   Tube { label: @label, pore, strands: reads }
 }
