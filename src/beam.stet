@@ -8,10 +8,11 @@
 // that a drop costs no multiplication, and each reading counts four times over, so that cells
 // which have explained more of them aren't lighter for it.
 import ./beads { Bead, per_symbol }
+import ./board { Board }
 import ./lanes { added, from_above, from_below, larger, load, mul_add, multiplied }
 import ./lattice { Fates }
 import ./pore { Pore }
-import ./weights { Board, least_likelihood, ones }
+import ./weights { least_likelihood, ones }
 
 type Window = [F32; 16]
 type Wide = [F32; 32]
@@ -159,7 +160,7 @@ inline fn recentering(live: u32, n: Int) -> Int {
   (live.trailing_zeros() - (live.leading_zeros() - (32 - n))) >> 1
 }
 
-// Leaves each symbol's window in its first two rows of the board. Returns whether the window kept
+// Leaves each symbol's window on the board. Returns whether the window kept
 // hold of the weight.
 simd fn Beam.forward(self, edit board: Board, edit stops: [Stop]) -> Bool {
   var evidence = no_evidence, origin = -span, first = overhang - 16, low = floor, high = floor
@@ -175,9 +176,7 @@ simd fn Beam.forward(self, edit board: Board, edit stops: [Stop]) -> Bool {
     }
 
     at = Start(first - origin)
-    row = board.first_row(symbol)
-    board.rows[row] = low
-    board.rows[row + 1] = high
+    board.set_window(symbol, low, high)
     (low_peaks, high_peaks) = (larger(low, low_peaks), larger(high, high_peaks))
 
     // Both the scale and the move come from the window as it is now, so that they aren't waited
@@ -240,7 +239,6 @@ simd fn Beam.backward(self, reach: Size, edit board: Board, stops: [Stop]) -> Bo
   var band_middle = F64(overhang + @read_size)
   for symbol in reverse 0..count {
     stop = stops[symbol]
-    row = board.first_row(symbol)
 
     // The window has to stay inside the forward one.
     offset = (first - per_symbol + recentering(live, 16) - stop.first).clamp(0, 16)
@@ -255,7 +253,8 @@ simd fn Beam.backward(self, reach: Size, edit board: Board, stops: [Stop]) -> Bo
 
     at = Start(first - origin)
     kinds = @watermark[per_symbol * symbol..][..per_symbol]
-    var before = [lanes.window(board.rows[row], board.rows[row + 1], offset); per_symbol]
+    (low, high) = board.window(symbol)
+    var before = [lanes.window(low, high, offset); per_symbol]
     for place in 0..per_symbol - 1 {
       before[place + 1] = evidence.advance(before[place], Int(kinds[place]) * span, at + place)
     }
@@ -283,8 +282,8 @@ simd fn Beam.backward(self, reach: Size, edit board: Board, stops: [Stop]) -> Bo
     scale = [stop.scale; 16]
     later = multiplied(added(unmarked, marked), scale)
     live = lanes.at_least(multiplied(before[0], later), [live_share; 16])
-    board.rows[row] = larger(multiplied(lanes.totals(paths), scale), [F32(least_likelihood); 16])
-    board.rows[row + 1] = ones
+    likelihoods = multiplied(lanes.totals(paths), scale)
+    board.set_likelihoods(symbol, larger(likelihoods, [F32(least_likelihood); 16]))
   }
 
   // The start has all of the weight, unless some overflowed, came from the floor or was left

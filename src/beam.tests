@@ -15,15 +15,14 @@ fn Sample.error(self, pore: Pore, reach: Size) -> F64? {
   count = @watermark.size / 5
   board = try infer(@watermark, @read, pore, reach, count / 3)
   exact = lattice.infer(@watermark, @read, pore, reach) else panic("the beam took this read")
-  var worst = 0.0, rows = copy board.rows
+  var worst = 0.0
   for position, likelihoods in exact {
-    row = replace(edit rows[board.first_row(position)], ones)
+    row = board.belief(position)
     for symbol in 0..16 {
       worst = max(worst, (F64(row[symbol]) - likelihoods[symbol]).abs())
     }
   }
 
-  expect rows.all(row => row == ones)
   worst
 }
 
@@ -75,9 +74,7 @@ test "a read of any length gives probabilities or nothing" {
   watermark = sample(60, pore, 3).watermark
   for size in [0, 1, 300, 599, 600, 601] {
     if infer(watermark, List.filled(size, Bead(0)), pore, 30, 0) is some(board) {
-      for position in 0..60 {
-        expect board.rows[board.first_row(position)].sum().is_near(1.0, 0.01)
-      }
+      for position in 0..60 { expect board.belief(position).sum().is_near(1.0, 0.01) }
     }
   }
 }

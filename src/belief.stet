@@ -6,11 +6,16 @@ import ./field { Likelihoods, Symbol, products }
 import ./lanes { divided, multiplied }
 import ./ldpc { Code, Term }
 import ./weights {
-  Weights, hedged, least_likelihood, normalized, of_symbol, of_term, ones, sixteenths, transform,
+  Weights, least_likelihood, least_message, normalized, of_symbol, of_term, ones, transform,
   transforms,
 }
 
 pub const max_rounds = 100
+
+// The transform is its own inverse, but for this factor.
+const sixteenths = [F32(1.0 / 16.0); 16]
+
+inline fn hedged(message: Weights) -> Weights { lanes.larger(message, [least_message; 16]) }
 
 // Returns the codeword that the likelihoods point to. If it finds none, it returns its last guess,
 // whose data may still be right, so the caller has to judge either by a checksum.

@@ -4,11 +4,12 @@
 // different numbers and rounds differently. So it gives up wherever that could change the result:
 // on a near tie, and on a strand that wanders for long enough to make a small difference large.
 import ./belief { max_rounds }
+import ./board { Board, DataRows, ParityRows }
 import ./field { Symbol, products }
-import ./lanes { mul_add, multiplied }
-import ./ldpc { Code }
+import ./lanes { load, mul_add, multiplied }
+import ./ldpc { Code, Term }
 import ./weights {
-  Board, Weights, hedged, normalized, of_symbol, of_term, ones, sixteenths, transform, transforms,
+  Weights, least_message, normalized, of_symbol, of_term, ones, transform, transforms,
 }
 
 // A round's movement is the sum of the squares of the changes to the messages that go back along
@@ -31,40 +32,55 @@ const many_checks = 16
 const probed_checks = 32
 
 // A code's checks, as places on a board.
-pub type Plan { checks: List<Check>, edges: List<Edge>, most_edges: Size }
+pub type Plan {
+  checks: List<Check>,
+  edges: List<Edge>,  // Each check's in turn, and then three spare ones.
+  most_edges: Size,
+}
 
 data Check {
-  edge_count: u32,   // Its terms that are data symbols.
+  edge_count: u32,
   link: Symbol,      // The factor of the parity symbol before its own.
   is_tangled: Bool,  // It shares a data symbol with the next check.
 }
 
-// The row for a check's message to a data symbol, times 16, plus the symbol's factor.
-type Edge = u32
+// A term that's a data symbol, with the rows for this check's message and for the other two.
+data Edge { position: u32, factor: Symbol, own: RowStart, first: RowStart, second: RowStart }
+type RowStart = u8 where it <= 48
 
-inline fn row_of(edge: Edge) -> Size { edge >> 4 }
-inline fn factor_of(edge: Edge) -> Symbol { u8(edge & 15) }
+const spare_edge = Edge { position: 0, factor: 1, own: 16, first: 32, second: 48 }
 
 pub fn Plan.new(code: Code) -> Plan {
   var checks = List<Check>(), edges = List<Edge>()
+  checks.reserve(code.check_count())
+  edges.reserve(3 * code.data_size + 3)
   var turns = List.filled(code.data_size, u8(0)), latest = List.filled(code.data_size, i32(-2))
   for index in 0..code.check_count() {
     var check = Check { edge_count: 0, link: 1, is_tangled: false }
-    for term in code.check(index) {
-      if term.position < code.data_size {
-        if latest[term.position] == index - 1 { checks[index - 1].is_tangled = true }
-        latest[term.position] = i32(index)
-        turns[term.position] += 1
-        edges.push(16 * (4 * term.position + turns[term.position]) + term.factor)
+    for Term { position, factor } in code.check(index) {
+      if position < code.data_size {
+        if latest[position] == index - 1 { checks[index - 1].is_tangled = true }
+        latest[position] = i32(index)
+        turn = turns[position]
+        turns[position] += 1
+        edges.push(Edge {
+          position,
+          factor,
+          own: 16 + 16 * turn,
+          first: 16 + 16 * ((turn + 1) % 3),
+          second: 16 + 16 * ((turn + 2) % 3),
+        })
+
         check.edge_count += 1
-      } else if term.position < code.data_size + index {
-        check.link = term.factor
+      } else if position < code.data_size + index {
+        check.link = factor
       }
     }
 
     checks.push(check)
   }
 
+  edges.grow_by(3, spare_edge)
   Plan { checks, edges, most_edges: code.longest_check() }
 }
 
@@ -101,12 +117,6 @@ fn codeword_on(board: Board, code: Code) -> (List<Symbol>, Bool)? {
   if code.is_codeword(word) { (word, is_clear) } else { none }
 }
 
-inline fn belief_in(board: Board, position: Size) -> Weights {
-  row = board.first_row(position)
-  three = multiplied(multiplied(board.rows[row], board.rows[row + 1]), board.rows[row + 2])
-  if position < board.data_size { multiplied(three, board.rows[row + 3]) } else { three }
-}
-
 // Returns a bit for the likeliest symbol, and for any that nearly ties with it.
 inline fn contenders(belief: Weights) -> u32 {
   lanes.at_least(belief, multiplied(lanes.largest(belief), near_tie))
@@ -120,7 +130,7 @@ simd fn passes_probe(code: Code, board: Board) -> Bool {
   for index in 0..min(probed_checks, code.check_count()) {
     var sum: Symbol = 0
     for term in code.check(index) {
-      sum ^= products[term.factor][likeliest(belief_in(board, term.position))]
+      sum ^= products[term.factor][likeliest(board.belief(term.position))]
     }
 
     if sum != 0 { return false }
@@ -133,7 +143,7 @@ simd fn passes_probe(code: Code, board: Board) -> Bool {
 simd fn guess(code: Code, board: Board) -> (List<Symbol>, Bool) {
   var word: List<Symbol> = List.filled(code.size(), 0), is_clear = true
   for position, edit symbol in word {
-    belief = belief_in(board, position)
+    belief = board.belief(position)
     best = contenders(belief)
     if best.count_ones() == 1 {
       symbol = u8(best.trailing_zeros())
@@ -146,133 +156,144 @@ simd fn guess(code: Code, board: Board) -> (List<Symbol>, Bool) {
 }
 
 // The first check has no parity symbol before its own, which is as if it had a 0.
-const surely_zero: Weights = [
-  1.0, 0.0, 0.0, 0.0, 0.0, 0.0, 0.0, 0.0, 0.0, 0.0, 0.0, 0.0, 0.0, 0.0, 0.0, 0.0,
-]
-
-// What all but this check say of its term. Those are the symbol's three other rows.
-inline fn outside(rows: [Weights], edge: Edge) -> Weights {
-  row = row_of(edge)
-  of_term(multiplied(multiplied(rows[row ^ 1], rows[row ^ 2]), rows[row ^ 3]), factor_of(edge))
+fn surely_zero() -> Weights {
+  var weights = [F32(0); 16]
+  weights[0] = 1.0
+  weights
 }
 
-inline fn send(edit rows: [Weights], edge: Edge, message: Weights) {
-  rows[row_of(edge)] = hedged(of_symbol(message, factor_of(edge)))
+// Messages add up to 16 here, since that's how the transform leaves them.
+inline fn hedged(message: Weights) -> Weights { lanes.larger(message, [16.0 * least_message; 16]) }
+
+// What all but this check say of its term.
+inline fn outside(symbols: [DataRows], edge: Edge) -> Weights {
+  rows = symbols[edge.position]
+  others = multiplied(load<16>(rows, edge.first), load<16>(rows, edge.second))
+  of_term(multiplied(load<16>(rows, 0), others), edge.factor)
 }
 
-// Replaces a message, and adds the squares of its changes to the movement.
-inline fn renew(edit stored: Weights, message: Weights, edit movement: Weights) {
-  change = mul_add(stored, [F32(-1); 16], message)
-  movement = mul_add(change, change, movement)
-  stored = message
+inline fn send(edit symbols: [DataRows], edge: Edge, message: Weights) {
+  row = hedged(of_symbol(message, edge.factor))
+  edit rows = symbols[edge.position]
+  for k in 0..16 { rows[Int(edge.own) + k] = row[k] }
+}
+
+// Sends a message to the parity symbol before a check's own, and adds up the squares of its
+// changes.
+inline fn send_back(edit rows: ParityRows, link: Symbol, message: Weights, edit moved: Weights) {
+  row = hedged(of_symbol(message, link))
+  change = mul_add(rows.from_next, [F32(-1); 16], row)
+  moved = mul_add(change, change, moved)
+  rows.from_next = row
 }
 
 // Returns the movement.
 fn Plan.run_round(self, edit board: Board, edit scratch: [(Weights, Weights)]) -> F32 {
-  if @checks.size == board.data_size {
-    @run_threes(edit board)
+  moved = if @checks.size == board.data.size {
+    @run_threes(edit board.data, edit board.parity)
   } else {
-    @run_any(edit board, edit scratch)
+    @run_any(edit board.data, edit board.parity, edit scratch)
   }
+
+  moved.sum() / 256.0
 }
 
-// A parity symbol's rows are its likelihoods, its own check's message and the next check's.
-simd fn Plan.run_any(self, edit board: Board, edit scratch: [(Weights, Weights)]) -> F32 {
-  edit rows = board.rows[..]
-  var link = surely_zero, movement = [F32(0); 16], first_edge = 0
+simd fn Plan.run_any(
+  self,
+  edit symbols: [DataRows],
+  edit parity: [ParityRows],
+  edit scratch: [(Weights, Weights)],
+) -> Weights {
+  require parity.size == @checks.size + 2
+
+  var link = surely_zero(), moved = [F32(0); 16], first_edge = 0
   for index, check in @checks {
     edges = @edges[first_edge..][..check.edge_count]
     first_edge += edges.size
-    var of_data = sixteenths
+    var of_data = ones
     for i, edge in edges {
-      spectrum = normalized(transform(outside(rows, edge)))
+      spectrum = normalized(transform(outside(symbols, edge)))
       scratch[i] = (spectrum, of_data)
       of_data = multiplied(of_data, spectrum)
     }
 
-    row = 4 * board.data_size + 3 * index
-    parity = transforms([of_term(link, check.link), multiplied(rows[row], rows[row + 2])])
-    (of_link, of_own) = (normalized(parity[0]), normalized(parity[1]))
+    own = multiplied(parity[index + 1].likelihoods, parity[index + 1].from_next)
+    spectra = transforms([of_term(link, check.link), own])
+    (of_link, of_own) = (normalized(spectra[0]), normalized(spectra[1]))
     [onward, back] = transforms([multiplied(of_data, of_link), multiplied(of_data, of_own)])
-    rows[row + 1] = hedged(onward)
-    link = multiplied(rows[row], hedged(onward))
-    if index > 0 {
-      renew(edit rows[row - 1], hedged(of_symbol(back, check.link)), edit movement)
-    }
+    parity[index + 1].from_own = hedged(onward)
+    link = multiplied(parity[index + 1].likelihoods, hedged(onward))
+    send_back(edit parity[index], check.link, back, edit moved)
 
     var later = multiplied(of_link, of_own)
     for i, edge in reverse edges {
       (spectrum, earlier) = scratch[i]
-      send(edit rows, edge, transform(multiplied(earlier, later)))
+      send(edit symbols, edge, transform(multiplied(earlier, later)))
       later = multiplied(later, spectrum)
     }
   }
 
-  lanes.total(movement)[0]
+  moved
 }
 
-// Past this many rows, a board doesn't fit in a core's own cache.
-const cached_rows = 1 << 14
-const checks_ahead = 8
+// Past this many data symbols, a board doesn't fit in a core's own cache.
+const cached_symbols = 2_048
+const edges_ahead = 24
 
 // The same, for a code of rate 1/2, whose checks all have three data symbols. Each check has to
 // wait for the one before, so meanwhile it gathers what the next one needs.
-simd fn Plan.run_threes(self, edit board: Board) -> F32 {
-  edit rows = board.rows[..]
-  var link = surely_zero, movement = [F32(0); 16], row = 4 * board.data_size
-  var spectra = transforms(@gather(rows, 0, row))
-  for i in 0..4 { spectra[i] = normalized(spectra[i]) }
-  last = @checks.size - 1
+simd fn Plan.run_threes(self, edit symbols: [DataRows], edit parity: [ParityRows]) -> Weights {
+  require parity.size == @checks.size + 2, @edges.size == 3 * @checks.size + 3
+
+  var link = surely_zero(), moved = [F32(0); 16]
+  var spectra = spectra_of(gather(symbols, @edges[..3], parity[1]))
   for index, check in @checks {
-    if rows.size > cached_rows and index + checks_ahead <= last {
-      for edge in @edges[3 * (index + checks_ahead)..][..3] {
-        for k in 0..4 { rows.prefetch(row_of(edge) ^ k) }
+    if symbols.size > cached_symbols and 3 * index + edges_ahead + 3 <= @edges.size {
+      for edge in @edges[3 * index + edges_ahead..][..3] {
+        for row in 0..4 { symbols[edge.position].prefetch(16 * row) }
       }
     }
 
-    (next, next_row) = if index < last { (index + 1, row + 3) } else { (index, row) }
-    coming = @gather(rows, next, next_row)
+    edges = @edges[3 * index..][..6]
+    coming = gather(symbols, edges[3..], parity[index + 2])
     fresh = transforms([of_term(link, check.link), coming[0], coming[1], coming[2], coming[3]])
-    (a, b, c, of_own) = (spectra[0], spectra[1], multiplied(spectra[2], sixteenths), spectra[3])
-    of_link = normalized(fresh[0])
-    (ab, parity) = (multiplied(a, b), multiplied(of_link, of_own))
-    (of_data, parity_c) = (multiplied(ab, c), multiplied(parity, c))
-    others = [
-      multiplied(of_data, of_link),
-      multiplied(of_data, of_own),
-      multiplied(parity_c, b),
-      multiplied(parity_c, a),
-      multiplied(parity, multiplied(ab, sixteenths)),
-    ]
 
+    // The link is scaled last, so that the chain doesn't wait for a division.
+    link_scale = lanes.divided(ones, [fresh[0][0]; 16])
+    [a, b, c, of_own] = spectra
+    ab = multiplied(a, b)
+    of_data = multiplied(ab, c)
+    [unscaled, back] = transforms([multiplied(of_data, fresh[0]), multiplied(of_data, of_own)])
+    onward = hedged(multiplied(unscaled, link_scale))
+    link = multiplied(parity[index + 1].likelihoods, onward)
     for i in 0..4 { spectra[i] = normalized(fresh[i + 1]) }
-    messages = transforms(others)
-    link = multiplied(rows[row], hedged(messages[0]))
-    rows[row + 1] = hedged(messages[0])
-    if index > 0 {
-      renew(edit rows[row - 1], hedged(of_symbol(messages[1], check.link)), edit movement)
-    }
 
-    edges = @edges[3 * index..][..3]
-    for i in 0..3 { send(edit rows, edges[i], messages[2 + i]) }
+    of_parity = multiplied(multiplied(fresh[0], link_scale), of_own)
+    with_c = multiplied(of_parity, c)
+    messages = transforms([multiplied(with_c, b), multiplied(with_c, a), multiplied(of_parity, ab)])
+    parity[index + 1].from_own = onward
+    send_back(edit parity[index], check.link, back, edit moved)
+    for i in 0..3 { send(edit symbols, edges[i], messages[i]) }
     if check.is_tangled {
-      spectra = transforms(@gather(rows, next, next_row))
-      for i in 0..4 { spectra[i] = normalized(spectra[i]) }
+      spectra = spectra_of(gather(symbols, edges[3..], parity[index + 2]))
     }
-
-    row = next_row
   }
 
-  lanes.total(movement)[0]
+  moved
 }
 
 // What's known from outside of a check's three data symbols and its own parity symbol.
-inline fn Plan.gather(self, rows: [Weights], index: Size, parity_row: Size) -> [Weights; 4] {
-  edges = @edges[3 * index..][..3]
+inline fn gather(symbols: [DataRows], edges: [Edge], own: ParityRows) -> [Weights; 4] {
   [
-    outside(rows, edges[0]),
-    outside(rows, edges[1]),
-    outside(rows, edges[2]),
-    multiplied(rows[parity_row], rows[parity_row + 2]),
+    outside(symbols, edges[0]),
+    outside(symbols, edges[1]),
+    outside(symbols, edges[2]),
+    multiplied(own.likelihoods, own.from_next),
   ]
+}
+
+inline fn spectra_of(rows: [Weights; 4]) -> [Weights; 4] {
+  var spectra = transforms(rows)
+  for i in 0..4 { spectra[i] = normalized(spectra[i]) }
+  spectra
 }

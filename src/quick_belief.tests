@@ -4,8 +4,9 @@ import ./field { Likelihoods }
 fn board_of(code: Code, likelihoods: [Likelihoods]) -> Board {
   var board = Board(code.data_size, code.size())
   for position, each_symbol in likelihoods {
-    row = board.first_row(position)
-    for symbol in 0..16 { board.rows[row][symbol] = F32(each_symbol[symbol]) }
+    var row = [F32(0); 16]
+    for symbol in 0..16 { row[symbol] = F32(each_symbol[symbol]) }
+    board.set_likelihoods(position, row)
   }
 
   board
@@ -21,6 +22,15 @@ fn noisy_word(code: Code, wrong_share: F64, edit rng: random.Rng) -> List<Likeli
   })
 }
 
+// Messages add up to 16, so this is about a thousandth of the whole.
+fn are_near(a: [F32], b: [F32]) -> Bool {
+  for k, weight in a {
+    if not ((weight - b[k]).abs() <= 0.016 + 1e-3 * weight) { return false }
+  }
+
+  true
+}
+
 type Small = Int where 1 <= it <= 40
 
 // Small codes have many checks that share a symbol with the next, or have one twice.
@@ -34,10 +44,12 @@ test "the round for checks of three passes the messages that the general one doe
   var general = board_of(code, noisy_word(code, 0.2, edit rng))
   for _ in 0..3 {
     var special = copy general
-    movement = plan.run_any(edit general, edit scratch)
-    expect (plan.run_threes(edit special) - movement).abs() <= 1e-3 * (1.0 + movement)
-    for i, row in general.rows {
-      for k in 0..16 { expect (special.rows[i][k] - row[k]).abs() < 1e-3 }
+    moved = plan.run_any(edit general.data, edit general.parity, edit scratch)
+    expect are_near(plan.run_threes(edit special.data, edit special.parity), moved)
+    for i, rows in general.data { expect are_near(special.data[i], rows) }
+    for i, rows in general.parity {
+      expect are_near(special.parity[i].from_own, rows.from_own)
+      expect are_near(special.parity[i].from_next, rows.from_next)
     }
   }
 }
@@ -61,7 +73,7 @@ test "a hopeless word comes to rest, and a board too large for the cache is deco
   code = Code(2_400, 2_400, edit rng)
   for wrong_share in [0.1, 1.0] {
     board = board_of(code, noisy_word(code, wrong_share, edit rng))
-    expect board.rows.size > cached_rows
+    expect board.data.size > cached_symbols
     expect Plan(code).decode(code, board) is some(word)
       and code.is_codeword(word) == (wrong_share < 1.0)
   }

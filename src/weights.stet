@@ -3,22 +3,17 @@
 // A term of a check has to equal the sum of the others, so its message is the convolution of their
 // distributions. The Walsh-Hadamard transform turns that into a product.
 import ./field { Symbol, products }
-import ./lanes { divided, larger, mul_add, swapped }
+import ./lanes { divided, mul_add, swapped }
 
 pub type Weights = [F32; 16]
 
 pub const ones = [F32(1); 16]
 
-// The transform is its own inverse, but for this factor.
-pub const sixteenths = [F32(1.0 / 16.0); 16]
-
 // Nothing is ever taken as certain. That lets a message be divided out again, and absorbs the
 // transform's rounding, which can fall below 0. A belief is one likelihood times at most three
 // messages, so it stays above 1e-30, which an F32 can hold.
 pub const least_likelihood = 1e-12
-const least_message = [F32(1e-6); 16]
-
-pub inline fn hedged(message: Weights) -> Weights { larger(message, least_message) }
+pub const least_message: F32 = 1e-6
 
 // For each factor, where each lane's weight comes from.
 type Shuffles = [[u32; 16]; 16]
@@ -74,16 +69,3 @@ inline fn butterflies(weights: Weights, bit: Int) -> Weights {
 
 // A transform's first item is the sum of the weights, so this is as if they added up to 1.
 pub inline fn normalized(spectrum: Weights) -> Weights { divided(spectrum, [spectrum[0]; 16]) }
-
-// All the weights that the quick decoder keeps for a strand. A data symbol has four rows and a
-// parity symbol three: first its likelihoods, and then a message from each of its checks.
-pub data Board { data_size: Size, rows: List<Weights> }
-
-// No check has anything to say yet.
-pub fn Board.new(data_size: Size, size: Size) -> Board {
-  Board { data_size, rows: List.filled(3 * size + data_size, ones) }
-}
-
-pub inline fn Board.first_row(self, position: Size) -> Size {
-  3 * position + min(position, @data_size)
-}
