@@ -1,6 +1,7 @@
 // Measures how often a file survives each level of noise, and lays the results out.
 import parallel
 import ./pore { Pore, Rate }
+import ./pores
 import ./recovery
 import ./strand { Assumptions, Codec }
 import ./tube { Tube }
@@ -46,12 +47,13 @@ pub fn measure(written: Tube, assumed: Assumptions, trials: Count, seed: u64) ->
 
 // Returns how many strands came back, and how many files.
 fn run_trial(written: Tube, codec: Codec, assumed: Assumptions, seed: u64) -> (Int, Int) {
-  decoded = parallel.filled_by(written.strands.size, index => {
-    read = tube.read_strand(written.strands[index], index, assumed.pore, seed)
-    codec.decode_simulated(read, assumed)
+  pieces = parallel.filled_by(written.strands.size.ceil_div(pores.count), group => {
+    first = group * pores.count
+    reads = pores.read(assumed.pore, written.strands[first..].first_items(pores.count), first, seed)
+    parallel.map(reads, read => codec.decode_simulated(read, assumed)).filter_map(piece => piece)
   })
 
-  match recovery.assemble(written.label, decoded.filter_map(piece => piece)) {
+  match recovery.assemble(written.label, pieces.flatten()) {
     :recovered(_) => (written.strands.size, 1)
     :beyond_repair(runs) => (written.strands.size - recovery.strands_in(runs), 0)
     :wrong_checksum => (written.strands.size, 0)

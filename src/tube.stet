@@ -1,10 +1,10 @@
 // A tube holds a file's strands, or their reads, in any order. Its label doesn't go through the
 // pore, and doesn't say which strand is which: each carries its own number.
 import parallel
-import random
 import sha256
 import ./beads { Bead }
 import ./pore { Pore }
+import ./pores
 import ./strand { Checksum, Codec, Design, Piece, StrandBytes }
 
 // A strand's number has four bytes.
@@ -43,17 +43,16 @@ pub fn encode(file: [u8], design: Design) -> Tube {
   Tube { label, pore: none, strands }
 }
 
-// Each strand has its own random stream, so the cores' timing doesn't matter.
-pub fn read_strand(strand: [Bead], index: Size, pore: Pore, seed: u64) -> List<Bead> {
-  var rng = random.stream(seed, index)
-  pore.read(strand, edit rng)
-}
-
 // Reads every strand once.
 pub fn Tube.damaged(self, pore: Pore, seed: u64) -> Tube {
   require @pore is none
 
-  reads =
-    parallel.filled_by(@strands.size, index => read_strand(@strands[index], index, pore, seed))
+  reads = parallel
+    .filled_by(@strands.size.ceil_div(pores.count), group => {
+      first = group * pores.count
+      pores.read(pore, @strands[first..].first_items(pores.count), first, seed)
+    })
+    .flatten()
+
   Tube { label: @label, pore, strands: reads }
 }
