@@ -39,17 +39,36 @@ pub fn watermark(symbol_count: Size, edit rng: random.Rng) -> List<Bead> {
   List.filled_by(symbol_count * per_symbol, _ => u8(rng.below(kinds)))
 }
 
+// Where each symbol has its mark, and what that is.
+const only_marks: List<(Place, Bead)> = List.filled_by(16, symbol => {
+  place = Place(max(symbol - 1, 0) / 3)
+  (place, mark(u8(symbol), place))
+})
+
 pub fn lay(symbols: [Symbol], watermark: [Bead]) -> List<Bead> {
   require watermark.size == symbols.size * per_symbol
 
-  List.filled_by(watermark.size, i => watermark[i] ^ mark(symbols[i / per_symbol], i % per_symbol))
+  var strand = copy watermark
+  for i, symbol in symbols {
+    (place, change) = only_marks[symbol]
+    strand[per_symbol * i + place] ^= change
+  }
+
+  strand
 }
 
 pub fn to_letter(bead: Bead) -> u8 { 'A' + bead }
 
-pub fn from_letter(letter: u8) -> Bead? {
-  claim (result is not none) == (letter is 'A'..='D')
-  claim if result is some(bead) { to_letter(bead) == letter }
+// Returns none if any of them isn't a bead's letter.
+pub simd fn from_letters(letters: [u8]) -> List<Bead>? {
+  claim (result is not none) == every letter in letters { letter is 'A'..='D' }
+  claim if result is some(strand) {
+    strand.size == letters.size
+      and every i in 0..letters.size { to_letter(strand[i]) == letters[i] }
+  }
 
-  if letter is 'A'..='D' { letter - 'A' } else { none }
+  var highest = u8(0)
+  for letter in letters { highest = max(highest, letter -% 'A') }
+  if highest >= kinds { return none }
+  letters.map(letter => Bead((letter -% 'A') & 3))
 }

@@ -11,9 +11,17 @@ test "a watermark uses the four beads about equally" {
   for kind in 0..kinds { expect 900 < drawn.count(bead => bead == kind) < 1100 }
 }
 
-test from_letter {
-  'A' => 0
-  'D' => 3
-  'E' => none
-  'a' => none
+test from_letters {
+  "AD" => [0, 3]
+  ""   => []
+  "AE" => none
+  "@A" => none
+  "a"  => none
+}
+
+test "each bead is the watermark's, with its symbol's mark" (symbols: List<Symbol>, seed: u8) {
+  var rng = random.new(seed)
+  under = watermark(symbols.size, edit rng)
+  expect lay(symbols, under)
+    == List.filled_by(under.size, i => under[i] ^ mark(symbols[i / 5], i % 5))
 }

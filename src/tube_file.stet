@@ -33,12 +33,14 @@ pub fn write(tube: Tube) -> List<u8> {
     """
 
   var text = concat([header, "\n"])
-  for strand in tube.strands {
-    for bead in strand { text.push(beads.to_letter(bead)) }
-    text.push('\n')
-  }
-
+  text.reserve(tube.strands.sum(strand => strand.size + 1))
+  for strand in tube.strands { write_strand(strand, edit text) }
   text
+}
+
+simd fn write_strand(strand: [Bead], edit text: List<u8>) {
+  for bead in strand { text.push(beads.to_letter(bead)) }
+  text.push('\n')
 }
 
 fn write_pore(used: Pore?) -> Text {
@@ -59,9 +61,7 @@ pub fn parse(text: [u8]) -> Tube fails Malformed {
 
   var strands = List<List<Bead>>()
   while not lines.rest.is_empty() {
-    letters = lines.next()
-    strand = letters.filter_map(beads.from_letter)
-    if strand.size != letters.size { fail lines.lacks("only the beads A, B, C and D") }
+    strand = beads.from_letters(lines.next()) else fail lines.lacks("only the beads A, B, C and D")
     strands.push(strand)
   }
 
