@@ -40,7 +40,7 @@ test "the tallies add up the strands that each trial's reads decode to" {
   assumed = Assumptions { pore: Pore.uniform(0.06) }
   var strands = 0, files = 0
   for seed in 5..15 {
-    reads = written.damaged(assumed.pore, u64(seed)).strands
+    reads = pores.read(assumed.pore, written.strands, 0, u64(seed))
     decoded = reads.count(read => codec.decode(read, assumed) is not none)
     strands += decoded
     files += Int(decoded == 4)

@@ -1,13 +1,19 @@
 // The command line. This is the only module that touches files or the terminal.
+part streams
+
 import cli
+import cores
+import file_changes
 import io
 import sha256
 import system
+import ./beads { Bead }
 import ./chart { Count, Point, Style }
 import ./pore { Pore, Rate }
+import ./pores
 import ./recovery { Run }
-import ./strand { Assumptions, Design, Parity, StrandBytes }
-import ./tube { Label, Tube }
+import ./strand { Assumptions, Codec, Design, Parity, Piece, StrandBytes }
+import ./tube { Head, Label }
 import ./tube_file
 
 // Writes files onto simulated polymer strands, reads them through a pore that stutters and skips,
@@ -111,10 +117,7 @@ fn run(command: Command) {
     :encode(file, output, options) => encode(file, output.out.path(), options.design())
     :damage(strands, output, noise, rates) =>
       damage(strands, output.out.path(), rates.over(Pore.uniform(noise.noise)), noise.seed)
-    :recover(reads, output, rates, band) => {
-      refuse_to_overwrite(reads, output.out.path())
-      recover(read_tube(reads), output.out.path(), rates, band.band)
-    }
+    :recover(reads, output, rates, band) => recover(reads, output.out.path(), rates, band.band)
     :chart(file, sweep, rates, options, band) =>
       draw_chart(file, sweep, rates, options.design(), band.band)
   }
@@ -122,34 +125,67 @@ fn run(command: Command) {
 
 fn encode(file: cli.File, out: Path, design: Design) {
   refuse_to_overwrite(file, out)
-  written = tube.encode(read_payload(file, design), design)
-  io.save(out, tube_file.write(written))
-  Console.print("wrote {written.label.size.with_noun("byte", "bytes")} onto {contents(written)}")
+  payload = read_payload(file, design)
+  label = Label.of(payload, design)
+  codec = Codec(design, label.checksum)
+  numbers = Numbers {
+    end: label.strand_count(),
+    per_batch: batch_beads.ceil_div(codec.strand_size()),
+  }
+
+  contents = save_tube(out, Head { label, pore: none }, numbers, Numbers.next, ((first, count)) => {
+    List.filled_by(count, i => codec.encode(label.piece(payload, first + i)))
+  })
+
+  Console.print("wrote {label.size.with_noun("byte", "bytes")} onto {contents}")
 }
 
 fn damage(strands: cli.File, out: Path, pore: Pore, seed: u64) {
   refuse_to_overwrite(strands, out)
-  written = read_tube(strands)
-  if written.pore is not none {
+  var (head, source) = open_tube(strands, group_size: pores.count)
+  if head.pore is not none {
+    while source.next() is not none {}  // A malformed line is reported first.
     fail Refusal { message: "{strands.text()} has already been through a pore" }
   }
 
-  reads = written.damaged(pore, seed)
-  io.save(out, tube_file.write(reads))
-  Console.print("read {contents(reads)}, with {pore}")
+  contents = save_tube(out, Head { label: head.label, pore }, source, Source.next, batch => {
+    pores.read(pore, batch.strands, batch.first_index, seed)
+  })
+
+  Console.print("read {contents}, with {pore}")
 }
 
-fn recover(reads: Tube, out: Path, rates: Rates, band: Size?) {
+fn recover(reads: cli.File, out: Path, rates: Rates, band: Size?) {
+  claim if succeeds { save_recovered returned _ }
+  claim never uses files except [files.read, save_recovered]
+  claim never uses Console except [save_recovered]
+
+  refuse_to_overwrite(reads, out)
+  (head, source) = open_tube(reads, group_size: 1)
+  codec = Codec(head.label.design, head.label.checksum)
+  assumed = Assumptions { pore: rates.over(head.pore else Pore.uniform(0.0)), band }
+  (pieces, _) = cores.fold_stream(
+    source,
+    Source.next,
+    :in_order,
+    List<Piece>(),
+    batch => recovery.decode_all(codec, batch.strands, assumed),
+    (edit pieces, take more) => pieces.append(more),
+  )
+
+  save_recovered(head.label, pieces, out)
+}
+
+fn save_recovered(label: Label, take pieces: List<Piece>, out: Path) {
   // Only a file whose checksum agrees is saved, and only a saved file is reported as recovered.
-  claim before io.save(_, bytes, _) { sha256.sha256(bytes) == reads.label.checksum }
+  claim before io.save(_, bytes, _) { sha256.sha256(bytes) == label.checksum }
   claim before Console.print(_) { io.save returned _ }
   claim if succeeds { io.save returned _ }
   claim never uses files except [io.save]
 
-  pore = rates.over(reads.pore else Pore.uniform(0.0))
-  file = match recovery.recover(reads, Assumptions { pore, band }) {
+  file = match recovery.assemble(label, pieces) {
     :recovered(file) => file
-    :beyond_repair(runs) => fail NotRecovered { report: name_lost_strands(reads.label, runs) }
+    :beyond_repair(runs) => fail NotRecovered { report: name_lost_strands(label, runs) }
     :wrong_checksum => fail NotRecovered {
       report: "every strand was decoded, but the file's checksum disagrees",
     }
@@ -197,11 +233,6 @@ fn draw_chart(file: cli.File, sweep: Sweep, rates: Rates, design: Design, band: 
   }
 }
 
-fn contents(tube: Tube) -> Text {
-  bead_count = tube.strands.sum(strand => strand.size)
-  "{tube.strands.size.with_noun("strand", "strands")} ({bead_count.with_noun("bead", "beads")})"
-}
-
 fn refuse_to_overwrite(input: cli.File, out: Path) {
   if io.is_same_file(input.path(), out) {
     fail Refusal { message: "{input.text()} is both the input and the output" }
@@ -215,11 +246,4 @@ fn read_payload(file: cli.File, design: Design) -> List<u8> {
   }
 
   bytes
-}
-
-fn read_tube(file: cli.File) -> Tube {
-  text = io.read(file.path())
-  tube_file.parse(text) catch e {
-    fail Refusal { message: "{file.text()}, line {e.line_number}: expected {e.expected}" }
-  }
 }

@@ -1,6 +1,7 @@
 // These tests run the real main on a simulated machine.
 import server/scenarios {
-  CommandResult, check_all_or_nothing, read_file, run_command, start_command, write_file,
+  CommandResult, check_all_or_nothing, read_file, read_file_bytes, run_command, start_command,
+  write_file,
 }
 
 const poem = "Beads on a string, in a row, in a row, and a pore that reads them slow.\n"
@@ -210,4 +211,60 @@ test "the strands of format 1 never change" with scenarios {
 
       """
   })
+}
+
+// 2,000 bytes on strands of 16 make 125 strands, which take two batches.
+fn with_long_tube(scene: fn(List<u8>)) {
+  file = List.filled_by(2_000, i => u8(i * i % 251))
+  with_strands(() => {
+    write_file("long", file)
+    expect run_command("encode long -o tube --strand-bytes 16")
+      == printed("wrote 2,000 bytes onto 125 strands (60,000 beads)")
+    scene(file)
+  })
+}
+
+fn strand_lines(name: Str) -> List<u8> { copy text_of(name).lines()[7..].join("\n").bytes }
+
+test "a tube of several batches is encoded, damaged and recovered as if it were whole"
+    with scenarios {
+  with_long_tube(file => {
+    expect batch_beads < 60_000
+    written = tube.encode(file, Design { strand_bytes: 16, parity: 100, watermark: 1 }).strands
+    expect strand_lines("tube") == tube_file.write_strands(written).trim_end()
+
+    reads = pores.read(Pore.uniform(0.01), written, 0, 9)
+    count = reads.sum(read => read.size).with_commas()
+    expect run_command("damage tube -o reads --noise 0.01 --seed 9")
+      == printed("read 125 strands ({count} beads), with insert 0.01, drop 0.01 and misread 0.01")
+    expect strand_lines("reads") == tube_file.write_strands(reads).trim_end()
+
+    write_file("reads", text_of("reads").replace("\n", "\r\n").trim_end())
+    expect run_command("recover reads -o back").exit_code == 0
+    expect read_file_bytes("back") == file
+  })
+}
+
+test "a mistake in the last batch is reported first, and leaves the output alone" with scenarios {
+  with_long_tube(_ => {
+    write_file("bad", "{text_of("tube")}AXA\n")
+    write_file("bad_reads", text_of("bad").replace("pore none", "pore insert 0 drop 0 misread 0"))
+    write_file("out", "earlier")
+    for (verb, name, out) in [
+      ("damage", "bad", "out"),
+      ("damage", "bad", "absent/out"),
+      ("damage", "bad_reads", "out"),
+      ("recover", "bad", "out"),
+    ] {
+      expect run_command("{verb} {name} -o {out}")
+        == refused("{name}, line 133: expected only the beads A, B, C and D")
+    }
+
+    expect text_of("out") == "earlier"
+    expect run_command("damage tube -o absent/out") == refused("absent/out: no such file or folder")
+  })
+}
+
+test "a crash or a failing disk never leaves part of a tube" with scenarios {
+  with_strands(() => check_all_or_nothing(each("encode poem -o out", "damage strands -o out")))
 }

@@ -31,3 +31,13 @@ test "a generator that comes to a 0 is noticed" {
   (generators.a[5], generators.b[5], generators.c[5], generators.d[5]) = (0, 0, 0, 0)
   expect draw_fates(Pore.uniform(0.5), generators, 8) is none
 }
+
+test "the seed decides the damage, and no two strands get the same" {
+  var rng = random.new(1)
+  twins = List.filled(each(2, 8), beads.watermark(48, edit rng))
+  pore = Pore.uniform(0.1)
+  reads = read(pore, twins, 0, 1)
+  expect reads == read(pore, twins, 0, 1)
+  expect reads != read(pore, twins, 0, 2)
+  expect reads[0] != reads[1]
+}

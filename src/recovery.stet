@@ -1,8 +1,8 @@
 // Puts a file back together from its reads, or says why it can't.
-import parallel
 import sha256
+import ./beads { Bead }
 import ./strand { Assumptions, Codec, Piece }
-import ./tube { Label, Tube }
+import ./tube { Label }
 
 // The strands from `first` to `last`, including both.
 pub data Run { first: Size, last: Size }
@@ -14,32 +14,27 @@ pub type Outcome =
   | beyond_repair(List<Run>)
   | wrong_checksum  // Every strand passed its own CRC, but together they aren't the label's file.
 
-pub fn recover(tube: Tube, assumed: Assumptions) -> Outcome {
-  claim if result is :recovered(file) { sha256.sha256(file) == tube.label.checksum }
-
-  // A strand is named exactly when it's one of the file's and no read decodes to it.
+// Returns the pieces that these reads decode to.
+pub fn decode_all(codec: Codec, reads: [List<Bead>], assumed: Assumptions) -> List<Piece> {
   claim every number: Int {
-    (result is :beyond_repair(runs) and covers(runs, number))
-      == (0 <= number
-        and number * tube.label.design.strand_bytes < tube.label.size
-        and not any read in tube.strands {
-          Codec(tube.label.design, tube.label.checksum).decode(read, assumed) is some(piece)
-            and piece.number == number
-        })
+    has_piece(result, number) == any read in reads {
+      codec.decode(read, assumed) is some(piece) and piece.number == number
+    }
   }
 
-  codec = Codec(tube.label.design, tube.label.checksum)
-  decoded = parallel.map(tube.strands, read => codec.decode(read, assumed))
-  assemble(tube.label, decoded.filter_map(piece => piece))
+  reads.filter_map(read => codec.decode(read, assumed))
 }
 
 // The pieces may come in any order, and more than once.
 pub fn assemble(label: Label, take pieces: List<Piece>) -> Outcome {
   claim if result is :recovered(file) { sha256.sha256(file) == label.checksum }
 
+  // A strand is named exactly when it's one of the file's and there's no piece for it.
   claim every number: Int {
     (result is :beyond_repair(runs) and covers(runs, number))
-      == (0 <= number < label.strand_count() and not has_piece(old pieces, number))
+      == (0 <= number
+        and number * label.design.strand_bytes < label.size
+        and not has_piece(old pieces, number))
   }
 
   pieces.sort_by(piece => piece.number)
@@ -48,6 +43,7 @@ pub fn assemble(label: Label, take pieces: List<Piece>) -> Outcome {
 
   var file = List<u8>()
   pieces.dedup_by(piece => piece.number)
+  file.reserve(pieces.size * label.design.strand_bytes)
   for piece in pieces { file.extend(piece.bytes) }
   file.truncate(label.size)
   if sha256.sha256(file) == label.checksum { :recovered(file) } else { :wrong_checksum }

@@ -1,9 +1,15 @@
 import ./pore { Pore }
 import ./strand { Design }
+import ./tube { Tube }
 
 const design = Design { strand_bytes: 4, parity: 100, watermark: 1 }
 const quiet = Assumptions { pore: Pore.uniform(0.0) }
 const poem = "Beads on a string, in a row."  // Seven strands.
+
+fn recover(reads: Tube, assumed: Assumptions) -> Outcome {
+  codec = Codec(reads.label.design, reads.label.checksum)
+  assemble(reads.label, decode_all(codec, reads.strands, assumed))
+}
 
 test "an undamaged tube gives its file back" (file: List<u8>) {
   expect recover(tube.encode(file, design), quiet) == :recovered(file)

@@ -58,6 +58,8 @@ pub fn Codec.new(design: Design, checksum: Checksum) -> Codec {
   Codec { design, checksum, mask, plan: Plan(code), code, watermark }
 }
 
+pub fn Codec.strand_size(self) -> Size { @watermark.size }
+
 pub fn Codec.encode(self, piece: Piece) -> List<Bead> {
   require piece.bytes.size == @design.strand_bytes
 

@@ -18,14 +18,3 @@ test "a file takes no more strands than it needs" {
     expect encode(List.filled(size, u8(0)), design).strands.size == count
   }
 }
-
-test "the seed decides the damage, and no two strands get the same" {
-  var tube = encode("abcd", design)
-  tube.strands.push(tube.strands[0])
-  pore = Pore.uniform(0.1)
-  damaged = tube.damaged(pore, 1)
-  expect damaged.label == tube.label and damaged.pore == pore
-  expect damaged == tube.damaged(pore, 1)
-  expect damaged != tube.damaged(pore, 2)
-  expect damaged.strands[0] != damaged.strands[1]
-}

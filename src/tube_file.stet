@@ -14,33 +14,36 @@ import codec
 import ./beads { Bead }
 import ./pore { Pore, Rate }
 import ./strand { Checksum, Design, Parity, StrandBytes }
-import ./tube { Label, Tube }
+import ./tube { Head, Label }
 
 const signature = "beadlab 1"
+pub const head_lines = 7
 
 pub data Malformed { line_number: Size, expected: Text }
 
-pub fn write(tube: Tube) -> List<u8> {
-  label = tube.label
-  header = """
+pub fn write_head(head: Head) -> Text {
+  label = head.label
+  """
     {signature}
     size {label.size}
     sha256 {codec.hex(label.checksum)}
     strand-bytes {label.design.strand_bytes}
     parity {label.design.parity}
     watermark {label.design.watermark}
-    pore {write_pore(tube.pore)}
-    """
+    pore {write_pore(head.pore)}
 
-  var text = concat([header, "\n"])
-  text.reserve(tube.strands.sum(strand => strand.size + 1))
-  for strand in tube.strands { write_strand(strand, edit text) }
-  text
+    """
 }
 
-simd fn write_strand(strand: [Bead], edit text: List<u8>) {
-  for bead in strand { text.push(beads.to_letter(bead)) }
-  text.push('\n')
+pub simd fn write_strands(strands: [List<Bead>]) -> List<u8> {
+  var text = List<u8>()
+  text.reserve(strands.sum(strand => strand.size + 1))
+  for strand in strands {
+    for bead in strand { text.push(beads.to_letter(bead)) }
+    text.push('\n')
+  }
+
+  text
 }
 
 fn write_pore(used: Pore?) -> Text {
@@ -48,7 +51,7 @@ fn write_pore(used: Pore?) -> Text {
   "insert {pore.insert} drop {pore.drop} misread {pore.misread}"
 }
 
-pub fn parse(text: [u8]) -> Tube fails Malformed {
+pub fn parse_head(text: [u8]) -> Head fails Malformed {
   var lines = Lines { rest: text }
   if lines.next() != signature.bytes { fail lines.lacks("'{signature}'") }
   label = parse_label(edit lines)
@@ -59,13 +62,15 @@ pub fn parse(text: [u8]) -> Tube fails Malformed {
     some(parse_pore(pore_text) else fail lines.lacks(pore_line))
   }
 
-  var strands = List<List<Bead>>()
-  while not lines.rest.is_empty() {
-    strand = beads.from_letters(lines.next()) else fail lines.lacks("only the beads A, B, C and D")
-    strands.push(strand)
-  }
+  Head { label, pore }
+}
 
-  Tube { label, pore, strands }
+// Parses the strand at this index, from its line without the LF.
+pub fn parse_strand(line: [u8], index: Size) -> List<Bead> fails Malformed {
+  beads.from_letters(line.strip_suffix("\r") else line) else fail Malformed {
+    line_number: head_lines + index + 1,
+    expected: "only the beads A, B, C and D",
+  }
 }
 
 fn parse_label(edit lines: Lines) -> Label fails Malformed {

@@ -1,3 +1,17 @@
+data Tube { label: Label, pore: Pore?, strands: List<List<Bead>> }
+
+fn write(tube: Tube) -> List<u8> {
+  concat([write_head(Head { label: tube.label, pore: tube.pore }), write_strands(tube.strands)])
+}
+
+fn parse(text: [u8]) -> Tube fails Malformed {
+  Head { label, pore } = parse_head(text)
+  var lines = text.split('\n').list(), strands = List<List<Bead>>()
+  if text.ends_with("\n") { _ = lines.pop() }
+  for index, line in lines[head_lines..] { strands.push(parse_strand(line, index)) }
+  Tube { label, pore, strands }
+}
+
 const sample = """
   beadlab 1
   size 11

@@ -1,0 +1,103 @@
+// Reads and writes a tube's file in batches of strands, so that it's never all in memory, and the
+// cores can work on some batches while others are read and written.
+part of main
+
+// About how many beads make a batch.
+const batch_beads = 32 * 1024
+
+// Hands out the numbers of a file's strands.
+type Numbers { start: Size = 0, end: Size, per_batch: Size }
+
+// Returns the first number of the next batch, and how many it has.
+fn Numbers.next(edit self) -> (Size, Size)? {
+  if @start == @end { return none }
+  (first, count) = (@start, min(@per_batch, @end - @start))
+  @start += count
+  (first, count)
+}
+
+data Batch { first_index: Size, strands: List<List<Bead>> }
+
+// Every batch but the last has a multiple of `group_size` strands.
+type Source { name: Text, reader: io.Reader, group_size: Size, strand_count: Size = 0 }
+
+fn open_tube(file: cli.File, group_size: Size) -> (Head, Source) {
+  var reader = io.reader(file.path()), text = List<u8>()
+  for _ in 0..tube_file.head_lines {
+    text.append(reader.read_until('\n') else break)
+    text.push('\n')
+  }
+
+  head = tube_file.parse_head(text) catch e { fail refusal_of(file.text(), e) }
+  (head, Source { name: file.text(), reader, group_size })
+}
+
+fn Source.next(edit self) -> Batch? {
+  var batch = Batch { first_index: @strand_count, strands: [] }, size = 0
+  while size < batch_beads or batch.strands.size % @group_size != 0 {
+    line = @reader.read_until('\n') else break
+    strand = tube_file.parse_strand(line, @strand_count) catch e { fail refusal_of(@name, e) }
+    batch.strands.push(strand)
+    @strand_count += 1
+    size += line.size + 1
+  }
+
+  if batch.strands.is_empty() { none } else { batch }
+}
+
+fn refusal_of(name: Str, mistake: tube_file.Malformed) -> Refusal {
+  Refusal { message: "{name}, line {mistake.line_number}: expected {mistake.expected}" }
+}
+
+data Contents { strand_count: Size = 0, bead_count: Size = 0 }
+
+Contents is Shown {
+  fn text(self) -> Text {
+    "{@strand_count.with_noun("strand", "strands")} ({@bead_count.with_noun("bead", "beads")})"
+  }
+}
+
+fn Contents.count(edit self, strands: [List<Bead>]) {
+  @strand_count += strands.size
+  @bead_count += strands.sum(strand => strand.size)
+}
+
+// Saves a tube, all at once, with the strands that `make` gives for each of the source's batches.
+inline fn save_tube<From: Owned, Job: Owned, E: Copy>(
+  out: Path,
+  head: Head,
+  take source: From,
+  next: concurrent fn(edit From) -> Job? fails E,
+  make: concurrent fn(take Job) -> List<List<Bead>>,
+) -> Contents {
+  var unread: From? = source, contents = Contents {}
+  file_changes.save_by_writer(out, (edit writer) => {
+    writer.add(tube_file.write_head(head))
+    ((finished, counted), _) = cores.fold_stream(
+      unread.take() else panic("a file is filled once"),
+      next,
+      :in_order,
+      (writer.take(), Contents {}),
+      (take job) => make(job),
+      (edit saving, take strands) => {
+        saving.0.add(tube_file.write_strands(strands))
+        saving.1.count(strands)
+      },
+    )
+
+    (writer, contents) = (finished, counted)
+  }) catch io.Error(error) {
+    // A device can't be replaced by a file, so `save` has to write it, or else say what's wrong.
+    var rest = unread.take() else fail error
+    var text = tube_file.write_head(head).into_bytes()
+    while next(edit rest) is some(job) {
+      strands = make(job)
+      text.append(tube_file.write_strands(strands))
+      contents.count(strands)
+    }
+
+    io.save(out, text)
+  }
+
+  contents
+}
