@@ -13,9 +13,13 @@ import ./weights {
 }
 
 // A round's movement is the sum of the squares of the changes to the messages that go back along
-// the chain of parity symbols. A strand can slow down and then take off again, but of 200,000 at
-// the default code's limit, none that went on to a codeword ever moved less than 4e-5.
-const at_rest: F32 = 4e-6
+// the chain of parity symbols. A strand is taken to be at rest once it moves less than this.
+//
+// It can slow down and then take off again. At their limits, the slowest that went on to a codeword
+// moved 4e-5 in the default code, and 4e-7 in short ones, where a single symbol can tip the rest.
+fn at_rest(check_count: Size) -> F32 {
+  if check_count < 512 { 1e-9 } else { 1e-6 }
+}
 
 // After this many rounds, it only goes on with a strand that's calm. Wandering strands were seen to
 // part ways with `belief.decode` by round 22 in short codes, and by round 58 in the default one.
@@ -102,7 +106,7 @@ pub fn Plan.decode(self, code: Code, take board: Board) -> List<Symbol>? {
     }
 
     movement = @run_round(edit board, edit scratch)
-    if movement < at_rest { break }
+    if movement < at_rest(@checks.size) { break }
     if round >= trusted_rounds(@checks.size) and not (movement < calm) { return none }
   }
 

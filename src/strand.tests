@@ -100,3 +100,13 @@ test "a read with a burst of drops or of stray readings decodes as the full deco
     }
   }
 }
+
+test "a short strand that all but stops, and then takes off, isn't given up as lost" {
+  var rng = random.new(199_926)
+  codec = Codec(Design { ..usual, strand_bytes: 8 }, [7; 32])
+  assumed = Assumptions { pore: Pore.uniform(0.1) }
+  piece = Piece { number: 1, bytes: rng.bytes(8) }
+  read = assumed.pore.read(codec.encode(piece), edit rng)
+  expect codec.decode_in_full(read, assumed) == piece
+  expect codec.decode_simulated(read, assumed) == piece
+}
