@@ -29,6 +29,9 @@ const floor = [F32(1e-16); 16]
 // Where the three rates add up to more than this, the weight spreads too far for the windows.
 const most_faults = 0.42
 
+// The backward window needs this much of the band to each side of its middle.
+const least_reach = 9
+
 // A window may hang over either end of the read by this much. No whole path goes there.
 const overhang = 64
 
@@ -41,7 +44,7 @@ pub fn infer(watermark: [Bead], read: [Bead], pore: Pore, reach: Size, data_size
   require watermark.size > 0, watermark.size % per_symbol == 0
 
   if pore.drop + pore.insert + pore.misread > most_faults { return none }
-  if reach <= 8 or read.size > 2 * watermark.size { return none }
+  if reach < least_reach or read.size > 2 * watermark.size { return none }
   beam = Beam(watermark, read, pore)
   count = watermark.size / per_symbol
   var board = Board(data_size, count), stops = List.filled(count + 1, Stop { first: 0, scale: 0.0 })
@@ -160,8 +163,7 @@ inline fn recentering(live: u32, n: Int) -> Int {
   (live.trailing_zeros() - (live.leading_zeros() - (32 - n))) >> 1
 }
 
-// Leaves each symbol's window on the board. Returns whether the window kept
-// hold of the weight.
+// Leaves each symbol's window on the board. Returns whether the window kept hold of the weight.
 simd fn Beam.forward(self, edit board: Board, edit stops: [Stop]) -> Bool {
   var evidence = no_evidence, origin = -span, first = overhang - 16, low = floor, high = floor
   high[0] = 1.0
@@ -170,7 +172,8 @@ simd fn Beam.forward(self, edit board: Board, edit stops: [Stop]) -> Bool {
   any_once = [(@right + 3.0 * @wrong) / 4.0; 32]
   for symbol in 0..count {
     if not (0 <= first - origin <= last_start) {
-      if not (8 < first <= @padded.size - span) { return false }
+      // This also leaves room for the backward window, which may be 16 cells further on.
+      if not (8 < first <= @padded.size - span - 32) { return false }
       origin = first - 8
       @weigh_readings(origin, edit evidence)
     }
@@ -179,8 +182,7 @@ simd fn Beam.forward(self, edit board: Board, edit stops: [Stop]) -> Bool {
     board.set_window(symbol, low, high)
     (low_peaks, high_peaks) = (larger(low, low_peaks), larger(high, high_peaks))
 
-    // Both the scale and the move come from the window as it is now, so that they aren't waited
-    // for.
+    // The scale and the move come from the window as it is now, so that nothing waits for them.
     total = lanes.total(added(low, high))
     limit = multiplied(total, [live_share; 16])
     live = lanes.at_least(low, limit) | (lanes.at_least(high, limit) << 16)
@@ -235,7 +237,7 @@ simd fn Beam.backward(self, reach: Size, edit board: Board, stops: [Stop]) -> Bo
 
   // How far the window's middle may be from the band's, since both move within a symbol.
   slope = F64(@read_size) / F64(count)
-  leeway = F64(reach) - 9.0 - (slope - F64(per_symbol)).abs()
+  leeway = F64(reach - least_reach) - (slope - F64(per_symbol)).abs()
   var band_middle = F64(overhang + @read_size)
   for symbol in reverse 0..count {
     stop = stops[symbol]
@@ -286,8 +288,7 @@ simd fn Beam.backward(self, reach: Size, edit board: Board, stops: [Stop]) -> Bo
     board.set_likelihoods(symbol, larger(likelihoods, [F32(least_likelihood); 16]))
   }
 
-  // The start has all of the weight, unless some overflowed, came from the floor or was left
-  // behind.
+  // The start has all the weight, unless some overflowed, came from the floor or was left behind.
   start = overhang - first
   rounding = 1e-3 + 2e-7 * F32(count)
   0 <= start < 16 and (lanes.window(later, floor, start)[0] - 1.0).abs() < rounding

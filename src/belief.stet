@@ -6,8 +6,8 @@ import ./field { Likelihoods, Symbol, products }
 import ./lanes { divided, multiplied }
 import ./ldpc { Code, Term }
 import ./weights {
-  Weights, least_likelihood, least_message, normalized, of_symbol, of_term, ones, transform,
-  transforms,
+  Weights, least_likelihood, least_message, likeliest, normalized, of_symbol, of_term, ones,
+  transform, transforms,
 }
 
 pub const max_rounds = 100
@@ -61,11 +61,6 @@ fn first_belief(likelihoods: Likelihoods) -> Weights {
   }
 
   belief
-}
-
-// Of symbols that are equally likely, returns the lowest.
-inline fn likeliest(belief: Weights) -> Symbol {
-  u8(lanes.at_least(belief, lanes.largest(belief)).trailing_zeros())
 }
 
 simd fn Decoder.guess(self) -> List<Symbol> { @beliefs.map(belief => likeliest(belief)) }

@@ -9,7 +9,7 @@ import ./field { Symbol, products }
 import ./lanes { load, mul_add, multiplied }
 import ./ldpc { Code, Term }
 import ./weights {
-  Weights, least_message, normalized, of_symbol, of_term, ones, transform, transforms,
+  Weights, least_message, likeliest, normalized, of_symbol, of_term, ones, transform, transforms,
 }
 
 // A round's movement is the sum of the squares of the changes to the messages that go back along
@@ -124,10 +124,6 @@ fn codeword_on(board: Board, code: Code) -> (List<Symbol>, Bool)? {
 // Returns a bit for the likeliest symbol, and for any that nearly ties with it.
 inline fn contenders(belief: Weights) -> u32 {
   lanes.at_least(belief, multiplied(lanes.largest(belief), near_tie))
-}
-
-inline fn likeliest(belief: Weights) -> Symbol {
-  u8(lanes.at_least(belief, lanes.largest(belief)).trailing_zeros() & 15)
 }
 
 simd fn passes_probe(code: Code, board: Board) -> Bool {

@@ -69,3 +69,8 @@ inline fn butterflies(weights: Weights, bit: Int) -> Weights {
 
 // A transform's first item is the sum of the weights, so this is as if they added up to 1.
 pub inline fn normalized(spectrum: Weights) -> Weights { divided(spectrum, [spectrum[0]; 16]) }
+
+// Of symbols that are equally likely, returns the lowest.
+pub inline fn likeliest(belief: Weights) -> Symbol {
+  u8(lanes.at_least(belief, lanes.largest(belief)).trailing_zeros())
+}
