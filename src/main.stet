@@ -161,8 +161,9 @@ fn recover(reads: cli.File, out: Path, rates: Rates, band: Size?) {
   claim never uses Console except [save_recovered]
 
   refuse_to_overwrite(reads, out)
-  (head, source) = open_tube(reads, group_size: 1)
+  var (head, source) = open_tube(reads, group_size: 1)
   codec = Codec(head.label.design, head.label.checksum)
+  source.least_size = codec.strand_size()  // A short read is as much work as a whole one.
   assumed = Assumptions { pore: rates.over(head.pore else Pore.uniform(0.0)), band }
   (pieces, _) = cores.fold_stream(
     source,

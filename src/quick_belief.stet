@@ -16,7 +16,7 @@ import ./weights {
 // the chain of parity symbols. A strand is taken to be at rest once it moves less than this.
 //
 // It can slow down and then take off again. At their limits, the slowest that went on to a codeword
-// moved 4e-5 in the default code, and 4e-7 in short ones, where a single symbol can tip the rest.
+// moved 4e-6 in the default code, and 4e-7 in short ones, where a single symbol can tip the rest.
 fn at_rest(check_count: Size) -> F32 {
   if check_count < 512 { 1e-9 } else { 1e-6 }
 }

@@ -18,8 +18,13 @@ fn Numbers.next(edit self) -> (Size, Size)? {
 
 data Batch { first_index: Size, strands: List<List<Bead>> }
 
-// Every batch but the last has a multiple of `group_size` strands.
-type Source { name: Text, reader: io.Reader, group_size: Size, strand_count: Size = 0 }
+type Source {
+  name: Text,
+  reader: io.Reader,
+  group_size: Size,      // Every batch but the last has a multiple of this many strands.
+  least_size: Size = 1,  // A shorter line counts as this many beads.
+  strand_count: Size = 0,
+}
 
 fn open_tube(file: cli.File, group_size: Size) -> (Head, Source) {
   var reader = io.reader(file.path()), text = List<u8>()
@@ -39,7 +44,7 @@ fn Source.next(edit self) -> Batch? {
     strand = tube_file.parse_strand(line, @strand_count) catch e { fail refusal_of(@name, e) }
     batch.strands.push(strand)
     @strand_count += 1
-    size += line.size + 1
+    size += max(line.size, @least_size)
   }
 
   if batch.strands.is_empty() { none } else { batch }
