@@ -3,6 +3,7 @@
 ## Open questions
 - The spec has the pore both "repeat" and "insert" beads. They're taken to be one thing: an insertion is a second reading of the same bead, which may be misread like any other.
 - The spec doesn't say whether the outer code spans strands. Here each strand has its own, so one strand beyond repair loses the file, and is named.
+- The spec asks for probabilities that match the sum over alignments to within rounding. The full decoder's do, and it alone can call a read beyond repair in `recover`. A quick decoder that's good to about three places goes first, and its piece is taken if the CRC agrees. `chart` also believes it when it comes to rest on a wrong word, so a tally could, very rarely, be one off from what `recover` would give. If that's too much, have src/chart.stet call `decode` in place of `decode_simulated`, which makes a chart with many lost strands about three times slower.
 
 ## Rules that must always hold
 1. A file is reported as recovered, and written, only when its checksum agrees.
@@ -21,5 +22,5 @@
 - `damage` refuses reads that have already been through a pore, since the decoder models a single pass.
 - A command refuses to overwrite its own input. It replaces any other output file, all at once.
 - An empty file has no strands. It can be recovered, but not charted. A file can have at most 2^32 strands.
-- `chart` refuses to run with all three rates fixed. Its trials use the seeds from `--seed` upward at every level, so `damage` can repeat any one of them. Its bars and percentages round down.
+- `chart` refuses to run with all three rates fixed. Its trials use the seeds from `--seed` upward at every level, so `damage` can repeat any one's reads. Its bars and percentages round down.
 - The strands that format 1 gives for a file and a label never change. A change to how the code is drawn from its seed needs a new format number.

@@ -51,19 +51,31 @@ Strands beyond repair are named, and then nothing is written:
 - **Watermark.** There are four beads, A to D. A 4-bit symbol covers five beads of a pseudorandom watermark, and changes at most one.
 - **Pore.** A bead is dropped, or else read once, or twice if the pore stutters. Any reading may give one of the other three beads.
 - **Lattice.** Forward-backward inference gives each symbol's likelihoods. Its band follows the straight line from the start of the read to its end, and by default is six standard deviations of the drift to each side. Rows are rescaled at each symbol, and no drift's share may fall below 1e-100.
+- **Quick decoder.** Each read first gets the same inference in F32, over a window of 32 drifts that follows the weight through the band (src/beam.stet and src/quick_belief.stet). If that doesn't give a piece whose CRC agrees, the full decoder above starts afresh. `chart` also takes a strand as lost once the quick decoder has come to rest far from a codeword.
 
-On four cores, the 20 KB file above decodes in 0.1 s, and 5 MB in 20 s. A strand's time grows as its length to the power 1.5: the longest, of 3.3 million beads, takes 90 s and 500 MB at a noise of 0.15. Time and memory also grow with `--band`, and files are held in memory.
+On four cores with AVX-512:
+
+| Run | Time | Memory |
+|-|-|-|
+| A chart of 20 KB, at 11 levels with 10 trials | 1 s | 12 MB |
+| 2 MB at a noise of 0.05: encode, damage, recover | 0.08 s, 0.12 s, 0.45 s | 6, 5, 9 MB |
+| 20 KB as one strand, likewise | 0.03 s, 0.01 s, 0.08 s | 10, 4, 29 MB |
+
+With only AVX2, decoding takes up to twice as long. The full decoder is some 20 times slower than the quick one on a default strand, and does all the work where the three rates add up to over 0.42, or the band is too narrow for the window. Its time grows with `--band`, and as a strand's length to the power 1.5: the longest, of 3.3 million beads, takes two minutes and 290 MB at a noise of 0.15. The file itself is held in memory, but its strands are read and written in batches, except by `chart` or to a device.
 
 ## What's proved, and what's tested
 
 Proved, for every run that doesn't panic:
 - `recover` saves only bytes whose SHA-256 is the label's, and reports success only after saving them. This holds because the checksum is checked on every call.
-- The list of lost strands has exactly those strands of the file that no read decodes to. Decoding a read, and printing that list, are only tested.
+- A batch of reads gives a piece for exactly those strands that one of them decodes to, and the list of lost strands has exactly those strands of the file that have no piece. Decoding a read, gathering the pieces of every batch, and printing that list, are only tested.
+- `recover` gives up on a read only if the full decoder does.
 - A symbol's sparse form changes at most one bead, and no two symbols have the same form.
 
 Only tested:
-- On strands of one to three symbols, the likelihoods match a sum over every alignment in the band, taken one at a time, to 12 digits.
+- On strands of one to three symbols, the full decoder's likelihoods match a sum over every alignment in the band, taken one at a time, to 12 digits.
 - Long strands don't underflow. One whose probability is too small for a float matches a version in logarithms. On 50,000 beads, symbols are right as often as their likelihoods say. A very wide band changes nothing, and a burst of 300 drops spoils only the symbols near it.
+- The code, the pore and the full decoder match plain versions to the bit.
+- The quick decoder's likelihoods match the full one's to about three places, on reads that the assumed pore made, and its verdicts match too. That's a matter of chance, and not a guarantee: it might repair a strand that the full one would lose, or in a chart lose one that it would repair. Neither happened in 2.3 million strands of seven designs, most of them at their code's limit.
 - The pore's rates, the outer code, the file format, the chart, the speed, and that files come back through noise, the same way for the same seed.
 
 Indexes and arithmetic that the compiler couldn't prove safe are checked at run time.

@@ -1,12 +1,14 @@
 #!/bin/sh
 # Runs the built program, $PROGRAM, on files of real size. It runs in an empty folder.
+# The checksums and tallies are those of the plain program, from before it was tuned.
 set -eu
 
 seq 100000 | head -c 20480 > file
 
-# Twenty kilobytes decode in seconds. It usually takes a tenth of one.
+# Twenty kilobytes decode in seconds. It usually takes a hundredth of one.
 "$PROGRAM" encode file -o strands
 "$PROGRAM" damage strands -o reads --noise 0.06
+[ "$(cat strands reads | cksum)" = "2113613348 848594" ]
 timeout 10 "$PROGRAM" recover reads -o back
 cmp file back
 
@@ -25,6 +27,7 @@ diff expected report
 # The whole file as one strand of 409,760 beads, close to the most noise that it can bear.
 "$PROGRAM" encode file -o strands --strand-bytes 20480
 "$PROGRAM" damage strands -o reads --noise 0.08
+[ "$(cat strands reads | cksum)" = "1530244429 817642" ]
 "$PROGRAM" recover reads -o long
 cmp file long
 
@@ -35,3 +38,27 @@ noise,insert,drop,misread,strands_recovered,strands,files_recovered,files
 0.12,0.12,0.12,0.12,0,166,0,2
 END
 diff expected chart
+
+# At the code's limit, where the quick decoder has to hand many strands over to the full one.
+"$PROGRAM" chart file --from 0.08 --to 0.1 --steps 2 --trials 10 --csv > chart
+cat > expected <<END
+noise,insert,drop,misread,strands_recovered,strands,files_recovered,files
+0.08,0.08,0.08,0.08,805,830,1,10
+0.09,0.09,0.09,0.09,282,830,0,10
+0.1,0.1,0.1,0.1,1,830,0,10
+END
+diff expected chart
+
+# Two megabytes make over a thousand batches, which all the cores work on at once.
+seq 1000000 | head -c 2097152 > large
+"$PROGRAM" encode large -o strands
+"$PROGRAM" damage strands -o reads --noise 0.05
+[ "$(cat strands reads | cksum)" = "713904407 86507655" ]
+"$PROGRAM" recover reads -o back
+cmp large back
+
+# A tube can come from a pipe, and go to a device.
+"$PROGRAM" encode file -o /dev/null
+"$PROGRAM" encode file -o strands
+cat strands | "$PROGRAM" recover /dev/stdin -o back
+cmp file back
