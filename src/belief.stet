@@ -85,7 +85,8 @@ simd fn Decoder.run_round(edit self, code: Code) {
     check = code.check(index)
 
     // A symbol that's in a check twice has its two terms together.
-    if check.size == 5 and check[0].position < check[1].position < check[2].position {
+    if check.size == 5
+        and check[0].position < check[1].position < check[2].position < check[3].position {
       @update_five(check, first_message)
     } else {
       @update(check, first_message)

@@ -122,15 +122,9 @@ fn Plain.update(edit self, check: [Term], first: Size) {
   }
 }
 
-type Small = Int where 1 <= it <= 24
-
-test "each round matches the plain version to the bit" (
-  data_size: Small,
-  parity_size: Small?,
-  seed: u16,
-) {
+fn expect_plain_rounds(data_size: Size, parity_size: Size, seed: Int) {
   var rng = random.new(seed)
-  code = Code(data_size, parity_size else data_size, edit rng)
+  code = Code(data_size, parity_size, edit rng)
   likelihoods = random_codeword(code, edit rng).map(symbol => {
     leaning_to(if rng.chance(0.2) { u8(rng.below(16)) } else { symbol }, rng.float())
   })
@@ -149,4 +143,18 @@ test "each round matches the plain version to the bit" (
     expect decoder.guess() == plain.beliefs.map(field.likeliest)
     expect decoder.has_codeword(code) == code.is_codeword(decoder.guess())
   }
+}
+
+type Small = Int where 1 <= it <= 24
+
+test "each round matches the plain version to the bit" (
+  data_size: Small,
+  parity_size: Small?,
+  seed: u16,
+) {
+  expect_plain_rounds(data_size, parity_size else data_size, seed)
+}
+
+test "so does a first check of five terms whose last two data symbols are the same" {
+  expect_plain_rounds(4, 3, 7)
 }
