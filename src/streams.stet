@@ -27,13 +27,10 @@ type Source {
 }
 
 fn open_tube(file: cli.File, group_size: Size) -> (Head, Source) {
-  var reader = io.reader(file.path()), text = List<u8>()
-  for _ in 0..tube_file.head_lines {
-    text.append(reader.read_until('\n') else break)
-    text.push('\n')
-  }
+  var reader = io.reader(file.path()), lines = List<List<u8>>()
+  for _ in 0..tube_file.head_lines { lines.push(reader.read_until('\n') else break) }
 
-  head = tube_file.parse_head(text) catch e { fail refusal_of(file.text(), e) }
+  head = tube_file.parse_head(lines) catch e { fail refusal_of(file.text(), e) }
   (head, Source { name: file.text(), reader, group_size })
 }
 

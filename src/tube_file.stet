@@ -51,8 +51,11 @@ fn write_pore(used: Pore?) -> Text {
   "insert {pore.insert} drop {pore.drop} misread {pore.misread}"
 }
 
-pub fn parse_head(text: [u8]) -> Head fails Malformed {
-  var lines = Lines { rest: text }
+// Parses a file's first lines, without their LFs.
+pub fn parse_head(first_lines: [List<u8>]) -> Head fails Malformed {
+  claim if succeeds { spells_label(first_lines, result.label) }
+
+  var lines = Lines { all: first_lines }
   if lines.next() != signature.bytes { fail lines.lacks("'{signature}'") }
   label = parse_label(edit lines)
   pore_text = lines.value("pore") else fail lines.lacks(pore_line)
@@ -64,6 +67,32 @@ pub fn parse_head(text: [u8]) -> Head fails Malformed {
 
   Head { label, pore }
 }
+
+pub spec fn spells_label(lines: [[u8]], label: Label) -> Bool {
+  lines.size >= head_lines
+    and spells_number(lines[1], "size", label.size)
+    and spells_checksum(lines[2], label.checksum)
+    and spells_number(lines[3], "strand-bytes", label.design.strand_bytes)
+    and spells_number(lines[4], "parity", label.design.parity)
+    and spells_number(lines[5], "watermark", label.design.watermark)
+}
+
+pub spec fn spells_checksum(line: [u8], checksum: [u8]) -> Bool {
+  value_on(line, "sha256") is some(digits) and codec.hex_decoded(digits) == checksum
+}
+
+spec fn spells_number(line: [u8], key: [u8], number: Int) -> Bool {
+  value_on(line, key) is some(digits)
+    and (every digit in digits { digit is '0'..='9' })
+    and value_of_digits(digits, 10) == number
+}
+
+spec fn value_on(line: [u8], key: [u8]) -> [u8]? {
+  (name, value) = without_cr(line).cut(' ')
+  if name == key { value } else { none }
+}
+
+spec fn without_cr(line: [u8]) -> [u8] { line.strip_suffix("\r") else line }
 
 // Parses the strand at this index, from its line without the LF.
 pub fn parse_strand(line: [u8], index: Size) -> List<Bead> fails Malformed {
@@ -110,13 +139,12 @@ fn parse_pore(text: Str) -> Pore? {
 
 fn parse_rate(text: Str) -> Rate? { Rate.of(try text.to_float()) }
 
-type Lines { rest: [u8], line_number: Size = 0 }
+type Lines { all: [List<u8>], line_number: Size = 0 }
 
-// Lines end with LF or CR LF. Past the end of the text, they're empty.
+// A line may end with a CR. Past the end of the file, they're empty.
 fn Lines.next(edit self) -> [u8] {
-  (line, after) = @rest.cut('\n')
-  @rest = after else []
   @line_number += 1
+  line = @all.get(@line_number - 1) else return []
   line.strip_suffix("\r") else line
 }
 

@@ -5,9 +5,9 @@ fn write(tube: Tube) -> List<u8> {
 }
 
 fn parse(text: [u8]) -> Tube fails Malformed {
-  Head { label, pore } = parse_head(text)
-  var lines = text.split('\n').list(), strands = List<List<Bead>>()
+  var lines = text.split('\n').map(line => copy line), strands = List<List<Bead>>()
   if text.ends_with("\n") { _ = lines.pop() }
+  Head { label, pore } = parse_head(lines.first_items(head_lines))
   for index, line in lines[head_lines..] { strands.push(parse_strand(line, index)) }
   Tube { label, pore, strands }
 }
