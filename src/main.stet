@@ -1,5 +1,5 @@
 // The command line. This is the only module that touches files or the terminal.
-part streams
+part file_lines, streams
 
 import cli
 import cores
@@ -156,9 +156,22 @@ fn damage(strands: cli.File, out: Path, pore: Pore, seed: u64) {
 }
 
 fn recover(reads: cli.File, out: Path, rates: Rates, band: Size?) {
-  claim if succeeds { save_recovered returned _ }
-  claim never uses files except [files.read, save_recovered]
-  claim never uses Console except [save_recovered]
+  // What's saved has the SHA-256 that's on the third line of the reads file.
+  claim before io.save(path, bytes, _) {
+    path == out and every contents: List<u8> {
+      if io.holds(reads.path().display(), contents) {
+        lines_of(contents).get(2) is some(line)
+          and tube_file.spells_checksum(line, sha256.sha256(bytes))
+      }
+    }
+  }
+
+  // Nothing else is written, and only a saved file is reported as recovered.
+  claim never uses files except [files.read, io.save]
+  claim io.save.calls.size <= 1
+  claim before Console.print(_) { io.save returned _ }
+  claim if succeeds { io.save returned _ }
+  claim never uses Stdout except [Console.print]
 
   refuse_to_overwrite(reads, out)
   var (head, source) = open_tube(reads, group_size: 1)
@@ -174,19 +187,9 @@ fn recover(reads: cli.File, out: Path, rates: Rates, band: Size?) {
     (edit pieces, take more) => pieces.append(more),
   )
 
-  save_recovered(head.label, pieces, out)
-}
-
-fn save_recovered(label: Label, take pieces: List<Piece>, out: Path) {
-  // Only a file whose checksum agrees is saved, and only a saved file is reported as recovered.
-  claim before io.save(_, bytes, _) { sha256.sha256(bytes) == label.checksum }
-  claim before Console.print(_) { io.save returned _ }
-  claim if succeeds { io.save returned _ }
-  claim never uses files except [io.save]
-
-  file = match recovery.assemble(label, pieces) {
+  file = match recovery.assemble(head.label, pieces) {
     :recovered(file) => file
-    :beyond_repair(runs) => fail NotRecovered { report: name_lost_strands(label, runs) }
+    :beyond_repair(runs) => fail NotRecovered { report: name_lost_strands(head.label, runs) }
     :wrong_checksum => fail NotRecovered {
       report: "every strand was decoded, but the file's checksum disagrees",
     }

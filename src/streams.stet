@@ -20,24 +20,24 @@ data Batch { first_index: Size, strands: List<List<Bead>> }
 
 type Source {
   name: Text,
-  reader: io.Reader,
+  lines: FileLines,
   group_size: Size,      // Every batch but the last has a multiple of this many strands.
   least_size: Size = 1,  // A shorter line counts as this many beads.
   strand_count: Size = 0,
 }
 
 fn open_tube(file: cli.File, group_size: Size) -> (Head, Source) {
-  var reader = io.reader(file.path()), lines = List<List<u8>>()
-  for _ in 0..tube_file.head_lines { lines.push(reader.read_until('\n') else break) }
+  var lines = FileLines { reader: io.reader(file.path()) }, first_lines = List<List<u8>>()
+  for _ in 0..tube_file.head_lines { first_lines.push(lines.next() else break) }
 
-  head = tube_file.parse_head(lines) catch e { fail refusal_of(file.text(), e) }
-  (head, Source { name: file.text(), reader, group_size })
+  head = tube_file.parse_head(first_lines) catch e { fail refusal_of(file.text(), e) }
+  (head, Source { name: file.text(), lines, group_size })
 }
 
 fn Source.next(edit self) -> Batch? {
   var batch = Batch { first_index: @strand_count, strands: [] }, size = 0
   while size < batch_beads or batch.strands.size % @group_size != 0 {
-    line = @reader.read_until('\n') else break
+    line = @lines.next() else break
     strand = tube_file.parse_strand(line, @strand_count) catch e { fail refusal_of(@name, e) }
     batch.strands.push(strand)
     @strand_count += 1
