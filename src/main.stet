@@ -1,5 +1,5 @@
 // The command line. This is the only module that touches files or the terminal.
-part file_lines, streams
+part decoding, file_lines, streams
 
 import cli
 import cores
@@ -86,18 +86,23 @@ fn Rates.over(self, pore: Pore) -> Pore {
   }
 }
 
+// What `recover` tells the decoder of a tube's reads.
+fn Rates.assume(self, head: Head, band: Size?) -> Assumptions {
+  Assumptions { pore: @over(head.pore else Pore.uniform(0.0)), band }
+}
+
 // Input that the command can't work with.
 data Refusal { message: Text }
 
-// The reads didn't give the file. The report may have several lines.
-data NotRecovered { report: Text }
+// The reads didn't give the file.
+type NotRecovered = beyond_repair(Label, List<Run>) | wrong_checksum
 
 fn main() -> u8 {
   command = cli.read<Command>("beadlab") catch e { return cli.report(e) }
   run(command) catch failure {
     return match failure {
       NotRecovered(loss) => {
-        io.print_error("beadlab: not recovered: {loss.report}")
+        io.print_error("beadlab: not recovered: {loss.report()}")
         1
       }
       Refusal(refusal) => report(2, refusal.message)
@@ -173,30 +178,49 @@ fn recover(reads: cli.File, out: Path, rates: Rates, band: Size?) {
   claim if succeeds { io.save returned _ }
   claim never uses Stdout except [Console.print]
 
-  refuse_to_overwrite(reads, out)
-  var (head, source) = open_tube(reads, group_size: 1)
-  codec = Codec(head.label.design, head.label.checksum)
-  source.least_size = codec.strand_size()  // A short read is as much work as a whole one.
-  assumed = Assumptions { pore: rates.over(head.pore else Pore.uniform(0.0)), band }
-  (pieces, _) = cores.fold_stream(
-    source,
-    Source.next,
-    :in_order,
-    List<Piece>(),
-    batch => recovery.decode_all(codec, batch.strands, assumed),
-    (edit pieces, take more) => pieces.append(more),
-  )
+  // A strand is named exactly when it's one of the label's, and no read in the file decodes to it.
+  // That's unless the command is refused, or a file can't be read or written.
+  claim every contents: List<u8> {
+    if io.holds(reads.path().display(), contents) and (succeeds or fails NotRecovered(_)) {
+      any open_tube(_, _) returned (head, _) {
+        label = head.label
+        lines = lines_of(contents)
+        codec = Codec(label.design, label.checksum)
+        tube_file.spells_label(lines, label)
+          and (if fails NotRecovered(:beyond_repair(shown, _)) { shown == label })
+          and every number: Int {
+            (fails NotRecovered(:beyond_repair(_, runs)) and recovery.covers(runs, number))
+              == (label.has_strand(number)
+                and not has_read_of(
+                  number,
+                  lines[tube_file.head_lines..],
+                  codec,
+                  rates.assume(head, band),
+                ))
+          }
+      }
+    }
+  }
 
+  refuse_to_overwrite(reads, out)
+  (head, source) = open_tube(reads, group_size: 1)
+  codec = Codec(head.label.design, head.label.checksum)
+  pieces = decode_rest(source, codec, rates.assume(head, band))
   file = match recovery.assemble(head.label, pieces) {
     :recovered(file) => file
-    :beyond_repair(runs) => fail NotRecovered { report: name_lost_strands(head.label, runs) }
-    :wrong_checksum => fail NotRecovered {
-      report: "every strand was decoded, but the file's checksum disagrees",
-    }
+    :beyond_repair(runs) => fail NotRecovered.beyond_repair(head.label, runs)
+    :wrong_checksum => fail NotRecovered.wrong_checksum
   }
 
   io.save(out, file)
   Console.print("recovered {file.size.with_noun("byte", "bytes")}, and the checksum agrees")
+}
+
+fn NotRecovered.report(self) -> Text {
+  match self {
+    :beyond_repair(label, runs) => name_lost_strands(label, runs)
+    :wrong_checksum => "every strand was decoded, but the file's checksum disagrees"
+  }
 }
 
 fn name_lost_strands(label: Label, runs: [Run]) -> Text {

@@ -32,9 +32,7 @@ pub fn assemble(label: Label, take pieces: List<Piece>) -> Outcome {
   // A strand is named exactly when it's one of the file's and there's no piece for it.
   claim every number: Int {
     (result is :beyond_repair(runs) and covers(runs, number))
-      == (0 <= number
-        and number * label.design.strand_bytes < label.size
-        and not has_piece(old pieces, number))
+      == (label.has_strand(number) and not has_piece(old pieces, number))
   }
 
   pieces.sort_by(piece => piece.number)
@@ -49,11 +47,11 @@ pub fn assemble(label: Label, take pieces: List<Piece>) -> Outcome {
   if sha256.sha256(file) == label.checksum { :recovered(file) } else { :wrong_checksum }
 }
 
-spec fn covers(runs: [Run], number: Int) -> Bool {
+pub spec fn covers(runs: [Run], number: Int) -> Bool {
   any run in runs { run.first <= number <= run.last }
 }
 
-spec fn has_piece(pieces: [Piece], number: Int) -> Bool {
+pub spec fn has_piece(pieces: [Piece], number: Int) -> Bool {
   any piece in pieces { piece.number == number }
 }
 

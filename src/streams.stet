@@ -16,7 +16,13 @@ fn Numbers.next(edit self) -> (Size, Size)? {
   (first, count)
 }
 
-data Batch { first_index: Size, strands: List<List<Bead>> }
+type Batch {
+  first_index: Size,
+  strands: List<List<Bead>> = [],
+  lines: ProofOnly<List<List<u8>>> = proof_only([]),  // The ones that the strands came from.
+}
+  claim @lines.size == @strands.size
+    and every i, strand in @strands { tube_file.spells_strand(@lines[i], strand) }
 
 type Source {
   name: Text,
@@ -27,6 +33,17 @@ type Source {
 }
 
 fn open_tube(file: cli.File, group_size: Size) -> (Head, Source) {
+  claim if succeeds {
+    (head, source) = result
+    source.lines.reader.name == file.path().display()
+      and source.lines.given.size == tube_file.head_lines
+      and tube_file.spells_label(source.lines.given, head.label)
+  }
+
+  claim every contents: List<u8> {
+    if succeeds and io.holds(file.path().display(), contents) { result.1.lines.follows(contents) }
+  }
+
   var lines = FileLines { reader: io.reader(file.path()) }, first_lines = List<List<u8>>()
   for _ in 0..tube_file.head_lines { first_lines.push(lines.next() else break) }
 
@@ -35,11 +52,23 @@ fn open_tube(file: cli.File, group_size: Size) -> (Head, Source) {
 }
 
 fn Source.next(edit self) -> Batch? {
-  var batch = Batch { first_index: @strand_count, strands: [] }, size = 0
+  claim @lines.reader.name == old @lines.reader.name
+  claim every contents: List<u8> {
+    if succeeds and io.holds(@lines.reader.name, contents) and (old @lines).follows(contents) {
+      @lines.follows(contents) and if result is none { @lines.given == lines_of(contents) }
+    }
+  }
+
+  claim if succeeds {
+    @lines.given == old @lines.given + if result is some(batch) { batch.lines } else { [] }
+  }
+
+  var batch = Batch { first_index: @strand_count }, size = 0
   while size < batch_beads or batch.strands.size % @group_size != 0 {
     line = @lines.next() else break
     strand = tube_file.parse_strand(line, @strand_count) catch e { fail refusal_of(@name, e) }
     batch.strands.push(strand)
+    batch.lines = proof_only(batch.lines + [line])
     @strand_count += 1
     size += max(line.size, @least_size)
   }

@@ -25,6 +25,11 @@ pub fn can_number_strands(size: Size, strand_bytes: StrandBytes) -> Bool {
   size <= max_strands * strand_bytes
 }
 
+// A file has just those strands that hold some of its bytes.
+pub spec fn Label.has_strand(self, number: Int) -> Bool {
+  0 <= number and number * @design.strand_bytes < @size
+}
+
 pub fn Label.strand_count(self) -> Size { @size.ceil_div(@design.strand_bytes) }
 
 // Where a strand's piece starts in the file. For the number after the last, it's the file's end.

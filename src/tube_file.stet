@@ -92,10 +92,17 @@ spec fn value_on(line: [u8], key: [u8]) -> [u8]? {
   if name == key { value } else { none }
 }
 
+pub spec fn spells_strand(line: [u8], strand: [Bead]) -> Bool {
+  without_cr(line).size == strand.size
+    and every i, bead in strand { without_cr(line)[i] == 'A' + bead }
+}
+
 spec fn without_cr(line: [u8]) -> [u8] { line.strip_suffix("\r") else line }
 
 // Parses the strand at this index, from its line without the LF.
 pub fn parse_strand(line: [u8], index: Size) -> List<Bead> fails Malformed {
+  claim if succeeds { spells_strand(line, result) }
+
   beads.from_letters(line.strip_suffix("\r") else line) else fail Malformed {
     line_number: head_lines + index + 1,
     expected: "only the beads A, B, C and D",

@@ -1,0 +1,78 @@
+// Decodes a tube's batches on all the cores, and proves that none of its lines is left out.
+part of main
+
+// Returns the pieces that the rest of a tube's reads decode to.
+fn decode_rest(take source: Source, codec: Codec, assumed: Assumptions) -> List<Piece> {
+  claim every contents: List<u8> {
+    if succeeds
+        and io.holds(old source.lines.reader.name, contents)
+        and (old source.lines).follows(contents) {
+      rest = lines_of(contents)[old source.lines.given.size..]
+      every number: Int {
+        recovery.has_piece(result, number) == has_read_of(number, rest, codec, assumed)
+      }
+    }
+  }
+
+  spec start = source.lines
+  source.least_size = codec.strand_size()  // A short read is as much work as a whole one.
+  (found, _finished) = cores.fold_stream(
+    source,
+    Source.next,
+    :in_order,
+    Decoded {},
+    batch => batch.decode(codec, assumed),
+    (edit found, take more) => found.add(more),
+  )
+
+  // The prover takes these steps as the fold's invariants.
+  prove _finished.lines.given == start.given + found.lines
+  prove _finished.lines.reader.name == start.reader.name
+  prove every contents: List<u8> {
+    if io.holds(start.reader.name, contents) and start.follows(contents) {
+      _finished.lines.follows(contents)
+    }
+  }
+
+  prove every number: Int {
+    recovery.has_piece(found.pieces, number) == has_read_of(number, found.lines, codec, assumed)
+  }
+
+  found.pieces
+}
+
+// The pieces that some lines decode to.
+data Decoded { pieces: List<Piece> = [], lines: ProofOnly<List<List<u8>>> = proof_only([]) }
+
+fn Decoded.add(edit self, take more: Decoded) {
+  claim @lines == old @lines + (old more).lines
+  claim every number: Int {
+    recovery.has_piece(@pieces, number)
+      == (recovery.has_piece(old @pieces, number) or recovery.has_piece((old more).pieces, number))
+  }
+
+  @lines = proof_only(@lines + more.lines)
+  @pieces.append(more.pieces)
+}
+
+fn Batch.decode(self, codec: Codec, assumed: Assumptions) -> Decoded {
+  claim result.lines == @lines
+  claim every number: Int {
+    recovery.has_piece(result.pieces, number) == has_read_of(number, @lines, codec, assumed)
+  }
+
+  Decoded { pieces: recovery.decode_all(codec, @strands, assumed), lines: @lines }
+}
+
+// Whether one of these lines is a read that decodes to this strand.
+spec fn has_read_of(number: Int, lines: [[u8]], codec: Codec, assumed: Assumptions) -> Bool {
+  opaque
+
+  any line in lines {
+    any read: List<Bead> {
+      tube_file.spells_strand(line, read)
+        and codec.decode(read, assumed) is some(piece)
+        and piece.number == number
+    }
+  }
+}
