@@ -9,6 +9,7 @@ import sha256
 import system
 import ./beads { Bead }
 import ./chart { Count, Point, Style }
+import ./losses
 import ./pore { Pore, Rate }
 import ./pores
 import ./recovery { Run }
@@ -98,6 +99,15 @@ data Refusal { message: Text }
 type NotRecovered = beyond_repair(Label, List<Run>) | wrong_checksum
 
 fn main() -> u8 {
+  // A loss is always reported, with its own list of strands, and never looks like a success.
+  claim if recover failed {
+    result == if recover failed NotRecovered(_) { 1 } else { 2 }
+  }
+
+  claim after recover failed NotRecovered(loss) {
+    any io.print_error(text) returned _ { text == "beadlab: not recovered: " + loss.report() }
+  }
+
   command = cli.read<Command>("beadlab") catch e { return cli.report(e) }
   run(command) catch failure {
     return match failure {
@@ -187,7 +197,9 @@ fn recover(reads: cli.File, out: Path, rates: Rates, band: Size?) {
         lines = lines_of(contents)
         codec = Codec(label.design, label.checksum)
         tube_file.spells_label(lines, label)
-          and (if fails NotRecovered(:beyond_repair(shown, _)) { shown == label })
+          and (if fails NotRecovered(:beyond_repair(shown, runs)) {
+            shown == label and recovery.are_in_order(runs, label.strand_count())
+          })
           and every number: Int {
             (fails NotRecovered(:beyond_repair(_, runs)) and recovery.covers(runs, number))
               == (label.has_strand(number)
@@ -217,26 +229,12 @@ fn recover(reads: cli.File, out: Path, rates: Rates, band: Size?) {
 }
 
 fn NotRecovered.report(self) -> Text {
+  claim if self is :beyond_repair(label, runs) { result == losses.describe(label, runs) }
+
   match self {
-    :beyond_repair(label, runs) => name_lost_strands(label, runs)
+    :beyond_repair(label, runs) => losses.describe(label, runs)
     :wrong_checksum => "every strand was decoded, but the file's checksum disagrees"
   }
-}
-
-fn name_lost_strands(label: Label, runs: [Run]) -> Text {
-  lost = recovery.strands_in(runs)
-  total = label.strand_count().with_noun("strand", "strands")
-  var text = "{lost.with_commas()} of {total} beyond repair"
-  for run in runs {
-    bytes = span("byte", label.offset(run.first), label.offset(run.last + 1) - 1)
-    text.add("\n  {span("strand", run.first, run.last)} ({bytes})")
-  }
-
-  text
-}
-
-fn span(noun: Str, first: Int, last: Int) -> Text {
-  if first == last { "{noun} {first}" } else { "{noun}s {first}-{last}" }
 }
 
 fn draw_chart(file: cli.File, sweep: Sweep, rates: Rates, design: Design, band: Size?) {

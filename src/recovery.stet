@@ -7,7 +7,44 @@ import ./tube { Label }
 // The strands from `first` to `last`, including both.
 pub data Run { first: Size, last: Size }
 
-pub fn strands_in(runs: [Run]) -> Size { runs.sum(run => run.last - run.first + 1) }
+// Each run has some of the first `count` strands, and there's a gap between it and the later ones.
+pub spec fn are_in_order(runs: [Run], count: Int) -> Bool {
+  every i, run in runs {
+    run.first <= run.last < count and every earlier in runs[..i] { earlier.last + 1 < run.first }
+  }
+}
+
+pub fn strands_in(runs: [Run]) -> Size {
+  claim every count: Size {
+    if are_in_order(runs, count) { result == count_covered(runs, count) }
+  } by {
+    sizes_add_up(runs, count)
+  }
+
+  runs.sum(run => run.last - run.first + 1)
+}
+
+pub spec fn count_covered(runs: [Run], count: Int) -> Int {
+  range_list(0, count).count(number => covers(runs, number))
+}
+
+proof fn sizes_add_up(runs: [Run], count: Int) {
+  require are_in_order(runs, count), count >= 0
+  decreases runs.size
+  claim runs.sum(run => run.last - run.first + 1) == count_covered(runs, count)
+
+  if runs.last() is some(last) {
+    earlier = runs[..runs.size - 1]
+    sizes_add_up(earlier, last.first)
+    range_list_join(0, last.first, count)
+    range_list_join(last.first, last.last + 1, count)
+    prove range_list(0, last.first).count(number => covers(runs, number))
+      == range_list(0, last.first).count(number => covers(earlier, number))
+    prove range_list(last.first, last.last + 1).count(number => covers(runs, number))
+      == last.last - last.first + 1
+    prove range_list(last.last + 1, count).count(number => covers(runs, number)) == 0
+  }
+}
 
 pub type Outcome =
   | recovered(List<u8>)
@@ -28,6 +65,10 @@ pub fn decode_all(codec: Codec, reads: [List<Bead>], assumed: Assumptions) -> Li
 // The pieces may come in any order, and more than once.
 pub fn assemble(label: Label, take pieces: List<Piece>) -> Outcome {
   claim if result is :recovered(file) { sha256.sha256(file) == label.checksum }
+
+  claim if result is :beyond_repair(runs) {
+    runs.size > 0 and are_in_order(runs, label.strand_count())
+  }
 
   // A strand is named exactly when it's one of the file's and there's no piece for it.
   claim every number: Int {
@@ -61,6 +102,7 @@ fn gaps(pieces: [Piece], count: Size) -> List<Run> {
     every j in 0..i { pieces[j].number <= pieces[i].number }
   }
 
+  claim are_in_order(result, count)
   claim every number: Int {
     covers(result, number) == (0 <= number < count and not has_piece(pieces, number))
   }

@@ -30,7 +30,14 @@ pub spec fn Label.has_strand(self, number: Int) -> Bool {
   0 <= number and number * @design.strand_bytes < @size
 }
 
-pub fn Label.strand_count(self) -> Size { @size.ceil_div(@design.strand_bytes) }
+// The strand that holds this byte of the file.
+pub spec fn Label.strand_of(self, byte: Int) -> Int { byte / @design.strand_bytes }
+
+pub fn Label.strand_count(self) -> Size {
+  claim every number: Int { @has_strand(number) == (0 <= number < result) }
+
+  @size.ceil_div(@design.strand_bytes)
+}
 
 // Where a strand's piece starts in the file. For the number after the last, it's the file's end.
 pub fn Label.offset(self, number: Size) -> Size { min(number * @design.strand_bytes, @size) }
@@ -43,6 +50,11 @@ pub fn Label.of(file: [u8], design: Design) -> Label {
 
 // Strands are numbered from 0, and the last one's piece is padded with zeros.
 pub fn Label.piece(self, file: [u8], number: Size) -> Piece {
+  claim result.number == number and result.bytes.size == @design.strand_bytes
+  claim every byte in 0..@size {
+    if @strand_of(byte) == number { result.bytes[byte % @design.strand_bytes] == file[byte] }
+  }
+
   var bytes = copy file[@offset(number)..@offset(number + 1)]
   bytes.grow_to(@design.strand_bytes, 0)
   Piece { number: u32(number), bytes }
