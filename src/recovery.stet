@@ -76,16 +76,60 @@ pub fn assemble(label: Label, take pieces: List<Piece>) -> Outcome {
       == (label.has_strand(number) and not has_piece(old pieces, number))
   }
 
+  // A file is never refused when its pieces are all there, and none is wrong.
+  claim every original: List<u8> {
+    if label.describes(original)
+        and (every piece in old pieces { label.is_piece_of(original, piece) }) {
+      result is :beyond_repair(_) or result == :recovered(original)
+    }
+  }
+
   pieces.sort_by(piece => piece.number)
   lost = gaps(pieces, label.strand_count())
   if not lost.is_empty() { return :beyond_repair(lost) }
 
-  var file = List<u8>()
-  pieces.dedup_by(piece => piece.number)
-  file.reserve(pieces.size * label.design.strand_bytes)
-  for piece in pieces { file.extend(piece.bytes) }
-  file.truncate(label.size)
+  file = join(label, pieces)
   if sha256.sha256(file) == label.checksum { :recovered(file) } else { :wrong_checksum }
+}
+
+// Takes the first piece for each strand, and drops the padding.
+fn join(label: Label, pieces: [Piece]) -> List<u8> {
+  proved require are_sorted(pieces)
+  proved require every number in 0..label.strand_count() { has_piece(pieces, number) }
+  claim every original: List<u8> {
+    if label.describes(original)
+        and (every piece in pieces { label.is_piece_of(original, piece) }) {
+      result == original
+    }
+  }
+
+  var file = List<u8>(), next = 0
+  file.reserve(label.strand_count() * label.design.strand_bytes)
+  for i, piece in pieces {
+    invariant 0 <= next <= label.strand_count()
+    invariant every number in next..label.strand_count() { has_piece(pieces[i..], number) }
+    invariant every original: List<u8> {
+      if label.describes(original)
+          and (every each in pieces { label.is_piece_of(original, each) }) {
+        file.size == next * label.design.strand_bytes
+          and every at in 0..min(file.size, label.size) { file[at] == original[at] }
+      }
+    }
+
+    if piece.number == next and next < label.strand_count() {
+      file.extend(piece.bytes)
+      next += 1
+    }
+  }
+
+  file.truncate(label.size)
+  file
+}
+
+spec fn are_sorted(pieces: [Piece]) -> Bool {
+  every i in 0..pieces.size {
+    every j in 0..i { pieces[j].number <= pieces[i].number }
+  }
 }
 
 pub spec fn covers(runs: [Run], number: Int) -> Bool {
@@ -98,10 +142,7 @@ pub spec fn has_piece(pieces: [Piece], number: Int) -> Bool {
 
 // Lists what's missing as runs, so a label that promises billions of strands costs nothing.
 fn gaps(pieces: [Piece], count: Size) -> List<Run> {
-  proved require every i in 0..pieces.size {
-    every j in 0..i { pieces[j].number <= pieces[i].number }
-  }
-
+  proved require are_sorted(pieces)
   claim are_in_order(result, count)
   claim every number: Int {
     covers(result, number) == (0 <= number < count and not has_piece(pieces, number))

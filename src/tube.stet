@@ -33,6 +33,19 @@ pub spec fn Label.has_strand(self, number: Int) -> Bool {
 // The strand that holds this byte of the file.
 pub spec fn Label.strand_of(self, byte: Int) -> Int { byte / @design.strand_bytes }
 
+pub spec fn Label.describes(self, file: [u8]) -> Bool {
+  file.size == @size and sha256.sha256(file) == @checksum
+}
+
+// Whether a piece has the bytes of the file that its number says, whatever its padding is.
+pub spec fn Label.is_piece_of(self, file: [u8], piece: Piece) -> Bool {
+  start = piece.number * @design.strand_bytes
+  piece.bytes.size == @design.strand_bytes
+    and every at in start..min(start + piece.bytes.size, file.size) {
+      piece.bytes[at - start] == file[at]
+    }
+}
+
 pub fn Label.strand_count(self) -> Size {
   claim every number: Int { @has_strand(number) == (0 <= number < result) }
 
@@ -44,13 +57,15 @@ pub fn Label.offset(self, number: Size) -> Size { min(number * @design.strand_by
 
 pub fn Label.of(file: [u8], design: Design) -> Label {
   require can_number_strands(file.size, design.strand_bytes)
+  claim result.describes(file) and result.design == design
 
   Label { size: file.size, checksum: sha256.sha256(file), design }
 }
 
 // Strands are numbered from 0, and the last one's piece is padded with zeros.
 pub fn Label.piece(self, file: [u8], number: Size) -> Piece {
-  claim result.number == number and result.bytes.size == @design.strand_bytes
+  claim result.number == number
+  claim if file.size == @size { @is_piece_of(file, result) }
   claim every byte in 0..@size {
     if @strand_of(byte) == number { result.bytes[byte % @design.strand_bytes] == file[byte] }
   }
