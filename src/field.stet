@@ -7,6 +7,8 @@ pub type Symbol = u8 where it < 16
 pub type Likelihoods = [F64; 16]
 
 pub fn multiply(a: Symbol, b: Symbol) -> Symbol {
+  claim result == product_of(a, b)
+
   var product = u8(0), shifted: u8 = a
   for bit in 0..4 {
     if (b >> bit) & 1 == 1 { product ^= shifted }
@@ -14,6 +16,29 @@ pub fn multiply(a: Symbol, b: Symbol) -> Symbol {
   }
 
   product
+}
+
+// The product of two polynomials, less whichever multiple of x^4 + x + 1 brings it below x^4.
+pub spec fn product_of(a: Symbol, b: Symbol) -> u8 {
+  whole = term_of(a, b, 0) ^ term_of(a, b, 1) ^ term_of(a, b, 2) ^ term_of(a, b, 3)
+  reduced(reduced(reduced(whole, 2), 1), 0)
+}
+
+spec fn term_of(a: Symbol, b: Symbol, power: u8) -> u8 {
+  if (b >> power) & 1 == 1 { a <<% power } else { 0 }
+}
+
+spec fn reduced(whole: u8, power: u8) -> u8 {
+  if (whole >> (4 + power)) & 1 == 1 { whole ^ (u8(0b1_0011) <<% power) } else { whole }
+}
+
+pub proof fn the_table_has_the_products(a: Symbol, b: Symbol) {
+  claim products[a][b] == product_of(a, b)
+}
+
+// So a change to one symbol always changes its term of a check.
+pub proof fn a_factor_keeps_symbols_apart(factor: Symbol, a: Symbol, b: Symbol) {
+  claim if factor != 0 and product_of(factor, a) == product_of(factor, b) { a == b }
 }
 
 // `products[a][b]` is a times b.

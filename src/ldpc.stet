@@ -23,14 +23,55 @@ pub type Code {
   // Where each check's terms start, and then where the last one's end.
   starts: List<u32>,
 }
+  claim @starts.size > 0 and every index in 0..@starts.size - 1 {
+    is_check(@terms, @starts[index], @starts[index + 1], @data_size + index)
+  }
+
+// Whether these terms end with this parity symbol, and the others are all of earlier symbols.
+spec fn is_check(terms: [Term], start: Int, end: Int, own: Int) -> Bool {
+  0 <= start < end <= terms.size
+    and terms[end - 1].position == own
+    and terms[end - 1].factor == 1
+    and every at in start..end - 1 { terms[at].position < own }
+}
+
+// Whether every check's terms add up to 0.
+pub spec fn Code.accepts(self, word: [Symbol]) -> Bool {
+  word.size == @data_size + @starts.size - 1 and every index in 0..@starts.size - 1 {
+    total_of(@terms[@starts[index]..@starts[index + 1]], word) == 0
+  }
+}
+
+spec fn total_of(terms: [Term], word: [Symbol]) -> u8 {
+  last = terms.last() else return 0
+  total_of(terms[..terms.size - 1], word)
+    ^ field.product_of(last.factor, word.get(last.position) else 0)
+}
+
+proof fn total_reads_only_its_terms(terms: [Term], a: [Symbol], b: [Symbol]) {
+  require every term in terms { a.get(term.position) == b.get(term.position) }
+  claim total_of(terms, a) == total_of(terms, b)
+}
 
 pub fn Code.new(data_size: Size, parity_size: Size, edit rng: random.Rng) -> Code {
+  claim result.data_size == data_size and result.check_count() == parity_size
+
   if parity_size == 0 { return Code { data_size, terms: [], starts: [0] } }
 
   // Each check has an equal share of the vacancies for data symbols.
   vacancy_count = checks_per_data_symbol * data_size
   var vacancies = List<u32>(), starts: List<u32> = [0]
   for check in 0..parity_size {
+    invariant starts.size == check + 1 and starts[0] == 0
+    invariant starts[check] == max(vacancies.size + 2 * check - 1, 0)
+    invariant if check == 0 { vacancies.size == 0 }
+    invariant every i in 0..check { starts[i] + min(i + 1, 2) <= starts[i + 1] }
+    invariant every j in 0..=check {
+      every i in 0..j { starts[i] < starts[j] }
+    }
+
+    invariant if data_size == 0 and check > 0 { starts[1] == 1 }
+
     vacancies.grow_to(((check + 1) * vacancy_count).ceil_div(parity_size), u32(check))
     starts.push(u32(vacancies.size + 2 * check + 1))
   }
@@ -38,6 +79,10 @@ pub fn Code.new(data_size: Size, parity_size: Size, edit rng: random.Rng) -> Cod
   var terms = List.filled(starts[parity_size], Term { position: 0, factor: 1 })
   deal_data_symbols(data_size, vacancies, starts[..parity_size], edit terms, edit rng)
   for check in 0..parity_size {
+    invariant terms.size == starts[parity_size]
+    invariant every i in 0..check { is_check(terms, starts[i], starts[i + 1], data_size + i) }
+    invariant every at in Int(starts[check])..terms.size { terms[at].position < max(data_size, 1) }
+
     (own, end) = (u32(data_size + check), Int(starts[check + 1]))
     if check > 0 {
       terms[end - 2] = Term { position: own - 1, factor: draw_factor(edit rng) }
@@ -60,6 +105,10 @@ fn deal_data_symbols(
   edit terms: [Term],
   edit rng: random.Rng,
 ) {
+  claim every at in 0..terms.size {
+    terms[at].position < data_size or terms[at] == (old terms)[at]
+  }
+
   var links = Links(next_terms.size, vacancies.size)
   for position in 0..data_size {
     var chosen = [0; checks_per_data_symbol]
@@ -148,12 +197,27 @@ pub fn Code.longest_check(self) -> Size {
 
 pub fn Code.encode(self, take message: List<Symbol>) -> List<Symbol> {
   require message.size == @data_size
+  claim @accepts(result) and result[..@data_size] == old message
 
   // Adding is its own inverse, so the parity symbol is the sum of the check's other terms.
   message.grow_by(@check_count(), 0)
   for index in 0..@check_count() {
+    invariant message.size == @size() and message[..@data_size] == old message
+    invariant every done in 0..index {
+      total_of(@terms[@starts[done]..@starts[done + 1]], message) == 0
+    }
+
+    spec earlier = message
     check = @check(index)
     message[@data_size + index] = sum_of(check[..check.size - 1], message)
+    proof total_reads_only_its_terms(check[..check.size - 1], earlier, message)
+    prove field.product_of(1, message[@data_size + index]) == message[@data_size + index]
+    prove total_of(check, message) == 0
+    prove every done in 0..index {
+      total_of(@terms[@starts[done]..@starts[done + 1]], message) == 0
+    } by {
+      total_reads_only_its_terms(@terms[@starts[done]..@starts[done + 1]], earlier, message)
+    }
   }
 
   message
@@ -161,6 +225,7 @@ pub fn Code.encode(self, take message: List<Symbol>) -> List<Symbol> {
 
 pub fn Code.is_codeword(self, word: [Symbol]) -> Bool {
   require word.size == @size()
+  claim result == @accepts(word)
 
   for index in 0..@check_count() {
     if sum_of(@check(index), word) != 0 { return false }
@@ -178,7 +243,15 @@ pub fn Code.failed_checks(self, word: [Symbol]) -> Size {
 }
 
 inline fn sum_of(terms: [Term], word: [Symbol]) -> Symbol {
+  claim result == total_of(terms, word)
+
   var sum: Symbol = 0
-  for term in terms { sum ^= products[term.factor][word[term.position]] }
+  for i, term in terms {
+    invariant sum == total_of(terms[..i], word)
+
+    sum ^= products[term.factor][word[term.position]]
+    proof field.the_table_has_the_products(term.factor, word[term.position])
+  }
+
   sum
 }
