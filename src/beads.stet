@@ -36,6 +36,8 @@ pub fn marking_symbol(place: Place, change: Bead) -> Symbol {
 }
 
 pub fn watermark(symbol_count: Size, edit rng: random.Rng) -> List<Bead> {
+  claim result.size == symbol_count * per_symbol
+
   List.filled_by(symbol_count * per_symbol, _ => u8(rng.below(kinds)))
 }
 
@@ -45,11 +47,31 @@ const only_marks: List<(Place, Bead)> = List.filled_by(16, symbol => {
   (place, mark(u8(symbol), place))
 })
 
+// Whether each of a strand's beads is the watermark's, with its symbol's mark.
+pub spec fn is_laid(strand: [Bead], symbols: [Symbol], watermark: [Bead]) -> Bool {
+  strand.size == symbols.size * per_symbol
+    and strand.size == watermark.size
+    and every at, bead in strand {
+      bead == watermark[at] ^ mark(symbols[at / per_symbol], at % per_symbol)
+    }
+}
+
 pub fn lay(symbols: [Symbol], watermark: [Bead]) -> List<Bead> {
   require watermark.size == symbols.size * per_symbol
+  claim is_laid(result, symbols, watermark)
 
   var strand = copy watermark
   for i, symbol in symbols {
+    invariant strand.size == watermark.size
+    invariant every at, bead in strand {
+      bead
+        == if at < per_symbol * i {
+          watermark[at] ^ mark(symbols[at / per_symbol], at % per_symbol)
+        } else {
+          watermark[at]
+        }
+    }
+
     (place, change) = only_marks[symbol]
     strand[per_symbol * i + place] ^= change
   }

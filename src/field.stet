@@ -53,8 +53,14 @@ fn multiplication_table() -> [[Symbol; 16]; 16] {
   rows
 }
 
-// Splits each byte into two symbols, with the high half first.
+// A byte is two symbols, with the high half first.
+pub spec fn byte_at(symbols: [Symbol], index: Int) -> Int {
+  16 * (symbols.get(2 * index) else 0) + (symbols.get(2 * index + 1) else 0)
+}
+
 pub fn from_bytes(bytes: [u8]) -> List<Symbol> {
+  claim result.size == 2 * bytes.size and every i, byte in bytes { byte_at(result, i) == byte }
+
   List.filled_by(2 * bytes.size, i => if i % 2 == 0 {
     bytes[i / 2] >> 4
   } else {
@@ -64,6 +70,7 @@ pub fn from_bytes(bytes: [u8]) -> List<Symbol> {
 
 pub fn to_bytes(symbols: [Symbol]) -> List<u8> {
   require symbols.size % 2 == 0
+  claim 2 * result.size == symbols.size and every i, byte in result { byte_at(symbols, i) == byte }
 
   List.filled_by(symbols.size / 2, i => (symbols[2 * i] << 4) | symbols[2 * i + 1])
 }

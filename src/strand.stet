@@ -48,6 +48,28 @@ pub type Codec {
   plan: Plan,
   watermark: List<Bead>,
 }
+  claim @mask.size == number_size + @design.strand_bytes + crc_size
+  claim @code.data_size == 2 * @mask.size
+  claim @watermark.size == beads.per_symbol * @code.size()
+
+// The frame that's laid out at the top of this file.
+spec fn frame_of(piece: Piece, checksum: Checksum) -> [u8] {
+  fields = big_endian_bytes(piece.number, 4) + piece.bytes
+  fields + big_endian_bytes(crc.crc32_of(crc.crc32_of(0, checksum), fields), 4)
+}
+
+// Whether a word's data symbols are this piece's frame, under the mask.
+pub spec fn Codec.carries(self, word: [Symbol], piece: Piece) -> Bool {
+  frame = frame_of(piece, @checksum)
+  frame.size == @mask.size and every i, byte in frame { field.byte_at(word, i) == byte ^ @mask[i] }
+}
+
+// Whether these beads are a codeword that carries this piece, laid over the watermark.
+pub spec fn Codec.is_strand_of(self, strand: [Bead], piece: Piece) -> Bool {
+  any word: List<Symbol> {
+    @carries(word, piece) and @code.accepts(word) and beads.is_laid(strand, word, @watermark)
+  }
+}
 
 pub fn Codec.new(design: Design, checksum: Checksum) -> Codec {
   var rng = random.new(design.watermark)
@@ -62,13 +84,24 @@ pub fn Codec.strand_size(self) -> Size { @watermark.size }
 
 pub fn Codec.encode(self, piece: Piece) -> List<Bead> {
   require piece.bytes.size == @design.strand_bytes
+  claim @is_strand_of(result, piece)
+
+  word = @code.encode(@frame(piece))
+  prove @carries(word, piece)
+  beads.lay(word, @watermark)
+}
+
+fn Codec.frame(self, piece: Piece) -> List<Symbol> {
+  proved require piece.bytes.size == @design.strand_bytes
+  claim @carries(result, piece) and result.size == @code.data_size
 
   var frame = List<u8>()
   frame.put_be32(piece.number)
   frame.extend(piece.bytes)
   frame.put_be32(@crc_of(frame))
+  prove frame == frame_of(piece, @checksum)
   @toggle_mask(edit frame)
-  beads.lay(@code.encode(field.from_bytes(frame)), @watermark)
+  field.from_bytes(frame)
 }
 
 // Returns none if the read is beyond repair. Only the full decoder can say that.
@@ -102,16 +135,31 @@ fn Codec.decode_in_full(self, read: [Bead], assumed: Assumptions) -> Piece? {
 
 // Returns none if the CRC disagrees.
 fn Codec.unframe(self, word: [Symbol]) -> Piece? {
+  claim if result is some(piece) { @carries(word, piece) }
+  claim every piece: Piece {
+    if @carries(word, piece) { result == piece }
+  }
+
   var frame = field.to_bytes(word[..@code.data_size])
   @toggle_mask(edit frame)
+  prove every piece: Piece {
+    @carries(word, piece) == (frame == frame_of(piece, @checksum))
+  }
 
   end = frame.size - crc_size
   if frame.load_be32(end) != @crc_of(frame[..end]) { return none }
-  Piece { number: frame.load_be32(0), bytes: frame[number_size..end] }
+  found = Piece { number: frame.load_be32(0), bytes: frame[number_size..end] }
+  prove frame[..4] == big_endian_bytes(found.number, 4)
+  prove frame[..end] == big_endian_bytes(found.number, 4) + found.bytes
+  prove frame[end..] == big_endian_bytes(frame.load_be32(end), 4)
+  prove frame == frame_of(found, @checksum)
+  found
 }
 
 fn Codec.crc_of(self, fields: [u8]) -> u32 { crc.crc32(crc.crc32(0, @checksum), fields) }
 
 fn Codec.toggle_mask(self, edit frame: [u8]) {
+  claim every i, byte in frame { i < @mask.size and byte == (old frame)[i] ^ @mask[i] }
+
   for i, edit byte in frame { byte ^= @mask[i] }
 }

@@ -110,3 +110,18 @@ test "a short strand that all but stops, and then takes off, isn't given up as l
   expect codec.decode_in_full(read, assumed) == piece
   expect codec.decode_simulated(read, assumed) == piece
 }
+
+test "the CRC notices any one wrong symbol of a frame, and any two that are side by side" {
+  codec = Codec(Design { ..usual, strand_bytes: 3 }, [7; 32])
+  piece = Piece { number: 0x0102_0304, bytes: "abc" }
+  whole = codec.frame(piece)
+  expect codec.unframe(whole) == piece
+  for at in 0..whole.size - 1 {
+    for change in 1..256 {
+      var word = copy whole
+      word[at] ^= u8(change / 16)
+      word[at + 1] ^= u8(change % 16)
+      expect codec.unframe(word) is none
+    }
+  }
+}
