@@ -79,6 +79,50 @@ pub fn lay(symbols: [Symbol], watermark: [Bead]) -> List<Bead> {
   strand
 }
 
+// The inverse of `lay`. Returns none if no symbols would give just these beads.
+pub fn lift(strand: [Bead], watermark: [Bead]) -> List<Symbol>? {
+  require watermark.size % per_symbol == 0
+  claim if result is some(symbols) { is_laid(strand, symbols, watermark) }
+  claim every symbols: List<Symbol> {
+    if is_laid(strand, symbols, watermark) { result == symbols }
+  }
+
+  if strand.size != watermark.size { return none }
+  var found = List<Symbol>()
+  for i in 0..strand.size / per_symbol {
+    invariant found.size == i
+    invariant every at in 0..per_symbol * i {
+      strand[at] == watermark[at] ^ mark(found[at / per_symbol], at % per_symbol)
+    }
+
+    invariant every symbols: List<Symbol> {
+      if is_laid(strand, symbols, watermark) { found == symbols[..i] }
+    }
+
+    first = per_symbol * i
+    found.push(try lift_symbol(strand[first..][..per_symbol], watermark[first..][..per_symbol]))
+  }
+
+  found
+}
+
+fn lift_symbol(seen: [Bead], under: [Bead]) -> Symbol? {
+  require seen.size == per_symbol, under.size == per_symbol
+  claim every symbol: Symbol {
+    (result == symbol)
+      == every place in 0..per_symbol { seen[place] == under[place] ^ mark(symbol, place) }
+  }
+
+  var found: Symbol = 0
+  for place in 0..per_symbol {
+    if seen[place] == under[place] { continue }
+    if found != 0 { return none }
+    found = marking_symbol(place, seen[place] ^ under[place])
+  }
+
+  found
+}
+
 pub fn to_letter(bead: Bead) -> u8 { 'A' + bead }
 
 // Returns none if any of them isn't a bead's letter.

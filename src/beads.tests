@@ -25,3 +25,9 @@ test "each bead is the watermark's, with its symbol's mark" (symbols: List<Symbo
   expect lay(symbols, under)
     == List.filled_by(under.size, i => under[i] ^ mark(symbols[i / 5], i % 5))
 }
+
+test lift {
+  [0, 1, 0, 3, 0], [0, 1, 2, 3, 0] => [8]
+  [1, 1, 0, 3, 0], [0, 1, 2, 3, 0] => none
+  [0, 1, 2, 3], [0, 1, 2, 3, 0]    => none
+}

@@ -120,6 +120,16 @@ test "strands beyond repair are named, and the output is left alone" with scenar
   })
 }
 
+test "an undamaged strand is never named, however noisy the pore is said to be" with scenarios {
+  with_strands(() => {
+    expect run_command("damage strands -o reads --noise 0.4").exit_code == 0
+    write_file("mixed", text_of("reads") + text_of("strands").lines()[7..11].join("\n"))
+    expect run_command("recover mixed -o back")
+      == not_recovered("1 of 5 strands beyond repair\n  strand 4 (bytes 64-71)")
+    expect run_command("recover strands -o back --misread 0.9") == printed(poem_recovered)
+  })
+}
+
 test "a file whose checksum disagrees isn't written" with scenarios {
   with_strands(() => {
     write_file("reads", text_of("strands").replace("size 72", "size 71"))

@@ -108,6 +108,12 @@ fn Codec.frame(self, piece: Piece) -> List<Symbol> {
 pub fn Codec.decode(self, read: [Bead], assumed: Assumptions) -> Piece? {
   claim if result is none { @decode_in_full(read, assumed) is none }
 
+  // An undamaged strand always gives its own piece, whatever the decoder is told.
+  claim every piece: Piece {
+    if @is_strand_of(read, piece) { result == piece }
+  }
+
+  if @decode_intact(read) is some(piece) { return piece }
   if @quick_word(read, assumed) is some(word) and @unframe(word) is some(piece) { return piece }
   @decode_in_full(read, assumed)
 }
@@ -115,8 +121,22 @@ pub fn Codec.decode(self, read: [Bead], assumed: Assumptions) -> Piece? {
 // The same, for a read that the assumed pore really made. Then the quick decoder's likelihoods are
 // as good as the full one's, so it can also be believed when it comes to rest on the wrong word.
 pub fn Codec.decode_simulated(self, read: [Bead], assumed: Assumptions) -> Piece? {
+  if @decode_intact(read) is some(piece) { return piece }
   word = @quick_word(read, assumed) else return @decode_in_full(read, assumed)
   @unframe(word)
+}
+
+// Inference can lose even an undamaged strand, if it expects a very noisy pore.
+fn Codec.decode_intact(self, read: [Bead]) -> Piece? {
+  claim every piece: Piece { (result == piece) == @is_strand_of(read, piece) }
+
+  word = try beads.lift(read, @watermark)
+  if @code.is_codeword(word) { @unframe(word) } else { none }
+}
+
+pub proof fn a_strand_decodes_to_its_piece(codec: Codec, piece: Piece, assumed: Assumptions) {
+  require piece.bytes.size == codec.design.strand_bytes
+  claim codec.decode(codec.encode(piece), assumed) == piece
 }
 
 fn Codec.reach(self, assumed: Assumptions) -> Size {

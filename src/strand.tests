@@ -11,7 +11,13 @@ test "an undamaged strand gives its piece back, whatever the design" (
 ) {
   codec = Codec(Design { strand_bytes: bytes.size, parity, watermark }, [7; 32])
   piece = Piece { number, bytes }
-  expect codec.decode(codec.encode(piece), quiet) == piece
+  strand = codec.encode(piece)
+  expect codec.decode(strand, quiet) == piece
+
+  // `decode` needs no inference for it, so each decoder is also asked by itself.
+  expect codec.decode_in_full(strand, quiet) == piece
+  wide = Assumptions { ..quiet, band: 20 }  // A short strand's own band is too narrow for a window.
+  expect codec.quick_word(strand, wide) is some(word) and codec.unframe(word) == piece
 }
 
 test "a strand is repaired with 3 percent of each fault" {
