@@ -21,8 +21,11 @@ inline fn hedged(message: Weights) -> Weights { lanes.larger(message, [least_mes
 // whose data may still be right, so the caller has to judge either by a checksum.
 pub fn decode(code: Code, likelihoods: [Likelihoods]) -> List<Symbol> {
   require likelihoods.size == code.size()
+  claim every word: List<Symbol> {
+    if code.accepts(word) and are_likeliest(word, likelihoods) { result == word }
+  }
 
-  guess = likelihoods.map(field.likeliest)
+  guess = likelihoods.map(each => field.likeliest(each))
   if code.is_codeword(guess) { return guess }
 
   var decoder = Decoder(code, likelihoods)
@@ -32,6 +35,12 @@ pub fn decode(code: Code, likelihoods: [Likelihoods]) -> List<Symbol> {
   }
 
   decoder.guess()
+}
+
+// Whether each of these symbols is likelier than any other at its position.
+pub spec fn are_likeliest(word: [Symbol], likelihoods: [Likelihoods]) -> Bool {
+  word.size == likelihoods.size
+    and every i, symbol in word { field.stands_out(symbol, likelihoods[i]) }
 }
 
 type Decoder {

@@ -76,3 +76,18 @@ spec fn has_read_of(number: Int, lines: [[u8]], codec: Codec, assumed: Assumptio
     }
   }
 }
+
+// So `recover` never names a strand that's in the file undamaged.
+pub proof fn an_undamaged_strand_counts(
+  line: [u8],
+  strand: List<Bead>,
+  piece: Piece,
+  lines: [[u8]],
+  codec: Codec,
+  assumed: Assumptions,
+) {
+  require lines.has(line), tube_file.spells_strand(line, strand), codec.is_strand_of(strand, piece)
+  claim if codec.decode(strand, assumed) returns _ {
+    has_read_of(piece.number, lines, codec, assumed)
+  }
+}

@@ -75,6 +75,15 @@ pub fn to_bytes(symbols: [Symbol]) -> List<u8> {
   List.filled_by(symbols.size / 2, i => (symbols[2 * i] << 4) | symbols[2 * i + 1])
 }
 
+pub spec fn stands_out(symbol: Symbol, likelihoods: Likelihoods) -> Bool {
+  (every other in 0..16 { other == symbol or likelihoods[symbol] > likelihoods[other] })
+}
+
+pub proof fn likeliest_finds(symbol: Symbol, likelihoods: Likelihoods) {
+  about stands_out
+  claim if stands_out(symbol, likelihoods) { likeliest(likelihoods) == symbol }
+}
+
 // Of symbols that are equally likely, returns the lowest.
 pub fn likeliest<Weight: Ordered>(weights: [Weight; 16]) -> Symbol {
   var best: Symbol = 0

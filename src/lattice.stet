@@ -38,6 +38,7 @@ const cells_per_block = 1 << 18
 // long to have come from a strand of this length.
 pub fn infer(watermark: [Bead], read: [Bead], pore: Pore, reach: Size) -> List<Likelihoods>? {
   require watermark.size > 0, watermark.size % per_symbol == 0
+  claim (result is none) == (read.size > 2 * watermark.size)
 
   if read.size > 2 * watermark.size { return none }
   lattice = Lattice(watermark, read, pore, reach)

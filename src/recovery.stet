@@ -59,6 +59,10 @@ pub fn decode_all(codec: Codec, reads: [List<Bead>], assumed: Assumptions) -> Li
     }
   }
 
+  claim every piece in result {
+    any read in reads { codec.decode(read, assumed) == piece }
+  }
+
   reads.filter_map(read => codec.decode(read, assumed))
 }
 
@@ -90,6 +94,38 @@ pub fn assemble(label: Label, take pieces: List<Piece>) -> Outcome {
 
   file = join(label, pieces)
   if sha256.sha256(file) == label.checksum { :recovered(file) } else { :wrong_checksum }
+}
+
+// The strands may come in any order, and more than once.
+pub proof fn undamaged_strands_give_their_file(
+  file: List<u8>,
+  label: Label,
+  codec: Codec,
+  reads: List<List<Bead>>,
+  assumed: Assumptions,
+) {
+  require label.describes(file)
+  require every read in reads {
+    any piece: Piece {
+      codec.is_strand_of(read, piece) and label.is_piece_of(file, piece)
+    }
+  }
+
+  require every number in 0..label.strand_count() {
+    any read in reads {
+      any piece: Piece { codec.is_strand_of(read, piece) and piece.number == number }
+    }
+  }
+
+  claim if decode_all(codec, reads, assumed) returns pieces {
+    assemble(label, pieces) == :recovered(file)
+  }
+
+  if decode_all(codec, reads, assumed) returns pieces {
+    prove every piece in pieces { label.is_piece_of(file, piece) }
+    prove every number in 0..label.strand_count() { has_piece(pieces, number) }
+    if assemble(label, pieces) returns :beyond_repair(runs) { prove covers(runs, runs[0].first) }
+  }
 }
 
 // Takes the first piece for each strand, and drops the padding.

@@ -149,6 +149,14 @@ fn Codec.quick_word(self, read: [Bead], assumed: Assumptions) -> List<Symbol>? {
 }
 
 fn Codec.decode_in_full(self, read: [Bead], assumed: Assumptions) -> Piece? {
+  // It looks at any read that a pore could have made, and believes a word just if its CRC agrees.
+  claim if read.size <= 2 * @strand_size() {
+    lattice.infer(@watermark, read, assumed.pore, @reach(assumed)) is some(likelihoods)
+      and every piece: Piece {
+        (result == piece) == @carries(belief.decode(@code, likelihoods), piece)
+      }
+  }
+
   likelihoods = try lattice.infer(@watermark, read, assumed.pore, @reach(assumed))
   @unframe(belief.decode(@code, likelihoods))
 }

@@ -77,6 +77,11 @@ pub fn Label.piece(self, file: [u8], number: Size) -> Piece {
 
 pub fn encode(file: [u8], design: Design) -> Tube {
   require can_number_strands(file.size, design.strand_bytes)
+  claim result.label == Label.of(file, design)
+    and result.strands.size == result.label.strand_count()
+  claim every number, strand in result.strands {
+    Codec(design, result.label.checksum).is_strand_of(strand, result.label.piece(file, number))
+  }
 
   label = Label.of(file, design)
   codec = Codec(design, label.checksum)
