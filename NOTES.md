@@ -3,7 +3,7 @@
 ## Open questions
 - The spec has the pore both "repeat" and "insert" beads. They're taken to be one thing: an insertion is a second reading of the same bead, which may be misread like any other.
 - The spec doesn't say whether the outer code spans strands. Here each strand has its own, so one strand beyond repair loses the file, and is named.
-- The spec asks for probabilities that match the sum over alignments to within rounding. The full decoder's do, and it alone can call a read beyond repair in `recover`. A quick decoder that's good to about three places goes first, and its piece is taken if the CRC agrees. `chart` also believes it when it comes to rest on a wrong word, so a tally could, very rarely, be one off from what `recover` would give. If that's too much, have src/chart.stet call `decode` in place of `decode_simulated`, which makes a chart with many lost strands about three times slower.
+- The spec asks for probabilities that match the sum over alignments to within rounding. The full decoder's do, and it alone can call a read beyond repair in `recover`. A quick decoder that's good to about three places goes first, and its piece is taken if the CRC agrees.
 
 ## Rules that must always hold
 1. A file is reported as recovered, and written, only when its checksum agrees.

@@ -51,13 +51,13 @@ Strands beyond repair are named, and then nothing is written:
 - **Watermark.** There are four beads, A to D. A 4-bit symbol covers five beads of a pseudorandom watermark, and changes at most one.
 - **Pore.** A bead is dropped, or else read once, or twice if the pore stutters. Any reading may give one of the other three beads.
 - **Lattice.** Forward-backward inference gives each symbol's likelihoods. Its band follows the straight line from the start of the read to its end, and by default is six standard deviations of the drift to each side. Rows are rescaled at each symbol, and no drift's share may fall below 1e-100.
-- **Quick decoder.** Each read first gets the same inference in F32, over a window of 32 drifts that follows the weight through the band (src/beam.stet and src/quick_belief.stet). If that doesn't give a piece whose CRC agrees, the full decoder above starts afresh. `chart` also takes a strand as lost once the quick decoder has come to rest far from a codeword.
+- **Quick decoder.** Each read first gets the same inference in F32, over a window of 32 drifts that follows the weight through the band (src/beam.stet and src/quick_belief.stet). If that doesn't give a piece whose CRC agrees, the full decoder above starts afresh.
 
 On four cores with AVX-512:
 
 | Run | Time | Memory |
 |-|-|-|
-| A chart of 20 KB, at 11 levels with 10 trials | 1 s | 12 MB |
+| A chart of 20 KB, at 11 levels with 10 trials | 3.5 s | 12 MB |
 | 2 MB at a noise of 0.05: encode, damage, recover | 0.08 s, 0.12 s, 0.45 s | 6, 5, 9 MB |
 | 20 KB as one strand, likewise | 0.03 s, 0.01 s, 0.08 s | 10, 4, 29 MB |
 
@@ -75,7 +75,7 @@ Only tested:
 - On strands of one to three symbols, the full decoder's likelihoods match a sum over every alignment in the band, taken one at a time, to 12 digits.
 - Long strands don't underflow. One whose probability is too small for a float matches a version in logarithms. On 50,000 beads, symbols are right as often as their likelihoods say. A very wide band changes nothing, and a burst of 300 drops spoils only the symbols near it.
 - The code, the pore and the full decoder match plain versions to the bit.
-- The quick decoder's likelihoods match the full one's to about three places, on reads that the assumed pore made, and its verdicts match too. That's a matter of chance, and not a guarantee: it might repair a strand that the full one would lose, or in a chart lose one that it would repair. Neither happened in 2.3 million strands of seven designs, most of them at their code's limit.
+- The quick decoder's likelihoods match the full one's to about three places, on reads that the assumed pore made, and its verdicts match too. That's a matter of chance, and not a guarantee: it might repair a strand that the full one would lose. That didn't happen in 2.3 million strands of seven designs, most of them at their code's limit.
 - The pore's rates, the outer code, the file format, the chart, the speed, and that files come back through noise, the same way for the same seed.
 
 Indexes and arithmetic that the compiler couldn't prove safe are checked at run time.

@@ -1,10 +1,11 @@
 // Measures how often a file survives each level of noise, and lays the results out.
 import parallel
+import ./beads { Bead }
 import ./pore { Pore, Rate }
 import ./pores
 import ./recovery
-import ./strand { Assumptions, Codec }
-import ./tube { Tube }
+import ./strand { Assumptions, Codec, Piece }
+import ./tube { Label, Tube }
 
 const bar_width = 40
 const eighths: [Str] = ["", "▏", "▎", "▍", "▌", "▋", "▊", "▉"]
@@ -25,7 +26,7 @@ pub fn noise_at(from: Rate, to: Rate, step: Int, steps: Count) -> Rate {
 // Each trial is what `damage` and `recover` would do, with seeds that count up from the one given.
 // Returns the tallies of strands and of whole files.
 pub fn measure(written: Tube, assumed: Assumptions, trials: Count, seed: u64) -> (Tally, Tally) {
-  require not written.strands.is_empty()
+  require not written.strands.is_empty(), written.strands.size == written.label.strand_count()
 
   codec = Codec(written.label.design, written.label.checksum)
   (strands, files) = parallel.fold(
@@ -47,16 +48,84 @@ pub fn measure(written: Tube, assumed: Assumptions, trials: Count, seed: u64) ->
 
 // Returns how many strands came back, and how many files.
 fn run_trial(written: Tube, codec: Codec, assumed: Assumptions, seed: u64) -> (Int, Int) {
-  pieces = parallel.filled_by(written.strands.size.ceil_div(pores.count), group => {
-    first = group * pores.count
-    reads = pores.read(assumed.pore, written.strands[first..].first_items(pores.count), first, seed)
-    parallel.map(reads, read => codec.decode_simulated(read, assumed)).filter_map(piece => piece)
-  })
+  proved require written.strands.size == written.label.strand_count()
 
-  match recovery.assemble(written.label, pieces.flatten()) {
-    :recovered(_) => (written.strands.size, 1)
-    :beyond_repair(runs) => (written.strands.size - recovery.strands_in(runs), 0)
-    :wrong_checksum => (written.strands.size, 0)
+  // A strand counts exactly when one of the reads gives it to the decoder that `recover` uses.
+  claim result.0 == range_list(0, written.strands.size)
+    .count(number => comes_back(number, written, codec, assumed, seed))
+  claim if result.1 != 0 { result == (written.strands.size, 1) }
+
+  groups = parallel.filled_by(
+    group_count(written),
+    group => decode_group(written, group, codec, assumed, seed),
+  )
+  pieces = groups.flatten()
+  prove every number: Int {
+    recovery.has_piece(pieces, number) == any group in groups { recovery.has_piece(group, number) }
+  }
+
+  prove every number: Int {
+    recovery.has_piece(pieces, number) == comes_back(number, written, codec, assumed, seed)
+  }
+
+  proof count_same(
+    range_list(0, written.strands.size),
+    number => recovery.has_piece(pieces, number),
+    number => comes_back(number, written, codec, assumed, seed),
+  )
+  tally(written.label, pieces)
+}
+
+spec fn comes_back(
+  number: Int,
+  written: Tube,
+  codec: Codec,
+  assumed: Assumptions,
+  seed: u64,
+) -> Bool {
+  any group in 0..group_count(written) {
+    recovery.has_read_of(number, read_group(written, group, assumed.pore, seed), codec, assumed)
+  }
+}
+
+fn group_count(written: Tube) -> Size { written.strands.size.ceil_div(pores.count) }
+
+fn read_group(written: Tube, group: Size, pore: Pore, seed: u64) -> List<List<Bead>> {
+  first = group * pores.count
+  pores.read(pore, written.strands[first..].first_items(pores.count), first, seed)
+}
+
+fn decode_group(
+  written: Tube,
+  group: Size,
+  codec: Codec,
+  assumed: Assumptions,
+  seed: u64,
+) -> List<Piece> {
+  claim every number: Int {
+    recovery.has_piece(result, number) == recovery.has_read_of(
+      number,
+      read_group(written, group, assumed.pore, seed),
+      codec,
+      assumed,
+    )
+  }
+
+  reads = read_group(written, group, assumed.pore, seed)
+  parallel.map(reads, read => codec.decode(read, assumed)).filter_map(piece => piece)
+}
+
+fn tally(label: Label, take pieces: List<Piece>) -> (Int, Int) {
+  claim result.0
+    == range_list(0, label.strand_count()).count(number => recovery.has_piece(old pieces, number))
+  claim result.1 == Int(recovery.assemble(label, old pieces) is :recovered(_))
+  claim if result.1 != 0 { result == (label.strand_count(), 1) }
+
+  count = label.strand_count()
+  match recovery.assemble(label, pieces) {
+    :recovered(_) => (count, 1)
+    :beyond_repair(runs) => (count - recovery.strands_in(runs), 0)
+    :wrong_checksum => (count, 0)
   }
 }
 

@@ -9,7 +9,7 @@ fn decode_rest(take source: Source, codec: Codec, assumed: Assumptions) -> List<
         and (old source.lines).follows(contents) {
       rest = lines_of(contents)[old source.lines.given.size..]
       every number: Int {
-        recovery.has_piece(result, number) == has_read_of(number, rest, codec, assumed)
+        recovery.has_piece(result, number) == has_line_for(number, rest, codec, assumed)
       }
     }
   }
@@ -35,7 +35,7 @@ fn decode_rest(take source: Source, codec: Codec, assumed: Assumptions) -> List<
   }
 
   prove every number: Int {
-    recovery.has_piece(found.pieces, number) == has_read_of(number, found.lines, codec, assumed)
+    recovery.has_piece(found.pieces, number) == has_line_for(number, found.lines, codec, assumed)
   }
 
   found.pieces
@@ -58,14 +58,14 @@ fn Decoded.add(edit self, take more: Decoded) {
 fn Batch.decode(self, codec: Codec, assumed: Assumptions) -> Decoded {
   claim result.lines == @lines
   claim every number: Int {
-    recovery.has_piece(result.pieces, number) == has_read_of(number, @lines, codec, assumed)
+    recovery.has_piece(result.pieces, number) == has_line_for(number, @lines, codec, assumed)
   }
 
   Decoded { pieces: recovery.decode_all(codec, @strands, assumed), lines: @lines }
 }
 
 // Whether one of these lines is a read that decodes to this strand.
-spec fn has_read_of(number: Int, lines: [[u8]], codec: Codec, assumed: Assumptions) -> Bool {
+spec fn has_line_for(number: Int, lines: [[u8]], codec: Codec, assumed: Assumptions) -> Bool {
   opaque
 
   any line in lines {
@@ -88,6 +88,6 @@ pub proof fn an_undamaged_strand_counts(
 ) {
   require lines.has(line), tube_file.spells_strand(line, strand), codec.is_strand_of(strand, piece)
   claim if codec.decode(strand, assumed) returns _ {
-    has_read_of(piece.number, lines, codec, assumed)
+    has_line_for(piece.number, lines, codec, assumed)
   }
 }

@@ -99,6 +99,9 @@ data Refusal { message: Text }
 type NotRecovered = beyond_repair(Label, List<Run>) | wrong_checksum
 
 fn main() -> u8 {
+  // No command takes the quick decoder's word without the full one to fall back on.
+  claim never uses Codec.quick_word except [Codec.decode]
+
   // A loss is always reported, with its own list of strands, and never looks like a success.
   claim if recover failed {
     result == if recover failed NotRecovered(_) { 1 } else { 2 }
@@ -203,7 +206,7 @@ fn recover(reads: cli.File, out: Path, rates: Rates, band: Size?) {
           and every number: Int {
             (fails NotRecovered(:beyond_repair(_, runs)) and recovery.covers(runs, number))
               == (label.has_strand(number)
-                and not has_read_of(
+                and not has_line_for(
                   number,
                   lines[tube_file.head_lines..],
                   codec,

@@ -291,3 +291,36 @@ test "lines are read whole, wherever the reader's chunks end" {
     expect source.next() is none
   }
 }
+
+fn run_words(command: Str) -> CommandResult { run_command(command.words().list().join(" ")) }
+
+fn strands_lost(outcome: CommandResult) -> Int {
+  report = outcome.stderr.strip_prefix("beadlab: not recovered: ") else return 0
+  report.cut(' ').0.to_int() else panic("the report starts with a count")
+}
+
+// Each noise is about the most that its design can bear, so that some strands are lost.
+test "a chart's trials are what damage and recover do" with scenarios {
+  (design, noise, rates, band) = each(
+    ("--strand-bytes 4", "0.08", "", ""),
+    ("--strand-bytes 6 --parity 50 --watermark 7", "0.07", "--misread 0.01", ""),
+    ("--strand-bytes 6", "0.06", "--insert 0.03", "--band 3"),
+  )
+
+  with_strands(() => {
+    expect run_words("encode poem -o tube {design}").exit_code == 0
+    count = text_of("tube").lines().size - 7
+    var strands = 0, files = 0
+    for seed in 5..8 {
+      expect run_words("damage tube -o reads --noise {noise} --seed {seed} {rates}").exit_code == 0
+      outcome = run_words("recover reads -o back {band}")
+      strands += count - strands_lost(outcome)
+      files += Int(outcome.exit_code == 0)
+    }
+
+    expect 0 < strands < 3 * count
+    sweep = "--from {noise} --to 0 --steps 1 --trials 3 --seed 5 --csv"
+    rows = run_words("chart poem {design} {sweep} {rates} {band}").stdout
+    expect rows.lines()[1].ends_with(",{strands},{3 * count},{files},3")
+  })
+}

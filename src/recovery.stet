@@ -54,9 +54,7 @@ pub type Outcome =
 // Returns the pieces that these reads decode to.
 pub fn decode_all(codec: Codec, reads: [List<Bead>], assumed: Assumptions) -> List<Piece> {
   claim every number: Int {
-    has_piece(result, number) == any read in reads {
-      codec.decode(read, assumed) is some(piece) and piece.number == number
-    }
+    has_piece(result, number) == has_read_of(number, reads, codec, assumed)
   }
 
   claim every piece in result {
@@ -170,6 +168,18 @@ spec fn are_sorted(pieces: [Piece]) -> Bool {
 
 pub spec fn covers(runs: [Run], number: Int) -> Bool {
   any run in runs { run.first <= number <= run.last }
+}
+
+// Whether one of these reads decodes to this strand.
+pub spec fn has_read_of(
+  number: Int,
+  reads: [List<Bead>],
+  codec: Codec,
+  assumed: Assumptions,
+) -> Bool {
+  any read in reads {
+    codec.decode(read, assumed) is some(piece) and piece.number == number
+  }
 }
 
 pub spec fn has_piece(pieces: [Piece], number: Int) -> Bool {

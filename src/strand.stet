@@ -118,14 +118,6 @@ pub fn Codec.decode(self, read: [Bead], assumed: Assumptions) -> Piece? {
   @decode_in_full(read, assumed)
 }
 
-// The same, for a read that the assumed pore really made. Then the quick decoder's likelihoods are
-// as good as the full one's, so it can also be believed when it comes to rest on the wrong word.
-pub fn Codec.decode_simulated(self, read: [Bead], assumed: Assumptions) -> Piece? {
-  if @decode_intact(read) is some(piece) { return piece }
-  word = @quick_word(read, assumed) else return @decode_in_full(read, assumed)
-  @unframe(word)
-}
-
 // Inference can lose even an undamaged strand, if it expects a very noisy pore.
 fn Codec.decode_intact(self, read: [Bead]) -> Piece? {
   claim every piece: Piece { (result == piece) == @is_strand_of(read, piece) }

@@ -114,7 +114,7 @@ test "a short strand that all but stops, and then takes off, isn't given up as l
   piece = Piece { number: 1, bytes: rng.bytes(8) }
   read = assumed.pore.read(codec.encode(piece), edit rng)
   expect codec.decode_in_full(read, assumed) == piece
-  expect codec.decode_simulated(read, assumed) == piece
+  expect codec.decode(read, assumed) == piece
 }
 
 test "the CRC notices any one wrong symbol of a frame, and any two that are side by side" {
