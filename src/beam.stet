@@ -289,7 +289,8 @@ simd fn Beam.backward(self, reach: Size, edit board: Board, stops: [Stop]) -> Bo
   }
 
   // The start has all the weight, unless some overflowed, came from the floor or was left behind.
+  // A short strand is allowed little more than the rounding of its few symbols.
   start = overhang - first
-  rounding = 1e-3 + 2e-7 * F32(count)
+  rounding = min(2e-6 * F32(count), 1e-3) + 2e-7 * F32(count)
   0 <= start < 16 and (lanes.window(later, floor, start)[0] - 1.0).abs() < rounding
 }

@@ -1,29 +1,36 @@
 import random
-import ./field { Symbol }
+import ./field { Likelihoods }
+import ./models { Sample, sample, sum_over_alignments }
 
-data Sample { watermark: List<Bead>, read: List<Bead> }
-
-fn sample(symbol_count: Size, pore: Pore, seed: Int) -> Sample {
-  var rng = random.new(seed)
-  symbols: List<Symbol> = List.filled_by(symbol_count, _ => u8(rng.below(16)))
-  watermark = beads.watermark(symbol_count, edit rng)
-  Sample { watermark, read: pore.read(beads.lay(symbols, watermark), edit rng) }
+// The beam's likelihoods, or none if it gives no answer.
+fn inferred(drawn: Sample, pore: Pore, reach: Size) -> List<Likelihoods>? {
+  count = drawn.symbols.size
+  board = try infer(drawn.watermark, drawn.read, pore, reach, count / 3)
+  List.filled_by(count, position => {
+    var likelihoods = [0.0; 16]
+    for symbol, weight in board.belief(position) { likelihoods[symbol] = F64(weight) }
+    likelihoods
+  })
 }
 
-// Returns the most that a likelihood is off by, or none if the beam gives no answer.
-fn Sample.error(self, pore: Pore, reach: Size) -> F64? {
-  count = @watermark.size / 5
-  board = try infer(@watermark, @read, pore, reach, count / 3)
-  exact = lattice.infer(@watermark, @read, pore, reach) else panic("the beam took this read")
+// The most that a likelihood is off by. It's not a number if one of them isn't.
+fn worst_error(found: [Likelihoods], exact: [Likelihoods]) -> F64 {
   var worst = 0.0
   for position, likelihoods in exact {
-    row = board.belief(position)
     for symbol in 0..16 {
-      worst = max(worst, (F64(row[symbol]) - likelihoods[symbol]).abs())
+      worst = max(worst, (found[position][symbol] - likelihoods[symbol]).abs())
     }
   }
 
   worst
+}
+
+// How far the beam is from the lattice, or none if it gives no answer.
+fn error_of(drawn: Sample, pore: Pore, reach: Size) -> F64? {
+  found = try inferred(drawn, pore, reach)
+  exact =
+    lattice.infer(drawn.watermark, drawn.read, pore, reach) else panic("the beam took this read")
+  worst_error(found, exact)
 }
 
 test "an ordinary read gets the lattice's likelihoods" {
@@ -35,7 +42,7 @@ test "an ordinary read gets the lattice's likelihoods" {
     Pore { drop: 0.0, insert: 0.25, misread: 0.01 },
   )
 
-  expect sample(600, pore, 1).error(pore, 60) is some(error) and error < 1e-4
+  expect error_of(sample(600, pore, 1), pore, 60) is some(error) and error < 1e-4
 }
 
 // What the windows lose is a matter of chance, so these cases are drawn from a fixed seed.
@@ -48,7 +55,7 @@ test "an answer matches the lattice, whatever the pore and the band" {
       misread: rng.float().powi(2) / 2.0,
     }
 
-    if sample(rng.between(1, 120), pore, seed).error(pore, rng.below(40)) is some(error) {
+    if error_of(sample(rng.between(1, 120), pore, seed), pore, rng.below(40)) is some(error) {
       expect error < 2e-3
       answered += 1
     }
@@ -59,14 +66,14 @@ test "an answer matches the lattice, whatever the pore and the band" {
 
 test "a pore that drops nearly everything outruns the windows, and gets no answer" {
   pore = Pore { drop: 0.97, insert: 0.58, misread: 0.0 }
-  expect sample(15, pore, 57_733).error(pore, 17) is none
+  expect error_of(sample(15, pore, 57_733), pore, 17) is none
 }
 
 test "a window that leaves the band gives no answer" {
   pore = Pore.uniform(0.05)
   drawn = sample(1_000, pore, 2)
-  expect drawn.error(pore, 12) is none
-  expect drawn.error(pore, 80) is not none
+  expect error_of(drawn, pore, 12) is none
+  expect error_of(drawn, pore, 80) is not none
 }
 
 test "a read of any length gives probabilities or nothing" {
@@ -77,4 +84,53 @@ test "a read of any length gives probabilities or nothing" {
       for position in 0..60 { expect board.belief(position).sum().is_near(1.0, 0.01) }
     }
   }
+}
+
+// Returns whether the beam gave an answer. The read is any beads at all, however unlikely.
+fn expect_exact(symbol_count: Size, read_size: Size, pore: Pore, seed: Int) -> Bool {
+  var rng = random.new(seed)
+  read: List<Bead> = List.filled_by(read_size, _ => u8(rng.below(4)))
+  drawn = Sample { ..sample(symbol_count, pore, seed + 1), read }
+  found = inferred(drawn, pore, 40) else return false
+  expect worst_error(found, sum_over_alignments(drawn.watermark, read, pore, 40)) < 1e-5
+  true
+}
+
+// Three of these add up to no more than the beam takes.
+type Mille = Int where 1 <= it <= 139
+
+test "one symbol's likelihoods match a sum over every alignment" (
+  drop: Mille,
+  insert: Mille,
+  misread: Mille,
+  seed: u16,
+) {
+  pore = Pore {
+    drop: F64(drop) / 1000.0,
+    insert: F64(insert) / 1000.0,
+    misread: F64(misread) / 1000.0,
+  }
+
+  var answers = 0
+  for read_size in 0..=10 { answers += Int(expect_exact(1, read_size, pore, seed)) }
+  expect answers >= 3
+}
+
+// Reads that the pore all but rules out were once answered to only three places.
+test "two symbols' likelihoods match a sum over every alignment" {
+  pore = each(
+    Pore { drop: 0.11, insert: 0.07, misread: 0.05 },
+    Pore { drop: 0.001, insert: 0.13, misread: 0.001 },
+    Pore { drop: 0.13, insert: 0.001, misread: 0.001 },
+    Pore.uniform(0.001),
+  )
+
+  var answers = 0
+  for read_size in 0..=20 { answers += Int(expect_exact(2, read_size, pore, read_size)) }
+  expect answers >= 8
+}
+
+test "a symbol between two others matches too" {
+  pore = Pore { drop: 0.2, insert: 0.15, misread: 0.05 }
+  for read_size in 4..=6 { expect expect_exact(3, read_size, pore, read_size) }
 }
