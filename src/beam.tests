@@ -1,6 +1,6 @@
 import random
 import ./field { Likelihoods }
-import ./models { Sample, sample, sum_over_alignments }
+import ./models { Sample, in_logarithms, sample, share_right, sum_over_alignments }
 
 // The beam's likelihoods, or none if it gives no answer.
 fn inferred(drawn: Sample, pore: Pore, reach: Size) -> List<Likelihoods>? {
@@ -133,4 +133,48 @@ test "two symbols' likelihoods match a sum over every alignment" {
 test "a symbol between two others matches too" {
   pore = Pore { drop: 0.2, insert: 0.15, misread: 0.05 }
   for read_size in 4..=6 { expect expect_exact(3, read_size, pore, read_size) }
+}
+
+test "a strand whose probability is too small for a float matches a version in logarithms" {
+  set_time_limit(120s)
+  pore = Pore.uniform(0.05)
+  drawn = sample(250, pore, 2)
+  found = inferred(drawn, pore, 24) else panic("this is an ordinary read")
+  expect worst_error(found, in_logarithms(drawn, pore, 24)) < 1e-4
+}
+
+// A pore that seldom drops a bead gives the largest weights, since they're divided by that chance.
+test "along 200,000 beads, symbols are right as often as the likelihoods say" {
+  set_time_limit(120s)
+  pore =
+    each(Pore.uniform(0.02), Pore.uniform(0.09), Pore { drop: 0.001, insert: 0.3, misread: 0.001 })
+  drawn = sample(40_000, pore, 3)
+  reach = lattice.plausible_reach(drawn.watermark.size, pore)
+  found = inferred(drawn, pore, reach) else panic("this is an ordinary read")
+  expect found.all(each => each.all(p => p > 0.0) and each.sum().is_near(1.0, 0.005))
+  for first in 0..40_000 by 10_000 {
+    part = found[first..][..10_000]
+    confidence = part.sum(each => each[field.likeliest(each)]) / 10_000.0
+    right = share_right(part, drawn.symbols[first..][..10_000])
+    expect right > 0.35 and (right - confidence).abs() < 0.02
+  }
+}
+
+test "a burst that the pore all but rules out gets no answer, or spoils only the symbols near it" {
+  pore = Pore.uniform(each(0.0, 0.001, 0.005))
+  var answers = 0
+  for length in [1, 2, 3, 5, 10, 15, 20, 40, 300] {
+    drawn = sample(600, pore, length)
+    short = drawn.read[..1_500] + drawn.read[1_500 + length..]
+    long = drawn.read[..1_500] + List.filled(length, Bead(2)) + drawn.read[1_500..]
+    for read in [short, long] {
+      found = inferred(Sample { ..drawn, read }, pore, 400) else continue
+      expect found.all(each => each.sum().is_near(1.0, 0.005))
+      expect share_right(found[..250], drawn.symbols[..250]) > 0.9
+      expect share_right(found[400..], drawn.symbols[400..]) > 0.9
+      answers += 1
+    }
+  }
+
+  expect answers >= 4
 }

@@ -87,3 +87,86 @@ test "a near tie that no check settles gets no answer" {
   (likelihoods[3], likelihoods[9]) = (0.45, 0.55)
   expect Plan(code).decode(code, board_of(code, [likelihoods])) == [9]
 }
+
+// A plain version in F64, which sums over the other terms' values in place of a transform.
+data Plain { likelihoods: List<Likelihoods>, messages: List<Likelihoods> }
+
+// A symbol's likelihoods times its messages, leaving out that of the term at `skipped`.
+fn Plain.belief(self, code: Code, position: Size, skipped: Int?) -> Likelihoods {
+  var belief = copy @likelihoods[position]
+  for at, term in code.terms {
+    if term.position != position or at == skipped { continue }
+    for symbol in 0..16 { belief[symbol] *= @messages[at][symbol] }
+  }
+
+  total = belief.sum()
+  for edit weight in belief { weight /= total }
+  belief
+}
+
+fn Plain.update(edit self, code: Code, check: [Term], first: Size) {
+  outside = List.filled_by(check.size, i => @belief(code, check[i].position, first + i))
+  for i, term in check {
+    var sums = [0.0; 16]  // How likely the other terms are to add up to each symbol.
+    sums[0] = 1.0
+    for j, other in check {
+      if j == i { continue }
+      var next = [0.0; 16]
+      for sum in 0..16 {
+        for value in 0..16 {
+          next[sum ^ field.multiply(other.factor, u8(value))] += sums[sum] * outside[j][value]
+        }
+      }
+
+      sums = copy next
+    }
+
+    for value in 0..16 {
+      @messages[first + i][value] = max(sums[field.multiply(term.factor, u8(value))], 1e-6)
+    }
+  }
+}
+
+test "each round's beliefs match a sum over the values that meet each check" {
+  (data_size, parity_size) = each((1, 1), (4, 3), (12, 12), (12, 5), (6, 24))
+  var rng = random.new(each(1..4))
+  code = Code(data_size, parity_size, edit rng)
+  plan = Plan(code)
+  likelihoods = noisy_word(code, 0.2, edit rng)
+  var board = board_of(code, likelihoods), scratch = List.filled(plan.most_edges, (ones, ones))
+  var plain = Plain { likelihoods, messages: List.filled(code.terms.size, [1.0; 16]) }
+  for _ in 0..2 {
+    _ = plan.run_round(edit board, edit scratch)
+    var first = 0
+    for index in 0..code.check_count() {
+      plain.update(code, code.check(index), first)
+      first += code.check(index).size
+    }
+
+    for position in 0..code.size() {
+      (belief, expected) = (board.belief(position), plain.belief(code, position, none))
+      for symbol in 0..16 {
+        expect F64(belief[symbol] / belief.sum()).is_near(expected[symbol], 1e-4)
+      }
+    }
+  }
+}
+
+test "certainties that contradict each other leave every belief a positive number" {
+  var rng = random.new(1)
+  code = Code(40, each(2, 40, 160), edit rng)
+  plan = Plan(code)
+  var board = board_of(code, List.filled_by(code.size(), _ => {
+    var chances = [weights.least_likelihood; 16]  // The least that a beam leaves.
+    chances[rng.below(16)] = 1.0
+    chances
+  }))
+
+  var scratch = List.filled(plan.most_edges, (ones, ones))
+  for _ in 0..max_rounds {
+    expect plan.run_round(edit board, edit scratch) >= 0.0
+    for position in 0..code.size() {
+      expect board.belief(position).all(weight => 1e-30 < weight < 5e3)
+    }
+  }
+}

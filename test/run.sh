@@ -31,6 +31,14 @@ diff expected report
 "$PROGRAM" recover reads -o long
 cmp file long
 
+# The longest strand, of 3,277,200 beads. The quick decoder takes about a second over it. If its
+# weights underflowed, the full one would have to step in, and take over a minute.
+seq 100000 | head -c 65536 > most
+"$PROGRAM" encode most -o strands --strand-bytes 65536 --parity 400
+"$PROGRAM" damage strands -o reads --noise 0.08
+timeout 30 "$PROGRAM" recover reads -o back
+cmp most back
+
 "$PROGRAM" chart file --from 0.06 --to 0.12 --steps 1 --trials 2 --csv > chart
 cat > expected <<END
 noise,insert,drop,misread,strands_recovered,strands,files_recovered,files
