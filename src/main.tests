@@ -57,6 +57,8 @@ test "input that can't be used is refused, and nothing is written" with scenario
     expect run_command("damage strands -o reads").exit_code == 0
     expect run_command("damage reads -o out") == refused("reads has already been through a pore")
     expect run_command("damage poem -o out") == refused("poem, line 1: expected 'beadlab 1'")
+    expect run_command("damage strands -o strands")
+      == refused("strands is both the input and the output")
     expect run_command("encode absent -o out") == refused("absent: no such file or folder")
     expect run_command("encode poem -o ./poem") == refused("poem is both the input and the output")
     for options in ["--strand-bytes 0", "--strand-bytes 65537", "--parity 401"] {
@@ -252,6 +254,24 @@ test "a tube of several batches is encoded, damaged and recovered as if it were 
     write_file("reads", text_of("reads").replace("\n", "\r\n").trim_end())
     expect run_command("recover reads -o back").exit_code == 0
     expect read_file_bytes("back") == file
+  })
+}
+
+test "a strand is named only if no batch has a read of it" with scenarios {
+  with_long_tube(_ => {
+    expect run_command("damage tube -o reads --noise 0.01").exit_code == 0
+    var lines = text_of("reads").lines().map(line => "{line}")
+
+    // Strand 3's only good read comes last, and the first batch ends among strands 67 to 70.
+    lines.push(lines[7 + 3])
+    for number in [0, 3, 67, 68, 69, 70, 124] { lines[7 + number] = "ABCD" }
+    write_file("reads", lines.join("\n"))
+    expect run_command("recover reads -o back") == not_recovered("""
+      6 of 125 strands beyond repair
+        strand 0 (bytes 0-15)
+        strands 67-70 (bytes 1072-1135)
+        strand 124 (bytes 1984-1999)
+      """)
   })
 }
 

@@ -65,6 +65,27 @@ seq 1000000 | head -c 2097152 > large
 "$PROGRAM" recover reads -o back
 cmp large back
 
+# The proofs take it on trust that the cores lose no batch. Strand 5,000 takes the last one's place.
+sed -e '8d; 3008,3107d; 5008{h;d;}' -e '${x;}' reads > fewer
+code=0
+"$PROGRAM" recover fewer -o lost 2> report || code=$?
+[ "$code" = 1 ]
+[ ! -e lost ]
+cat > expected <<END
+beadlab: not recovered: 102 of 8,457 strands beyond repair
+  strand 0 (bytes 0-247)
+  strands 3000-3099 (bytes 744000-768799)
+  strand 8456 (bytes 2097088-2097151)
+END
+diff expected report
+
+# An experiment repeats on a machine with another number of cores.
+STET_CORES=1 "$PROGRAM" damage strands -o again --noise 0.05
+cmp reads again
+sweep="--from 0.08 --to 0.09 --steps 1 --trials 2 --csv"
+"$PROGRAM" chart file $sweep > chart
+STET_CORES=1 "$PROGRAM" chart file $sweep | diff chart -
+
 # A tube can come from a pipe, and go to a device.
 "$PROGRAM" encode file -o /dev/null
 "$PROGRAM" encode file -o strands
