@@ -62,7 +62,6 @@ pub fn lay(symbols: [Symbol], watermark: [Bead]) -> List<Bead> {
 
   var strand = copy watermark
   for i, symbol in symbols {
-    invariant strand.size == watermark.size
     invariant every at, bead in strand {
       bead
         == if at < per_symbol * i {
@@ -91,10 +90,6 @@ pub fn lift(strand: [Bead], watermark: [Bead]) -> List<Symbol>? {
   var found = List<Symbol>()
   for i in 0..strand.size / per_symbol {
     invariant found.size == i
-    invariant every at in 0..per_symbol * i {
-      strand[at] == watermark[at] ^ mark(found[at / per_symbol], at % per_symbol)
-    }
-
     invariant every symbols: List<Symbol> {
       if is_laid(strand, symbols, watermark) { found == symbols[..i] }
     }

@@ -64,10 +64,6 @@ fn run_trial(written: Tube, codec: Codec, assumed: Assumptions, seed: u64) -> (I
     recovery.has_piece(pieces, number) == any group in groups { recovery.has_piece(group, number) }
   }
 
-  prove every number: Int {
-    recovery.has_piece(pieces, number) == comes_back(number, written, codec, assumed, seed)
-  }
-
   proof count_same(
     range_list(0, written.strands.size),
     number => recovery.has_piece(pieces, number),

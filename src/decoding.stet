@@ -27,7 +27,6 @@ fn decode_rest(take source: Source, codec: Codec, assumed: Assumptions) -> List<
 
   // The prover takes these steps as the fold's invariants.
   prove _finished.lines.given == start.given + found.lines
-  prove _finished.lines.reader.name == start.reader.name
   prove every contents: List<u8> {
     if io.holds(start.reader.name, contents) and start.follows(contents) {
       _finished.lines.follows(contents)

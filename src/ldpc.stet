@@ -62,14 +62,8 @@ pub fn Code.new(data_size: Size, parity_size: Size, edit rng: random.Rng) -> Cod
   vacancy_count = checks_per_data_symbol * data_size
   var vacancies = List<u32>(), starts: List<u32> = [0]
   for check in 0..parity_size {
-    invariant starts.size == check + 1 and starts[0] == 0
     invariant starts[check] == max(vacancies.size + 2 * check - 1, 0)
-    invariant if check == 0 { vacancies.size == 0 }
     invariant every i in 0..check { starts[i] + min(i + 1, 2) <= starts[i + 1] }
-    invariant every j in 0..=check {
-      every i in 0..j { starts[i] < starts[j] }
-    }
-
     invariant if data_size == 0 and check > 0 { starts[1] == 1 }
 
     vacancies.grow_to(((check + 1) * vacancy_count).ceil_div(parity_size), u32(check))
@@ -79,7 +73,6 @@ pub fn Code.new(data_size: Size, parity_size: Size, edit rng: random.Rng) -> Cod
   var terms = List.filled(starts[parity_size], Term { position: 0, factor: 1 })
   deal_data_symbols(data_size, vacancies, starts[..parity_size], edit terms, edit rng)
   for check in 0..parity_size {
-    invariant terms.size == starts[parity_size]
     invariant every i in 0..check { is_check(terms, starts[i], starts[i + 1], data_size + i) }
     invariant every at in Int(starts[check])..terms.size { terms[at].position < max(data_size, 1) }
 
@@ -203,6 +196,8 @@ pub fn Code.encode(self, take message: List<Symbol>) -> List<Symbol> {
   message.grow_by(@check_count(), 0)
   for index in 0..@check_count() {
     invariant message.size == @size() and message[..@data_size] == old message
+
+    // The earlier checks still hold, since none of them has a later parity symbol.
     invariant every done in 0..index {
       total_of(@terms[@starts[done]..@starts[done + 1]], message) == 0
     }
@@ -213,11 +208,6 @@ pub fn Code.encode(self, take message: List<Symbol>) -> List<Symbol> {
     proof total_reads_only_its_terms(check[..check.size - 1], earlier, message)
     prove field.product_of(1, message[@data_size + index]) == message[@data_size + index]
     prove total_of(check, message) == 0
-    prove every done in 0..index {
-      total_of(@terms[@starts[done]..@starts[done + 1]], message) == 0
-    } by {
-      total_reads_only_its_terms(@terms[@starts[done]..@starts[done + 1]], earlier, message)
-    }
   }
 
   message
@@ -246,9 +236,7 @@ inline fn sum_of(terms: [Term], word: [Symbol]) -> Symbol {
   claim result == total_of(terms, word)
 
   var sum: Symbol = 0
-  for i, term in terms {
-    invariant sum == total_of(terms[..i], word)
-
+  for term in terms {
     sum ^= products[term.factor][word[term.position]]
     proof field.the_table_has_the_products(term.factor, word[term.position])
   }

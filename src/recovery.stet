@@ -42,7 +42,6 @@ proof fn sizes_add_up(runs: [Run], count: Int) {
       == range_list(0, last.first).count(number => covers(earlier, number))
     prove range_list(last.first, last.last + 1).count(number => covers(runs, number))
       == last.last - last.first + 1
-    prove range_list(last.last + 1, count).count(number => covers(runs, number)) == 0
   }
 }
 
@@ -120,7 +119,6 @@ pub proof fn undamaged_strands_give_their_file(
   }
 
   if decode_all(codec, reads, assumed) returns pieces {
-    prove every piece in pieces { label.is_piece_of(file, piece) }
     prove every number in 0..label.strand_count() { has_piece(pieces, number) }
     if assemble(label, pieces) returns :beyond_repair(runs) { prove covers(runs, runs[0].first) }
   }
@@ -140,7 +138,6 @@ fn join(label: Label, pieces: [Piece]) -> List<u8> {
   var file = List<u8>(), next = 0
   file.reserve(label.strand_count() * label.design.strand_bytes)
   for i, piece in pieces {
-    invariant 0 <= next <= label.strand_count()
     invariant every number in next..label.strand_count() { has_piece(pieces[i..], number) }
     invariant every original: List<u8> {
       if label.describes(original)
