@@ -72,6 +72,9 @@ pub spec fn Codec.is_strand_of(self, strand: [Bead], piece: Piece) -> Bool {
 }
 
 pub fn Codec.new(design: Design, checksum: Checksum) -> Codec {
+  claim result.design == design and result.checksum == checksum
+  claim result.code.check_count() == (result.code.data_size * design.parity).ceil_div(100)
+
   var rng = random.new(design.watermark)
   mask = rng.bytes(number_size + design.strand_bytes + crc_size)
   data_size = 2 * mask.size
