@@ -113,6 +113,13 @@ pub fn Codec.decode(self, read: [Bead], assumed: Assumptions) -> Piece? {
     if @is_strand_of(read, piece) { result == piece }
   }
 
+  // The quick decoder's piece is only taken from a word whose CRC agrees.
+  claim if result is some(piece) {
+    @is_strand_of(read, piece)
+      or (@quick_word(read, assumed) is some(word) and @carries(word, piece))
+      or @decode_in_full(read, assumed) == piece
+  }
+
   if @decode_intact(read) is some(piece) { return piece }
   if @quick_word(read, assumed) is some(word) and @unframe(word) is some(piece) { return piece }
   @decode_in_full(read, assumed)
