@@ -51,31 +51,39 @@ Strands beyond repair are named, and then nothing is written:
 - **Watermark.** There are four beads, A to D. A 4-bit symbol covers five beads of a pseudorandom watermark, and changes at most one.
 - **Pore.** A bead is dropped, or else read once, or twice if the pore stutters. Any reading may give one of the other three beads.
 - **Lattice.** Forward-backward inference gives each symbol's likelihoods. Its band follows the straight line from the start of the read to its end, and by default is six standard deviations of the drift to each side. Rows are rescaled at each symbol, and no drift's share may fall below 1e-100.
-- **Quick decoder.** Each read first gets the same inference in F32, over a window of 32 drifts that follows the weight through the band (src/beam.stet and src/quick_belief.stet). If that doesn't give a piece whose CRC agrees, the full decoder above starts afresh.
+- **Quick decoder.** A read that's exactly a strand needs no inference. Any other first gets the same inference in F32, over a window of 32 drifts that follows the weight through the band (src/beam.stet and src/quick_belief.stet). If that doesn't give a piece whose CRC agrees, the full decoder above starts afresh.
 
 On four cores with AVX-512:
 
 | Run | Time | Memory |
 |-|-|-|
-| A chart of 20 KB, at 11 levels with 10 trials | 3.5 s | 12 MB |
+| A chart of 20 KB, at 11 levels with 10 trials | 3.5 s | 13 MB |
 | 2 MB at a noise of 0.05: encode, damage, recover | 0.08 s, 0.12 s, 0.45 s | 6, 5, 9 MB |
 | 20 KB as one strand, likewise | 0.03 s, 0.01 s, 0.08 s | 10, 4, 29 MB |
 
-With only AVX2, decoding takes up to twice as long. The full decoder is some 20 times slower than the quick one on a default strand, and does all the work where the three rates add up to over 0.42, or the band is too narrow for the window. Its time grows with `--band`, and as a strand's length to the power 1.5: the longest, of 3.3 million beads, takes two minutes and 290 MB at a noise of 0.15. The file itself is held in memory, but its strands are read and written in batches, except by `chart` or to a device.
+With only AVX2, decoding takes up to twice as long. The full decoder is some 20 times slower than the quick one on a default strand, and does all the work where the three rates add up to over 0.42, or the band is too narrow for the window. It also goes over every strand that's lost, which is most of that chart's time. Its time grows with `--band`, and as a strand's length to the power 1.5: the longest, of 3.3 million beads, takes two minutes and 290 MB at a noise of 0.15. The file itself is held in memory, but its strands are read and written in batches, except by `chart` or to a device.
 
 ## What's proved, and what's tested
 
 Proved, for every run that doesn't panic:
-- `recover` saves only bytes whose SHA-256 is the label's, and reports success only after saving them. This holds because the checksum is checked on every call.
-- A batch of reads gives a piece for exactly those strands that one of them decodes to, and the list of lost strands has exactly those strands of the file that have no piece. Decoding a read, gathering the pieces of every batch, and printing that list, are only tested.
-- `recover` gives up on a read only if the full decoder does.
-- A symbol's sparse form changes at most one bead, and no two symbols have the same form.
+- **What's saved.** `recover` saves only bytes whose SHA-256 is the one in the reads file's label, saves nothing else, and reports success only after saving. This holds because the checksum is checked on every call.
+- **What's named.** Unless it stops with exit code 2, `recover` names a strand exactly when it's one of the label's and no read in the whole file decodes to it. That a well-formed file isn't refused, and that the decoder is told the right rates and band, are only tested.
+- **The list.** It's printed, with exit code 1. It has each lost strand once and in order, its count is right, and a line's range has just the bytes that its strands held.
+- **Undamaged strands.** One always decodes to its own piece, whatever the rates and the band, so it's never named. A full set of them, in any order and with repeats, decodes and assembles into the file, and so does any full set of correct pieces. That the commands write those strands as text and hand the pieces on unchanged is only tested.
+- **Damaged reads.** A read is given up only if the full decoder gives it up. That one looks at any read of up to twice a strand's length, and gives the piece of the word that it ends with exactly when the CRC agrees. If the clearly likeliest symbols are a codeword, that's its word. Whether the likelihoods are right, and how much damage is repaired, are only tested.
+- **Frames.** A strand carries its number, its piece and their CRC-32 as src/strand.stet lays them out, and no piece is taken from a word whose CRC disagrees.
+- **The outer encoder.** For every code that can be drawn, it gives a word that starts with the message and meets every check in GF(16). That the checks are good ones is only tested.
+- **The watermark.** Each symbol is laid over it in its sparse form, which changes at most one bead, and no two symbols have the same form.
+- **A chart's trial.** It counts a strand exactly when one of its reads decodes to it, by the decoder that `recover` uses. That those reads are the ones that `damage` gives, and adding up and drawing the trials, are only tested.
+
+The first two take it that the reads file doesn't change while it's read. All the proofs rely on Stet's library, as for SHA-256 and CRC-32, and on work across cores giving what a plain loop would.
 
 Only tested:
-- On strands of one to three symbols, the full decoder's likelihoods match a sum over every alignment in the band, taken one at a time, to 12 digits.
-- Long strands don't underflow. One whose probability is too small for a float matches a version in logarithms. On 50,000 beads, symbols are right as often as their likelihoods say. A very wide band changes nothing, and a burst of 300 drops spoils only the symbols near it.
+- On strands of one to three symbols, the likelihoods match a sum over every alignment in the band, taken one at a time. The full decoder's match to 12 digits, and the quick one's to five places wherever it gives an answer.
+- Long strands don't underflow, in either decoder. One whose probability is too small for a float matches a version in logarithms. Symbols are right as often as their likelihoods say, along 50,000 beads for the full decoder and 200,000 for the quick one. A burst of up to 300 drops spoils only the symbols near it, or has the quick decoder give no answer. A very wide band changes nothing in the full decoder, and the longest strand comes back through each.
+- In both decoders, belief propagation's messages match plain sums, and its beliefs stay positive when the evidence contradicts itself.
 - The code, the pore and the full decoder match plain versions to the bit.
-- The quick decoder's likelihoods match the full one's to about three places, on reads that the assumed pore made, and its verdicts match too. That's a matter of chance, and not a guarantee: it might repair a strand that the full one would lose. That didn't happen in 2.3 million strands of seven designs, most of them at their code's limit.
-- The pore's rates, the outer code, the file format, the chart, the speed, and that files come back through noise, the same way for the same seed.
+- On longer reads that the assumed pore made, the quick decoder's likelihoods match the full one's to about three places. That's a matter of chance, and not a guarantee, so it might repair a strand that the full one would lose. That didn't happen in 2.3 million strands of seven designs, most of them at their code's limit.
+- The pore's rates, the rest of the file format, the speed, and that files come back through noise, the same way for the same seed on one core or several.
 
 Indexes and arithmetic that the compiler couldn't prove safe are checked at run time.
