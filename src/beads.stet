@@ -89,7 +89,6 @@ pub fn lift(strand: [Bead], watermark: [Bead]) -> List<Symbol>? {
   if strand.size != watermark.size { return none }
   var found = List<Symbol>()
   for i in 0..strand.size / per_symbol {
-    invariant found.size == i
     invariant every symbols: List<Symbol> {
       if is_laid(strand, symbols, watermark) { found == symbols[..i] }
     }

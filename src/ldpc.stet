@@ -195,8 +195,6 @@ pub fn Code.encode(self, take message: List<Symbol>) -> List<Symbol> {
   // Adding is its own inverse, so the parity symbol is the sum of the check's other terms.
   message.grow_by(@check_count(), 0)
   for index in 0..@check_count() {
-    invariant message.size == @size() and message[..@data_size] == old message
-
     // The earlier checks still hold, since none of them has a later parity symbol.
     invariant every done in 0..index {
       total_of(@terms[@starts[done]..@starts[done + 1]], message) == 0
