@@ -55,6 +55,14 @@ test "a symbol between two others matches too" {
   }
 }
 
+test "a read that the pore all but rules out matches too" {
+  (symbol_count, drop) = each((3, 0.9), (4, 0.001), (4, 0.9))
+  pore = Pore { drop, insert: 0.001, misread: 0.001 }
+  for seed in 0..4 {
+    expect_exact(symbol_count, 10 * symbol_count - 1, pore, 40, seed)
+  }
+}
+
 test "a read that's more than twice its strand is impossible" {
   expect infer([0; 5], [0; 11], Pore.uniform(0.1), 11) is none
 }

@@ -154,6 +154,15 @@ test "recover follows the rates and the band that it's given" with scenarios {
   })
 }
 
+test "a wider band doesn't lose a file whose pore stuttered more than was assumed" with scenarios {
+  with_strands(() => {
+    expect run_command("encode poem -o tube").exit_code == 0
+    expect run_command("damage tube -o reads --noise 0.01 --insert 0.5").exit_code == 0
+    expect run_command("recover reads -o back --insert 0") == printed(poem_recovered)
+    expect run_command("recover reads -o back --insert 0 --band 100") == printed(poem_recovered)
+  })
+}
+
 test "a crash or a failing disk never leaves part of a recovered file" with scenarios {
   with_strands(() => check_all_or_nothing("recover strands -o back"))
 }
