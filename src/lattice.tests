@@ -63,6 +63,17 @@ test "a read that the pore all but rules out matches too" {
   }
 }
 
+// The shortest and longest reads are the least likely, and have few enough alignments to list.
+test "up to four symbols match, however unlikely the read is" (rates: Rates, seed: u16) {
+  pore = Pore { ..rates.pore(), misread: each(0.001, rates.pore().misread) }
+  for symbol_count in 1..=4 {
+    most = 10 * symbol_count
+    for read_size in [0, 1, 2, most - 2, most - 1, most] {
+      expect_exact(symbol_count, read_size, pore, most, seed)
+    }
+  }
+}
+
 test "a read that's more than twice its strand is impossible" {
   expect infer([0; 5], [0; 11], Pore.uniform(0.1), 11) is none
 }
@@ -155,6 +166,23 @@ test "widening the band far past the plausible drifts changes nothing" {
   narrow = infer(drawn.watermark, drawn.read, pore, 400) else panic("the pore made this read")
   wide = infer(drawn.watermark, drawn.read, pore, 1_500) else panic("the pore made this read")
   for i in 0..2_000 {
+    for symbol in 0..16 { expect (wide[i][symbol] - narrow[i][symbol]).abs() < 1e-9 }
+  }
+}
+
+// No path that's worth counting strays 100 beads from the middle here, so any difference is due to
+// weight that was lost or made up.
+test "whatever rates are assumed, a band past the true drifts changes nothing" (
+  drop: Mille,
+  insert: Mille,
+  seed: u16,
+) {
+  actual = Pore { drop: each(0.0, 0.2), insert: each(0.0, 0.5, 1.0), misread: 0.01 }
+  assumed = Rates { drop, insert, misread: 10 }.pore()
+  drawn = sample(100, actual, seed)
+  narrow = infer(drawn.watermark, drawn.read, assumed, 100) else panic("a pore made this read")
+  wide = infer(drawn.watermark, drawn.read, assumed, 250) else panic("a pore made this read")
+  for i in 0..100 {
     for symbol in 0..16 { expect (wide[i][symbol] - narrow[i][symbol]).abs() < 1e-9 }
   }
 }
