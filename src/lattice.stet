@@ -67,6 +67,22 @@ pub fn Fates.new(pore: Pore) -> Fates {
   Fates { dropped: drop, once: (1.0 - drop) * (1.0 - insert), twice: (1.0 - drop) * insert }
 }
 
+// Returns fates that give the same likelihoods, but make a read of about this size on average.
+//
+// They count each reading `tilt` times over. Every whole path has the same number of readings, so
+// that cancels out of the answer. But if the rates are far off, a row's weight would otherwise run
+// to one edge of the band, and leave the true drift with less than `jump_chance`.
+fn Fates.fitted(self, bead_count: Size, read_size: Size) -> Fates {
+  mean = F64(read_size + 1) / F64(bead_count + 1)  // It's never quite 0 or 2.
+
+  // The tilt that gives this mean is the positive root of a quadratic.
+  (a, b, c) = ((2.0 - mean) * @twice, (1.0 - mean) * @once, -mean * @dropped)
+  tilt = ((b * b - 4.0 * a * c).sqrt() - b) / (2.0 * a)
+  (once, twice) = (@once * tilt, @twice * tilt * tilt)
+  total = @dropped + once + twice
+  Fates { dropped: @dropped / total, once: once / total, twice: twice / total }
+}
+
 type Lattice {
   watermark: [Bead],
   read_size: Size,
@@ -82,7 +98,8 @@ fn Lattice.new(watermark: [Bead], read: [Bead], pore: Pore, wanted_reach: Size) 
   reach = min(wanted_reach, read.size)  // That's enough for every alignment.
   misread = hedged(pore.misread)
   (right, wrong) = (1.0 - misread, misread / F64(beads.kinds - 1))
-  surprise = surprises(read, hedged(pore.insert), right, wrong)
+  fates = Fates(pore).fitted(watermark.size, read.size)
+  surprise = surprises(read, fates.twice / (fates.once + fates.twice), right, wrong)
   evidence = List.filled_by(beads.kinds, kind => {
     var chances = List.filled(read.size + 2 * (reach + margin) + lanes, 0.0)
     for i, seen in read {
@@ -92,7 +109,7 @@ fn Lattice.new(watermark: [Bead], read: [Bead], pore: Pore, wanted_reach: Size) 
     chances
   })
 
-  Lattice { watermark, read_size: read.size, reach, fates: Fates(pore), evidence }
+  Lattice { watermark, read_size: read.size, reach, fates, evidence }
 }
 
 // Returns 1 over the chance of each reading, given the earlier ones, if the strand were unknown.
