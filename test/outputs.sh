@@ -1,0 +1,29 @@
+#!/bin/sh
+# Runs the built program, $PROGRAM, with outputs that the simulated machine doesn't have.
+set -eu
+
+seq 1000 | head -c 1000 > file
+"$PROGRAM" encode file -o strands > summaries
+"$PROGRAM" damage strands -o reads >> summaries
+"$PROGRAM" recover reads -o back >> summaries
+[ "$(wc -l < summaries)" = 3 ]
+
+# A result that's sent to standard output has nothing added to it, under any of its names.
+ln -s /dev/stdout link
+for out in /dev/stdout /dev/fd/1 link; do
+  "$PROGRAM" recover reads -o $out > got
+  cmp file got
+
+  {
+    "$PROGRAM" encode file -o $out | cmp strands -
+    "$PROGRAM" damage strands -o $out | cmp reads -
+    "$PROGRAM" recover reads -o $out | cmp file -
+  } 2> said
+  cmp summaries said
+done
+
+# So the commands can be piped into each other.
+"$PROGRAM" encode file -o /dev/stdout \
+  | "$PROGRAM" damage /dev/stdin -o /dev/stdout \
+  | "$PROGRAM" recover /dev/stdin -o piped
+cmp file piped
