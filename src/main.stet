@@ -92,6 +92,8 @@ fn Rates.assume(self, head: Head, band: Size?) -> Assumptions {
   Assumptions { pore: @over(head.pore else Pore.uniform(0.0)), band }
 }
 
+const standard_output: Path = "/dev/stdout"
+
 // Input that the command can't work with.
 data Refusal { message: Text }
 
@@ -131,6 +133,16 @@ fn report(exit_code: u8, message: Str) -> u8 {
 }
 
 fn run(command: Command) {
+  // Nothing is printed into a result that was sent to standard output.
+  claim never uses Stdout except [Console.print, draw_chart]
+  claim before Console.print(_) {
+    if command is :encode(_, output, _) | :damage(_, output, _, _) | :recover(_, output, _, _) {
+      any io.is_same_file(path, other) returned false {
+        path == output.out.path() and other == standard_output
+      }
+    }
+  }
+
   match command {
     :encode(file, output, options) => encode(file, output.out.path(), options.design())
     :damage(strands, output, noise, rates) =>
