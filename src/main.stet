@@ -167,7 +167,7 @@ fn encode(file: cli.File, out: Path, design: Design) {
     List.filled_by(count, i => codec.encode(label.piece(payload, first + i)))
   })
 
-  Console.print("wrote {label.size.with_noun("byte", "bytes")} onto {contents}")
+  summarize(out, "wrote {label.size.with_noun("byte", "bytes")} onto {contents}")
 }
 
 fn damage(strands: cli.File, out: Path, pore: Pore, seed: u64) {
@@ -182,7 +182,7 @@ fn damage(strands: cli.File, out: Path, pore: Pore, seed: u64) {
     pores.read(pore, batch.strands, batch.first_index, seed)
   })
 
-  Console.print("read {contents}, with {pore}")
+  summarize(out, "read {contents}, with {pore}")
 }
 
 fn recover(reads: cli.File, out: Path, rates: Rates, band: Size?) {
@@ -200,6 +200,7 @@ fn recover(reads: cli.File, out: Path, rates: Rates, band: Size?) {
   claim never uses files except [files.read, io.save]
   claim io.save.calls.size <= 1
   claim before Console.print(_) { io.save returned _ }
+  claim before io.print_error(_) { io.save returned _ }
   claim if succeeds { io.save returned _ }
   claim never uses Stdout except [Console.print]
 
@@ -240,7 +241,7 @@ fn recover(reads: cli.File, out: Path, rates: Rates, band: Size?) {
   }
 
   io.save(out, file)
-  Console.print("recovered {file.size.with_noun("byte", "bytes")}, and the checksum agrees")
+  summarize(out, "recovered {file.size.with_noun("byte", "bytes")}, and the checksum agrees")
 }
 
 fn NotRecovered.report(self) -> Text {
@@ -272,6 +273,12 @@ fn draw_chart(file: cli.File, sweep: Sweep, rates: Rates, design: Design, band: 
     Console.print(style.row(Point { noise, pore, strands, files }))
     _ = Stdout.flush()  // The runtime reports lost output as the program exits.
   }
+}
+
+// Says what a command did. That goes to standard error if the result may be on standard output.
+fn summarize(out: Path, summary: Str) {
+  may_mix = io.is_same_file(out, standard_output) catch _ { true }
+  if may_mix { io.print_error(summary) } else { Console.print(summary) }
 }
 
 fn refuse_to_overwrite(input: cli.File, out: Path) {

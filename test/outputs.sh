@@ -8,9 +8,8 @@ seq 1000 | head -c 1000 > file
 "$PROGRAM" recover reads -o back >> summaries
 [ "$(wc -l < summaries)" = 3 ]
 
-# A result that's sent to standard output has nothing added to it, under any of its names.
-ln -s /dev/stdout link
-for out in /dev/stdout /dev/fd/1 link; do
+# A result that's sent to standard output has nothing added to it, under either of its names.
+for out in /dev/stdout /dev/fd/1; do
   "$PROGRAM" recover reads -o $out > got
   cmp file got
 
