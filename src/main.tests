@@ -353,3 +353,17 @@ test "a chart's trials are what damage and recover do" with scenarios {
     expect rows.lines()[1].ends_with(",{strands},{3 * count},{files},3")
   })
 }
+
+// The first word of each of a chart's rows.
+fn levels_shown(sweep: Str) -> List<F64> {
+  rows = run_words("chart poem --strand-bytes 72 --parity 0 --trials 1 {sweep}").stdout
+  rows.replace(",", " ").lines()[1..].map(row => {
+    row.cut(' ').0.to_float() else panic("a row starts with its noise")
+  })
+}
+
+test "a fine sweep's rows say which noise they're for" with scenarios {
+  with_strands(() => {
+    expect levels_shown("--to 0.00008 --steps 2") == [0.0, 0.00004, 0.00008]
+  })
+}
