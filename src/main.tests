@@ -367,3 +367,27 @@ test "a fine sweep's rows say which noise they're for" with scenarios {
     expect levels_shown("--to 0.00008 --steps 2") == [0.0, 0.00004, 0.00008]
   })
 }
+
+type Digits = Int where 0 <= it <= 999
+type Exponent = Int where 3 <= it <= 12
+type Steps = Int where 1 <= it <= 4
+
+test "a bar's label can't be taken for another level, or for no noise" (
+  from: Digits,
+  to: Digits,
+  exponent: Exponent,
+  steps: Steps,
+) with scenarios {
+  with_strands(() => {
+    sweep = "--from {from}e-{exponent} --to {to}e-{exponent} --steps {steps}"
+    (labels, levels) = (levels_shown(sweep), levels_shown("{sweep} --csv"))
+    expect labels.size == steps + 1
+    for i, label in labels {
+      error = (label - levels[i]).abs()
+      expect error <= levels[i] / 10.0
+      for other in levels {
+        expect other == levels[i] or error <= (other - levels[i]).abs() / 10.0
+      }
+    }
+  })
+}
