@@ -8,6 +8,7 @@ import ./strand { Assumptions, Codec, Piece }
 import ./tube { Label, Tube }
 
 const bar_width = 40
+const noise_places = 12
 const eighths: [Str] = ["", "▏", "▎", "▍", "▌", "▋", "▊", "▉"]
 
 pub type Count = Int where it >= 1, "has to be at least 1"
@@ -20,7 +21,7 @@ pub fn noise_at(from: Rate, to: Rate, step: Int, steps: Count) -> Rate {
   require 0 <= step <= steps
 
   done = F64(step) / F64(steps)
-  (from * (1.0 - done) + to * done).round_to(12)
+  (from * (1.0 - done) + to * done).round_to(noise_places)
 }
 
 // Each trial is what `damage` and `recover` would do, with seeds that count up from the one given.
@@ -125,11 +126,27 @@ fn tally(label: Label, take pieces: List<Piece>) -> (Int, Int) {
   }
 }
 
-pub type Style = bars | csv
+// How many decimal places a bar's label has.
+pub type Places = Int where 4 <= it <= noise_places
+
+// Enough for two digits of a sweep's step, and of its least noise other than 0.
+pub fn places_for(from: Rate, to: Rate, steps: Count) -> Places {
+  sizes = [from, to, (to - from).abs() / F64(steps)]
+  for places in 4..noise_places {
+    if sizes.all(size => size == 0.0 or (size * 10.0.powi(places)).round() >= 10.0) {
+      return places
+    }
+  }
+
+  noise_places
+}
+
+pub type Style = bars(Places) | csv
 
 pub fn Style.heading(self) -> Text {
   match self {
-    :bars => " noise  {"strands recovered".pad_end(bar_width + 9)}  files"
+    :bars(places) =>
+      "{"noise".pad_start(places + 2)}  {"strands recovered".pad_end(bar_width + 9)}  files"
     :csv => "noise,insert,drop,misread,strands_recovered,strands,files_recovered,files"
   }
 }
@@ -137,8 +154,10 @@ pub fn Style.heading(self) -> Text {
 pub fn Style.row(self, point: Point) -> Text {
   Point { noise, pore, strands, files } = point
   match self {
-    :bars =>
-      "{noise.to_fixed(4)}  │{bar(strands)}│ {percent(strands)}  {files.recovered}/{files.tried}"
+    :bars(places) => {
+      label = noise.to_fixed(places)
+      "{label}  │{bar(strands)}│ {percent(strands)}  {files.recovered}/{files.tried}"
+    }
     :csv => {
       tallies = "{strands.recovered},{strands.tried},{files.recovered},{files.tried}"
       "{noise},{pore.insert},{pore.drop},{pore.misread},{tallies}"

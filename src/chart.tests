@@ -15,8 +15,12 @@ test "a row, in each style" {
     files: Tally { recovered: 1, tried: 5 },
   }
 
-  expect Style.bars.heading() == " noise  strands recovered                                  files"
-  expect Style.bars.row(point) == "0.0700  │██████████▌                             │  26.2%  1/5"
+  expect Style.bars(4).heading()
+    == " noise  strands recovered                                  files"
+  expect Style.bars(4).row(point)
+    == "0.0700  │██████████▌                             │  26.2%  1/5"
+  expect Style.bars(6).heading().starts_with("   noise  strands")
+  expect Style.bars(6).row(point).starts_with("0.070000  │")
   expect Style.csv.row(point) == "0.07,0.07,0.01,0,21,80,1,5"
 }
 

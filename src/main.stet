@@ -264,7 +264,8 @@ fn draw_chart(file: cli.File, sweep: Sweep, rates: Rates, design: Design, band: 
   }
 
   // Each row is written as soon as it's known, since a long sweep can take minutes.
-  style: Style = if sweep.csv { :csv } else { :bars }
+  places = chart.places_for(sweep.from, sweep.to, sweep.steps)
+  style: Style = if sweep.csv { :csv } else { :bars(places) }
   Console.print(style.heading())
   for step in 0..=sweep.steps {
     noise = chart.noise_at(sweep.from, sweep.to, step, sweep.steps)
