@@ -118,8 +118,13 @@ inline fn save_tube<From: Owned, Job: Owned, E: Copy>(
 
     (writer, contents) = (finished, counted)
   }) catch io.Error(error) {
-    // A device can't be replaced by a file, so `save` has to write it, or else say what's wrong.
     var rest = unread.take() else fail error
+    if error.reason is not :invalid {
+      while next(edit rest) is not none {}  // A malformed line is reported first.
+      fail error
+    }
+
+    // A device can't be replaced by a file, so `save` has to write it.
     var text = tube_file.write_head(head).into_bytes()
     while next(edit rest) is some(job) {
       strands = make(job)
