@@ -156,6 +156,8 @@ fn Codec.decode_in_full(self, read: [Bead], assumed: Assumptions) -> Piece? {
       }
   }
 
+  claim if read.size > 2 * @strand_size() { result is none }
+
   likelihoods = try lattice.infer(@watermark, read, assumed.pore, @reach(assumed))
   @unframe(belief.decode(@code, likelihoods))
 }
