@@ -42,7 +42,7 @@ Strands beyond repair are named, and then nothing is written:
 | `--band` | recover, chart | Set how many beads of drift the lattice allows either way |
 | `--seed` | damage, chart | Choose the pore's faults |
 
-`beadlab COMMAND --help` has the rest. The exit code is 1 if the file wasn't recovered, and 2 for a bad option or a file that can't be read, understood or written.
+`beadlab COMMAND --help` has the rest. The exit code is 1 if the file wasn't recovered, and 2 for a bad option or a file that can't be read, understood or written. With `-o /dev/stdout`, the summary goes to standard error, so the commands can be piped into each other.
 
 ## How it works
 
@@ -50,7 +50,7 @@ Strands beyond repair are named, and then nothing is written:
 - **Outer code.** Each strand has its own LDPC code over GF(16), of rate 1/2 by default, which is decoded by belief propagation.
 - **Watermark.** There are four beads, A to D. A 4-bit symbol covers five beads of a pseudorandom watermark, and changes at most one.
 - **Pore.** A bead is dropped, or else read once, or twice if the pore stutters. Any reading may give one of the other three beads.
-- **Lattice.** Forward-backward inference gives each symbol's likelihoods. Its band follows the straight line from the start of the read to its end, and by default is six standard deviations of the drift to each side. Rows are rescaled at each symbol, and no drift's share may fall below 1e-100.
+- **Lattice.** Forward-backward inference gives each symbol's likelihoods. Its band follows the straight line from the start of the read to its end, and by default is six standard deviations of the drift to each side. The chances of a drop and a stutter are tilted to fit the read's length, which cancels out of the answer. Rows are rescaled at each symbol, and no drift's share may fall below 1e-100.
 - **Quick decoder.** A read that's exactly a strand needs no inference. Any other first gets the same inference in F32, over a window of 32 drifts that follows the weight through the band (src/beam.stet and src/quick_belief.stet). If that doesn't give a piece whose CRC agrees, the full decoder above starts afresh.
 
 On four cores with AVX-512:
@@ -74,13 +74,14 @@ Proved, for every run that doesn't panic:
 - **Frames.** A strand carries its number, its piece and their CRC-32 as src/strand.stet lays them out, and no piece is taken from a word whose CRC disagrees.
 - **The outer encoder.** For every code that can be drawn, it gives a word that starts with the message and meets every check in GF(16). That the checks are good ones is only tested.
 - **The watermark.** Each symbol is laid over it in its sparse form, which changes at most one bead, and no two symbols have the same form.
+- **Standard output.** A summary is printed there only after a check that it isn't also the command's output file.
 - **A chart's trial.** It counts a strand exactly when one of its reads decodes to it, by the decoder that `recover` uses. That those reads are the ones that `damage` gives, and adding up and drawing the trials, are only tested.
 
 The first two take it that the reads file doesn't change while it's read. All the proofs rely on Stet's library, as for SHA-256 and CRC-32, and on work across cores giving what a plain loop would.
 
 Only tested:
-- On strands of one to three symbols, the likelihoods match a sum over every alignment in the band, taken one at a time. The full decoder's match to 12 digits, and the quick one's to five places wherever it gives an answer.
-- Long strands don't underflow, in either decoder. One whose probability is too small for a float matches a version in logarithms. Symbols are right as often as their likelihoods say, along 50,000 beads for the full decoder and 200,000 for the quick one. A burst of up to 300 drops spoils only the symbols near it, or has the quick decoder give no answer. A very wide band changes nothing in the full decoder, and the longest strand comes back through each.
+- On strands of one to three symbols, the likelihoods match a sum over every alignment in the band, taken one at a time. The full decoder's match to 12 digits, and the quick one's to five places wherever it gives an answer. The full decoder's also match on the shortest and longest reads of four symbols. On a longer strand, a read that the pore all but rules out can reach the floor of 1e-100, and then its likelihoods aren't that sum.
+- Long strands don't underflow, in either decoder. One whose probability is too small for a float matches a version in logarithms. Symbols are right as often as their likelihoods say, along 50,000 beads for the full decoder and 200,000 for the quick one. A burst of up to 300 drops spoils only the symbols near it, or has the quick decoder give no answer. A very wide band changes nothing in the full decoder, even if it's told the wrong rates of drops and stutters, and the longest strand comes back through each.
 - In both decoders, belief propagation's messages match plain sums, and its beliefs stay positive when the evidence contradicts itself.
 - The code, the pore and the full decoder match plain versions to the bit.
 - On longer reads that the assumed pore made, the quick decoder's likelihoods match the full one's to about three places. That's a matter of chance, and not a guarantee, so it might repair a strand that the full one would lose. That didn't happen in 2.3 million strands of seven designs, most of them at their code's limit.

@@ -7,7 +7,8 @@
 //   strand_bytes   the piece of the file
 //   4 bytes        the CRC-32 of the file's checksum and the two fields above, big-endian
 //
-// Since the CRC covers the file's checksum, a strand of another file doesn't pass for one of this.
+// Since the CRC covers the file's checksum, a strand of another file doesn't pass for one of this,
+// but for one pair of files in 2^32.
 import crc
 import random
 import ./beads { Bead }
