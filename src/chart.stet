@@ -26,7 +26,13 @@ pub fn noise_at(from: Rate, to: Rate, step: Int, steps: Count) -> Rate {
 
 // Each trial is what `damage` and `recover` would do, with seeds that count up from the one given.
 // Returns the tallies of strands and of whole files.
-pub fn measure(written: Tube, assumed: Assumptions, trials: Count, seed: u64) -> (Tally, Tally) {
+pub fn measure(
+  written: Tube,
+  assumed: Assumptions,
+  lose: Rate,
+  trials: Count,
+  seed: u64,
+) -> (Tally, Tally) {
   require not written.strands.is_empty(), written.strands.size == written.label.strand_count()
 
   codec = Codec(written.label.design, written.label.checksum)
@@ -35,7 +41,7 @@ pub fn measure(written: Tube, assumed: Assumptions, trials: Count, seed: u64) ->
     min(trials, 256),
     (0, 0),
     (edit sum, trial) => {
-      (strands, files) = run_trial(written, codec, assumed, seed +% u64(trial))
+      (strands, files) = run_trial(written, codec, assumed, lose, seed +% u64(trial))
       sum = (sum.0 + strands, sum.1 + files)
     },
     (edit sum, take part) => { sum = (sum.0 + part.0, sum.1 + part.1) },
@@ -48,17 +54,23 @@ pub fn measure(written: Tube, assumed: Assumptions, trials: Count, seed: u64) ->
 }
 
 // Returns how many strands came back, and how many files.
-fn run_trial(written: Tube, codec: Codec, assumed: Assumptions, seed: u64) -> (Int, Int) {
+fn run_trial(
+  written: Tube,
+  codec: Codec,
+  assumed: Assumptions,
+  lose: Rate,
+  seed: u64,
+) -> (Int, Int) {
   proved require written.strands.size == written.label.strand_count()
 
   // A strand counts exactly when one of the reads gives it to the decoder that `recover` uses.
   claim result.0 == range_list(0, written.strands.size)
-    .count(number => comes_back(number, written, codec, assumed, seed))
+    .count(number => comes_back(number, written, codec, assumed, lose, seed))
   claim if result.1 != 0 { result == (written.strands.size, 1) }
 
   groups = parallel.filled_by(
     group_count(written),
-    group => decode_group(written, group, codec, assumed, seed),
+    group => decode_group(written, group, codec, assumed, lose, seed),
   )
   pieces = groups.flatten()
   prove every number: Int {
@@ -68,7 +80,7 @@ fn run_trial(written: Tube, codec: Codec, assumed: Assumptions, seed: u64) -> (I
   proof count_same(
     range_list(0, written.strands.size),
     number => recovery.has_piece(pieces, number),
-    number => comes_back(number, written, codec, assumed, seed),
+    number => comes_back(number, written, codec, assumed, lose, seed),
   )
   tally(written.label, pieces)
 }
@@ -78,18 +90,24 @@ spec fn comes_back(
   written: Tube,
   codec: Codec,
   assumed: Assumptions,
+  lose: Rate,
   seed: u64,
 ) -> Bool {
   any group in 0..group_count(written) {
-    recovery.has_read_of(number, read_group(written, group, assumed.pore, seed), codec, assumed)
+    recovery.has_read_of(
+      number,
+      read_group(written, group, assumed.pore, lose, seed),
+      codec,
+      assumed,
+    )
   }
 }
 
 fn group_count(written: Tube) -> Size { written.strands.size.ceil_div(pores.count) }
 
-fn read_group(written: Tube, group: Size, pore: Pore, seed: u64) -> List<List<Bead>> {
+fn read_group(written: Tube, group: Size, pore: Pore, lose: Rate, seed: u64) -> List<List<Bead>> {
   first = group * pores.count
-  pores.read(pore, written.strands[first..].first_items(pores.count), first, seed)
+  pores.read_losing(pore, lose, written.strands[first..].first_items(pores.count), first, seed)
 }
 
 fn decode_group(
@@ -97,18 +115,19 @@ fn decode_group(
   group: Size,
   codec: Codec,
   assumed: Assumptions,
+  lose: Rate,
   seed: u64,
 ) -> List<Piece> {
   claim every number: Int {
     recovery.has_piece(result, number) == recovery.has_read_of(
       number,
-      read_group(written, group, assumed.pore, seed),
+      read_group(written, group, assumed.pore, lose, seed),
       codec,
       assumed,
     )
   }
 
-  reads = read_group(written, group, assumed.pore, seed)
+  reads = read_group(written, group, assumed.pore, lose, seed)
   parallel.map(reads, read => codec.decode(read, assumed)).filter_map(piece => piece)
 }
 

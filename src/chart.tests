@@ -51,6 +51,6 @@ test "the tallies add up the strands that each trial's reads decode to" {
   }
 
   expect 0 < files < 10
-  expect measure(written, assumed, 10, 5)
+  expect measure(written, assumed, 0.0, 10, 5)
     == (Tally { recovered: strands, tried: 40 }, Tally { recovered: files, tried: 10 })
 }

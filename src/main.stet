@@ -21,9 +21,9 @@ import ./tube_file
 // and recovers them by inferring the drift.
 type Command =
   | encode(file: cli.File, Output, DesignOptions)  // write a file onto strands
-  | damage(strands: cli.File, Output, Noise, Rates)  // read the strands through a noisy pore
+  | damage(strands: cli.File, Output, Noise, Rates, Lose)  // read the strands through a noisy pore
   | recover(reads: cli.File, Output, Rates, Band)  // decode, by default with the label's rates
-  | chart(file: cli.File, Sweep, Rates, DesignOptions, Band)  // plot success against noise
+  | chart(file: cli.File, Sweep, Rates, Lose, DesignOptions, Band)  // plot success against noise
 
 data Output {
   out: cli.File,  // where to save the result
@@ -44,6 +44,10 @@ data Rates {
   insert: Rate?,   // the chance that a bead is read twice, unless it's dropped
   drop: Rate?,     // the chance that a bead is skipped
   misread: Rate?,  // the chance that a reading gives the wrong bead
+}
+
+data Lose {
+  lose: Rate = 0.0,  // the chance that the pore misses a whole strand
 }
 
 data Band {
@@ -67,6 +71,8 @@ DesignOptions is cli.Cli {
 }
 
 Noise is cli.Cli { noise as "--noise RATE" }
+
+Lose is cli.Cli { lose as "--lose RATE" }
 
 Sweep is cli.Cli { from as "--from RATE", to as "--to RATE" }
 
@@ -136,7 +142,7 @@ fn run(command: Command) {
   // Nothing is printed into a result that was sent to standard output.
   claim never uses Stdout except [Console.print, draw_chart]
   claim before Console.print(_) {
-    if command is :encode(_, output, _) | :damage(_, output, _, _) | :recover(_, output, _, _) {
+    if command is :encode(_, output, _) | :damage(_, output, _, _, _) | :recover(_, output, _, _) {
       any io.is_same_file(path, other) returned false {
         path == output.out.path() and other == standard_output
       }
@@ -145,11 +151,13 @@ fn run(command: Command) {
 
   match command {
     :encode(file, output, options) => encode(file, output.out.path(), options.design())
-    :damage(strands, output, noise, rates) =>
-      damage(strands, output.out.path(), rates.over(Pore.uniform(noise.noise)), noise.seed)
+    :damage(strands, output, noise, rates, lose) => {
+      pore = rates.over(Pore.uniform(noise.noise))
+      damage(strands, output.out.path(), pore, lose.lose, noise.seed)
+    }
     :recover(reads, output, rates, band) => recover(reads, output.out.path(), rates, band.band)
-    :chart(file, sweep, rates, options, band) =>
-      draw_chart(file, sweep, rates, options.design(), band.band)
+    :chart(file, sweep, rates, lose, options, band) =>
+      draw_chart(file, sweep, rates, lose.lose, options.design(), band.band)
   }
 }
 
@@ -164,13 +172,13 @@ fn encode(file: cli.File, out: Path, design: Design) {
   }
 
   contents = save_tube(out, Head { label, pore: none }, numbers, Numbers.next, ((first, count)) => {
-    List.filled_by(count, i => codec.encode(label.piece(payload, first + i)))
+    Lot { strands: List.filled_by(count, i => codec.encode(label.piece(payload, first + i))) }
   })
 
   summarize(out, "wrote {label.size.with_noun("byte", "bytes")} onto {contents}")
 }
 
-fn damage(strands: cli.File, out: Path, pore: Pore, seed: u64) {
+fn damage(strands: cli.File, out: Path, pore: Pore, lose: Rate, seed: u64) {
   refuse_to_overwrite(strands, out)
   var (head, source) = open_tube(strands, group_size: pores.count)
   if head.pore is not none {
@@ -179,10 +187,16 @@ fn damage(strands: cli.File, out: Path, pore: Pore, seed: u64) {
   }
 
   contents = save_tube(out, Head { label: head.label, pore }, source, Source.next, batch => {
-    pores.read(pore, batch.strands, batch.first_index, seed)
+    reads = pores.read_losing(pore, lose, batch.strands, batch.first_index, seed)
+    Lot { lost_count: batch.strands.size - reads.size, strands: reads }
   })
 
-  summarize(out, "read {contents}, with {pore}")
+  var summary = "read {contents}, with {pore}"
+  if lose > 0.0 {
+    summary.add("\nlost {contents.lost_count.with_noun("strand", "strands")}")
+  }
+
+  summarize(out, summary)
 }
 
 fn recover(reads: cli.File, out: Path, rates: Rates, band: Size?) {
@@ -253,7 +267,7 @@ fn NotRecovered.report(self) -> Text {
   }
 }
 
-fn draw_chart(file: cli.File, sweep: Sweep, rates: Rates, design: Design, band: Size?) {
+fn draw_chart(file: cli.File, sweep: Sweep, rates: Rates, lose: Rate, design: Design, band: Size?) {
   if rates.insert is not none and rates.drop is not none and rates.misread is not none {
     fail Refusal { message: "every rate is fixed, so leave one out for the chart to vary" }
   }
@@ -270,7 +284,8 @@ fn draw_chart(file: cli.File, sweep: Sweep, rates: Rates, design: Design, band: 
   for step in 0..=sweep.steps {
     noise = chart.noise_at(sweep.from, sweep.to, step, sweep.steps)
     pore = rates.over(Pore.uniform(noise))
-    (strands, files) = chart.measure(written, Assumptions { pore, band }, sweep.trials, sweep.seed)
+    assumed = Assumptions { pore, band }
+    (strands, files) = chart.measure(written, assumed, lose, sweep.trials, sweep.seed)
     Console.print(style.row(Point { noise, pore, strands, files }))
     _ = Stdout.flush()  // The runtime reports lost output as the program exits.
   }

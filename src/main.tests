@@ -65,7 +65,7 @@ test "input that can't be used is refused, and nothing is written" with scenario
       expect run_command("encode poem -o out {options}").exit_code == 2
     }
 
-    for options in ["--noise 1.5", "--drop -0.1", "--insert nan"] {
+    for options in ["--noise 1.5", "--drop -0.1", "--insert nan", "--lose 1.5", "--lose -0.1"] {
       expect run_command("damage strands -o out {options}").exit_code == 2
     }
 
@@ -202,7 +202,7 @@ test "chart refuses a sweep that would show nothing" with scenarios {
     expect run_command("chart empty") == refused("empty is empty, so it has no strands to chart")
     expect run_command("chart poem --insert 0 --drop 0 --misread 0")
       == refused("every rate is fixed, so leave one out for the chart to vary")
-    for options in ["--steps 0", "--trials 0", "--to 2"] {
+    for options in ["--steps 0", "--trials 0", "--to 2", "--lose 2"] {
       expect run_command("chart poem {options}").exit_code == 2
     }
   })
@@ -263,6 +263,36 @@ test "a tube of several batches is encoded, damaged and recovered as if it were 
     write_file("reads", text_of("reads").replace("\n", "\r\n").trim_end())
     expect run_command("recover reads -o back").exit_code == 0
     expect read_file_bytes("back") == file
+  })
+}
+
+test "a lost strand leaves no line, and the label and the other reads are unchanged"
+    with scenarios {
+  with_long_tube(_ => {
+    expect run_command("damage tube -o all --seed 9").exit_code == 0
+    all = text_of("all")
+    through = List.filled_by(125, i => i).filter(i => not pore.misses(0.2, i, 9))
+    reads = through.map(i => all.lines()[7 + i])
+    count = reads.sum(read => read.size).with_commas()
+    expect 0 < reads.size < 124
+    expect run_command("damage tube -o fewer --seed 9 --lose 0.2") == printed("""
+      read {reads.size} strands ({count} beads), with insert 0.03, drop 0.03 and misread 0.03
+      lost {125 - reads.size} strands
+      """)
+    expect text_of("fewer").lines() == all.lines()[..7] + reads
+  })
+}
+
+test "damage says how many strands it lost, if it could have lost any" with scenarios {
+  with_strands(() => {
+    rates = "with insert 0, drop 0 and misread 0"
+    expect run_command("damage strands -o reads --noise 0 --lose 0")
+      == printed("read 5 strands (2,400 beads), {rates}")
+    expect run_command("damage strands -o reads --noise 0 --lose 1e-9")
+      == printed("read 5 strands (2,400 beads), {rates}\nlost 0 strands")
+    expect run_command("encode poem -o one").exit_code == 0
+    expect run_command("damage one -o reads --noise 0 --lose 1")
+      == printed("read 0 strands (0 beads), {rates}\nlost 1 strand")
   })
 }
 
@@ -331,6 +361,7 @@ fn strands_lost(outcome: CommandResult) -> Int {
 // Each noise is about the most that its design can bear, so that some strands are lost.
 test "a chart's trials are what damage and recover do" with scenarios {
   (design, noise, rates, band) = each(
+    ("--strand-bytes 4", "0.05", "--lose 0.1", ""),
     ("--strand-bytes 4", "0.08", "", ""),
     ("--strand-bytes 6 --parity 50 --watermark 7", "0.07", "--misread 0.01", ""),
     ("--strand-bytes 6", "0.06", "--insert 0.03", "--band 3"),

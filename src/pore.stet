@@ -28,6 +28,13 @@ fn Pore.sense(self, bead: Bead, edit rng: random.Rng) -> Bead {
   if rng.chance(@misread) { bead ^ u8(rng.between(1, beads.kinds - 1)) } else { bead }
 }
 
+// Whether the pore misses the whole of the strand at this index of a tube. A read is drawn from the
+// stream of its index, so this takes those below 0, and leaves every read as it would have been.
+pub fn misses(lose: Rate, index: Size, seed: u64) -> Bool {
+  var rng = random.stream(seed, -1 - index)
+  rng.chance(lose)
+}
+
 pub Pore is Shown {
   fn text(self) -> Text { "insert {@insert}, drop {@drop} and misread {@misread}" }
 }

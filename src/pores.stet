@@ -4,7 +4,7 @@
 // `random`, which is xoshiro256**.
 import random
 import ./beads { Bead }
-import ./pore { Pore, Rate }
+import ./pore { Pore, Rate, misses }
 
 pub const count = 8
 
@@ -31,6 +31,22 @@ pub fn read(pore: Pore, strands: [List<Bead>], first_index: Size, seed: u64) -> 
   }
 
   reads
+}
+
+// Like `read`, but a strand that the pore misses has no read.
+pub fn read_losing(
+  pore: Pore,
+  lose: Rate,
+  strands: [List<Bead>],
+  first_index: Size,
+  seed: u64,
+) -> List<List<Bead>> {
+  var kept = List<List<Bead>>()
+  for i, seen in take read(pore, strands, first_index, seed) {
+    if not misses(lose, first_index + i, seed) { kept.push(seen) }
+  }
+
+  kept
 }
 
 data Generators { a: Words, b: Words, c: Words, d: Words }

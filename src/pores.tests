@@ -41,3 +41,29 @@ test "the seed decides the damage, and no two strands get the same" {
   expect reads != read(pore, twins, 0, 2)
   expect reads[0] != reads[1]
 }
+
+test "the strands that get through have the reads that they would have had" (
+  pore: Pore,
+  lose: Rate,
+  strands: List<List<Bead>>,
+  first: u32,
+  seed: u64,
+) {
+  whole = read(pore, strands, first, seed)
+  through = List.filled_by(strands.size, i => i).filter(i => not misses(lose, first + i, seed))
+  expect read_losing(pore, lose, strands, first, seed) == through.map(i => whole[i])
+  expect read_losing(pore, 0.0, strands, first, seed) == whole
+  expect read_losing(pore, 1.0, strands, first, seed).is_empty()
+}
+
+// Each count is within four standard deviations of its mean.
+test "a strand is missed at the rate, whatever becomes of its beads, its neighbor or the next trial" {
+  indexes = List.filled_by(10_000, i => i)
+  reads = read(Pore { drop: 0.2, insert: 0.0, misread: 0.0 }, List.filled(10_000, [Bead(0)]), 0, 1)
+  missed = indexes.filter(i => misses(0.2, i, 1))
+  expect 1_840 < missed.size < 2_160
+  expect 320 < missed.count(i => reads[i].is_empty()) < 480
+  expect 320 < missed.count(i => misses(0.2, i + 1, 1)) < 480
+  expect 320 < missed.count(i => misses(0.2, i, 2)) < 480
+  expect missed.all(i => misses(0.3, i, 1))
+}

@@ -80,7 +80,10 @@ fn refusal_of(name: Str, mistake: tube_file.Malformed) -> Refusal {
   Refusal { message: "{name}, line {mistake.line_number}: expected {mistake.expected}" }
 }
 
-data Contents { strand_count: Size = 0, bead_count: Size = 0 }
+// The strands to write for one batch, and how many others the pore missed.
+data Lot { strands: List<List<Bead>>, lost_count: Size = 0 }
+
+data Contents { strand_count: Size = 0, bead_count: Size = 0, lost_count: Size = 0 }
 
 Contents is Shown {
   fn text(self) -> Text {
@@ -88,9 +91,10 @@ Contents is Shown {
   }
 }
 
-fn Contents.count(edit self, strands: [List<Bead>]) {
-  @strand_count += strands.size
-  @bead_count += strands.sum(strand => strand.size)
+fn Contents.count(edit self, lot: Lot) {
+  @strand_count += lot.strands.size
+  @bead_count += lot.strands.sum(strand => strand.size)
+  @lost_count += lot.lost_count
 }
 
 // Saves a tube, all at once, with the strands that `make` gives for each of the source's batches.
@@ -99,7 +103,7 @@ inline fn save_tube<From: Owned, Job: Owned, E: Copy>(
   head: Head,
   take source: From,
   next: concurrent fn(edit From) -> Job? fails E,
-  make: concurrent fn(take Job) -> List<List<Bead>>,
+  make: concurrent fn(take Job) -> Lot,
 ) -> Contents {
   var unread: From? = source, contents = Contents {}
   file_changes.save_by_writer(out, (edit writer) => {
@@ -110,9 +114,9 @@ inline fn save_tube<From: Owned, Job: Owned, E: Copy>(
       :in_order,
       (writer.take(), Contents {}),
       (take job) => make(job),
-      (edit saving, take strands) => {
-        saving.0.add(tube_file.write_strands(strands))
-        saving.1.count(strands)
+      (edit saving, take lot) => {
+        saving.0.add(tube_file.write_strands(lot.strands))
+        saving.1.count(lot)
       },
     )
 
@@ -127,9 +131,9 @@ inline fn save_tube<From: Owned, Job: Owned, E: Copy>(
     // A device can't be replaced by a file, so `save` has to write it.
     var text = tube_file.write_head(head).into_bytes()
     while next(edit rest) is some(job) {
-      strands = make(job)
-      text.append(tube_file.write_strands(strands))
-      contents.count(strands)
+      lot = make(job)
+      text.append(tube_file.write_strands(lot.strands))
+      contents.count(lot)
     }
 
     io.save(out, text)
