@@ -235,7 +235,7 @@ fn recover(reads: cli.File, out: Path, rates: Rates, band: Size?) {
               == (label.has_strand(number)
                 and not has_line_for(
                   number,
-                  lines[tube_file.head_lines..],
+                  lines[tube_file.label_lines(label)..],
                   codec,
                   rates.assume(head, band),
                 ))
@@ -305,7 +305,7 @@ fn refuse_to_overwrite(input: cli.File, out: Path) {
 
 fn read_payload(file: cli.File, design: Design) -> List<u8> {
   bytes = io.read(file.path())
-  if not tube.can_number_strands(bytes.size, design.strand_bytes) {
+  if not tube.can_number_strands(bytes.size, design.strand_bytes, design.spares) {
     fail Refusal { message: "{file.text()} would take over 2^32 strands, so raise --strand-bytes" }
   }
 

@@ -15,6 +15,7 @@ import ./beads { Bead }
 import ./beam
 import ./belief
 import ./field { Symbol }
+import ./groups { Percent }
 import ./lattice
 import ./ldpc
 import ./pore { Pore }
@@ -29,8 +30,9 @@ pub type Parity = Int where 0 <= it <= 400, "has to be from 0 to 400"
 // All that the encoder and the decoder have to agree on.
 pub data Design {
   strand_bytes: StrandBytes,
-  parity: Parity,  // Parity symbols for every 100 of the frame, rounded up.
-  watermark: u64,  // The seed of the watermark, the outer code's checks and the mask.
+  parity: Parity,       // Parity symbols for every 100 of the frame, rounded up.
+  watermark: u64,       // The seed of the watermark, the outer code's checks and the mask.
+  spares: Percent = 0,  // Spares for every 100 strands of the largest group, rounded up.
 }
 
 // A file's SHA-256.

@@ -27,6 +27,7 @@ type Batch {
 type Source {
   name: Text,
   lines: FileLines,
+  head_lines: Size,
   group_size: Size,      // Every batch but the last has a multiple of this many strands.
   least_size: Size = 1,  // A shorter line counts as this many beads.
   strand_count: Size = 0,
@@ -36,7 +37,7 @@ fn open_tube(file: cli.File, group_size: Size) -> (Head, Source) {
   claim if succeeds {
     (head, source) = result
     source.lines.reader.name == file.path().display()
-      and source.lines.given.size == tube_file.head_lines
+      and source.lines.given.size == tube_file.label_lines(head.label)
       and tube_file.spells_label(source.lines.given, head.label)
   }
 
@@ -45,10 +46,13 @@ fn open_tube(file: cli.File, group_size: Size) -> (Head, Source) {
   }
 
   var lines = FileLines { reader: io.reader(file.path()) }, first_lines = List<List<u8>>()
-  for _ in 0..tube_file.head_lines { first_lines.push(lines.next() else break) }
+  while lines.next() is some(line) {
+    first_lines.push(line)
+    if first_lines.size == tube_file.head_lines(first_lines[0]) { break }
+  }
 
   head = tube_file.parse_head(first_lines) catch e { fail refusal_of(file.text(), e) }
-  (head, Source { name: file.text(), lines, group_size })
+  (head, Source { name: file.text(), lines, head_lines: first_lines.size, group_size })
 }
 
 fn Source.next(edit self) -> Batch? {
@@ -66,7 +70,8 @@ fn Source.next(edit self) -> Batch? {
   var batch = Batch { first_index: @strand_count }, size = 0
   while size < batch_beads or batch.strands.size % @group_size != 0 {
     line = @lines.next() else break
-    strand = tube_file.parse_strand(line, @strand_count) catch e { fail refusal_of(@name, e) }
+    line_number = @head_lines + @strand_count + 1
+    strand = tube_file.parse_strand(line, line_number) catch e { fail refusal_of(@name, e) }
     batch.strands.push(strand)
     batch.lines = proof_only(batch.lines + [line])
     @strand_count += 1

@@ -3,6 +3,8 @@
 import parallel
 import sha256
 import ./beads { Bead }
+import ./erasure { Point }
+import ./groups { Groups, Percent }
 import ./pore { Pore }
 import ./strand { Checksum, Codec, Design, Piece, StrandBytes }
 
@@ -10,7 +12,7 @@ import ./strand { Checksum, Codec, Design, Piece, StrandBytes }
 const max_strands = 1 << 32
 
 pub data Label { size: Size, checksum: Checksum, design: Design }
-  where can_number_strands(size, design.strand_bytes)
+  where can_number_strands(size, design.strand_bytes, design.spares)
 
 // What a tube's file says before its strands.
 pub data Head {
@@ -21,8 +23,9 @@ pub data Head {
 // A tube that's all in memory, which only a chart needs.
 pub data Tube { label: Label, strands: List<List<Bead>> }
 
-pub fn can_number_strands(size: Size, strand_bytes: StrandBytes) -> Bool {
+pub fn can_number_strands(size: Size, strand_bytes: StrandBytes, spares: Percent) -> Bool {
   size <= max_strands * strand_bytes
+    and Groups(size.ceil_div(strand_bytes), spares).member_count() <= max_strands
 }
 
 // A file has just those strands that hold some of its bytes.
@@ -52,11 +55,13 @@ pub fn Label.strand_count(self) -> Size {
   @size.ceil_div(@design.strand_bytes)
 }
 
+pub fn Label.groups(self) -> Groups { Groups(@strand_count(), @design.spares) }
+
 // Where a strand's piece starts in the file. For the number after the last, it's the file's end.
 pub fn Label.offset(self, number: Size) -> Size { min(number * @design.strand_bytes, @size) }
 
 pub fn Label.of(file: [u8], design: Design) -> Label {
-  require can_number_strands(file.size, design.strand_bytes)
+  require can_number_strands(file.size, design.strand_bytes, design.spares)
   claim result.describes(file) and result.design == design
 
   Label { size: file.size, checksum: sha256.sha256(file), design }
@@ -75,17 +80,50 @@ pub fn Label.piece(self, file: [u8], number: Size) -> Piece {
   Piece { number: u32(number), bytes }
 }
 
+// Returns the pieces of the file's spares, in order.
+pub fn Label.spares(self, file: [u8]) -> List<Piece> {
+  groups = @groups()
+  if groups.spare_count() == 0 { return [] }
+  points = parallel.filled_by(groups.count, group => @spare_points(file, group))
+  List.filled_by(groups.spare_count(), j => Piece {
+    number: u32(groups.strand_count + j),
+    bytes: points[j % groups.count][j / groups.count].bytes,
+  })
+}
+
+fn Label.spare_points(self, file: [u8], group: Size) -> List<Point> {
+  groups = @groups()
+  own = List.filled_by(groups.size(group), place => Point {
+    place: u8(place),
+    bytes: @piece(file, groups.member(group, place)).bytes,
+  })
+
+  places = List.filled_by(groups.spares_each, spare => u8(own.size + spare))
+  erasure.interpolate(own, places, @design.strand_bytes)
+}
+
+// The piece that any strand carries, given the file's spares.
+pub fn Label.piece_or_spare(self, file: [u8], spares: [Piece], number: Size) -> Piece {
+  count = @strand_count()
+  if number < count { @piece(file, number) } else { spares[number - count] }
+}
+
 pub fn encode(file: [u8], design: Design) -> Tube {
-  require can_number_strands(file.size, design.strand_bytes)
+  require can_number_strands(file.size, design.strand_bytes, design.spares)
   claim result.label == Label.of(file, design)
-    and result.strands.size == result.label.strand_count()
-  claim every number, strand in result.strands {
-    Codec(design, result.label.checksum).is_strand_of(strand, result.label.piece(file, number))
+    and result.strands.size == result.label.groups().member_count()
+  claim every number in 0..result.label.strand_count() {
+    Codec(design, result.label.checksum)
+      .is_strand_of(result.strands[number], result.label.piece(file, number))
   }
 
   label = Label.of(file, design)
   codec = Codec(design, label.checksum)
-  strands =
-    parallel.filled_by(label.strand_count(), number => codec.encode(label.piece(file, number)))
+  spares = label.spares(file)
+  strands = parallel.filled_by(
+    label.groups().member_count(),
+    number => codec.encode(label.piece_or_spare(file, spares, number)),
+  )
+
   Tube { label, strands }
 }

@@ -18,3 +18,29 @@ test "a file takes no more strands than it needs" {
     expect encode(List.filled(size, u8(0)), design).strands.size == count
   }
 }
+
+test "spares follow the file's own strands, and more of them only add strands at the end" {
+  file = List.filled_by(each(0, 1, 512, 513, 1_030), i => u8(i * i % 251))
+  var fewer = encode(file, design).strands
+  for spares in [1, 10, 11, 100] {
+    tube = encode(file, Design { ..design, spares })
+    expect tube.strands.size == tube.label.groups().member_count()
+    expect tube.strands[..fewer.size] == fewer
+    expect tube.strands.all(strand => strand.size == 240)
+    fewer = tube.strands
+  }
+}
+
+// The line through (0, 5) and (1, 6) is 5 + 3x, and the padding counts as 0.
+test "a group's spares, worked by hand" {
+  file: List<u8> = [5, 1, 6]
+  expect Label.of(file, Design { ..design, strand_bytes: 2, spares: 100 }).spares(file)
+    == [Piece { number: 2, bytes: [3, 3] }, Piece { number: 3, bytes: [0, 2] }]
+}
+
+test "the limit of 2^32 strands includes spares" {
+  for (size, spares) in [(4 << 32, 0), (4 << 31, 100)] {
+    expect can_number_strands(size, 4, spares)
+    expect not can_number_strands(size + 1, 4, spares)
+  }
+}

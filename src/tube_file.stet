@@ -10,27 +10,42 @@
 //   CADDBCA...
 //
 // An empty line is a read in which every bead was dropped.
+//
+// A tube with spares begins "beadlab 2", and has an eighth line, such as "spares 10", after the
+// watermark's.
 import codec
 import ./beads { Bead }
+import ./groups { Percent }
 import ./pore { Pore, Rate }
 import ./strand { Checksum, Design, Parity, StrandBytes }
 import ./tube { Head, Label }
 
 const signature = "beadlab 1"
-pub const head_lines = 7
+const signature_with_spares = "beadlab 2"
+
+// How many lines the label has, in a file that begins with this one.
+pub fn head_lines(first_line: [u8]) -> Size {
+  if (first_line.strip_suffix("\r") else first_line) == signature_with_spares.bytes { 8 } else { 7 }
+}
 
 pub data Malformed { line_number: Size, expected: Text }
 
 pub fn write_head(head: Head) -> Text {
   label = head.label
+  (first_line, spares_line) = if label.design.spares == 0 {
+    (signature, "")
+  } else {
+    (signature_with_spares, "spares {label.design.spares}\n")
+  }
+
   """
-    {signature}
+    {first_line}
     size {label.size}
     sha256 {codec.hex(label.checksum)}
     strand-bytes {label.design.strand_bytes}
     parity {label.design.parity}
     watermark {label.design.watermark}
-    pore {write_pore(head.pore)}
+    {spares_line}pore {write_pore(head.pore)}
 
     """
 }
@@ -56,8 +71,10 @@ pub fn parse_head(first_lines: [List<u8>]) -> Head fails Malformed {
   claim if succeeds { spells_label(first_lines, result.label) }
 
   var lines = Lines { all: first_lines }
-  if lines.next() != signature.bytes { fail lines.lacks("'{signature}'") }
-  label = parse_label(edit lines)
+  first_line = lines.next()
+  has_spares = first_line == signature_with_spares.bytes
+  if not has_spares and first_line != signature.bytes { fail lines.lacks("'{signature}'") }
+  label = parse_label(edit lines, has_spares)
   pore_text = lines.value("pore") else fail lines.lacks(pore_line)
   pore = if pore_text == "none" {
     none
@@ -69,12 +86,18 @@ pub fn parse_head(first_lines: [List<u8>]) -> Head fails Malformed {
 }
 
 pub spec fn spells_label(lines: [[u8]], label: Label) -> Bool {
-  lines.size >= head_lines
+  lines.size >= label_lines(label)
+    and without_cr(lines[0]) == (if label.design.spares == 0 { "beadlab 1" } else { "beadlab 2" })
     and spells_number(lines[1], "size", label.size)
     and spells_checksum(lines[2], label.checksum)
     and spells_number(lines[3], "strand-bytes", label.design.strand_bytes)
     and spells_number(lines[4], "parity", label.design.parity)
     and spells_number(lines[5], "watermark", label.design.watermark)
+    and (label.design.spares == 0 or spells_number(lines[6], "spares", label.design.spares))
+}
+
+pub spec fn label_lines(label: Label) -> Int {
+  if label.design.spares == 0 { 7 } else { 8 }
 }
 
 pub spec fn spells_checksum(line: [u8], checksum: [u8]) -> Bool {
@@ -99,22 +122,20 @@ pub spec fn spells_strand(line: [u8], strand: [Bead]) -> Bool {
 
 spec fn without_cr(line: [u8]) -> [u8] { line.strip_suffix("\r") else line }
 
-// Parses the strand at this index, from its line without the LF.
-pub fn parse_strand(line: [u8], index: Size) -> List<Bead> fails Malformed {
+// Parses a strand, from its line without the LF.
+pub fn parse_strand(line: [u8], line_number: Size) -> List<Bead> fails Malformed {
   claim if succeeds { spells_strand(line, result) }
 
-  beads.from_letters(line.strip_suffix("\r") else line) else fail Malformed {
-    line_number: head_lines + index + 1,
-    expected: "only the beads A, B, C and D",
-  }
+  beads.from_letters(line.strip_suffix("\r") else line)
+    else fail Malformed { line_number, expected: "only the beads A, B, C and D" }
 }
 
-fn parse_label(edit lines: Lines) -> Label fails Malformed {
+fn parse_label(edit lines: Lines, has_spares: Bool) -> Label fails Malformed {
   size = lines.number("size", n => Size.of(n)) else fail lines.lacks("'size' and a number of bytes")
   checksum = parse_checksum(edit lines) else fail lines.lacks("'sha256' and 64 hex digits")
   strand_bytes = lines.number("strand-bytes", n => StrandBytes.of(n))
     else fail lines.lacks("'strand-bytes' and a number from 1 to 65536")
-  if not tube.can_number_strands(size, strand_bytes) {
+  if not tube.can_number_strands(size, strand_bytes, spares: 0) {
     fail lines.lacks("strands that are long enough for 2^32 of them to hold the file")
   }
 
@@ -122,7 +143,17 @@ fn parse_label(edit lines: Lines) -> Label fails Malformed {
     else fail lines.lacks("'parity' and a number from 0 to 400")
   watermark =
     lines.number("watermark", n => some(n)) else fail lines.lacks("'watermark' and a seed")
-  Label { size, checksum, design: Design { strand_bytes, parity, watermark } }
+  spares = if has_spares { parse_spares(edit lines) } else { 0 }
+  if not tube.can_number_strands(size, strand_bytes, spares) {
+    fail lines.lacks("few enough spares for 2^32 strands to include them")
+  }
+
+  Label { size, checksum, design: Design { strand_bytes, parity, watermark, spares } }
+}
+
+fn parse_spares(edit lines: Lines) -> Percent fails Malformed {
+  lines.number("spares", n => if n == 0 { none } else { Percent.of(n) })
+    else fail lines.lacks("'spares' and a number from 1 to 100")
 }
 
 fn parse_checksum(edit lines: Lines) -> Checksum? {

@@ -7,8 +7,9 @@ fn write(tube: Tube) -> List<u8> {
 fn parse(text: [u8]) -> Tube fails Malformed {
   var lines = text.split('\n').map(line => copy line), strands = List<List<Bead>>()
   if text.ends_with("\n") { _ = lines.pop() }
-  Head { label, pore } = parse_head(lines.first_items(head_lines))
-  for index, line in lines[head_lines..] { strands.push(parse_strand(line, index)) }
+  count = head_lines(lines[0])
+  Head { label, pore } = parse_head(lines.first_items(count))
+  for index, line in lines[count..] { strands.push(parse_strand(line, count + index + 1)) }
   Tube { label, pore, strands }
 }
 
@@ -49,7 +50,9 @@ test "lines may end with CR LF, and the last with nothing" {
 
 test "a mistake is reported with its line" {
   (line, right, wrong) = each(
-    (1, "beadlab 1", "beadlab 2"),
+    (1, "beadlab 1", "beadlab 3"),
+    (7, "beadlab 1", "beadlab 2"),
+    (7, "pore", "spares 10\npore"),
     (2, "size 11", "size -1"),
     (2, "size 11", "size 18446744073709551615"),
     (2, "size 11", "length 11"),
@@ -74,4 +77,29 @@ test "a text that stops inside its label is refused" {
   for size in 0..=(sample.find_bytes(" 0.5") else panic("it's in the sample")) {
     expect parse(sample[..size]) fails Malformed { .. }
   }
+}
+
+const spared_sample: Text =
+  sample.replace("beadlab 1", "beadlab 2").replace("pore", "spares 10\npore")
+
+test "format 2 has a line for the spares" {
+  var spared = sample_tube()
+  spared.label = Label { ..spared.label, design: Design { ..spared.label.design, spares: 10 } }
+  expect write(spared) == spared_sample.bytes
+  expect parse(spared_sample) == spared
+  expect parse(spared_sample.replace("\n", "\r\n")) == spared
+}
+
+test "a mistake in format 2 is reported with its line" {
+  (line, right, wrong) = each(
+    (7, "spares 10", "spares 0"),
+    (7, "spares 10", "spares 101"),
+    (7, "spares 10", "spares"),
+    (7, "size 11", "size 34359738368"),
+    (8, "drop 0", "drop 1.5"),
+    (11, "DDA", "DEA"),
+  )
+
+  expect parse(spared_sample.replace(right, wrong)) fails Malformed { line_number, .. }
+    and line_number == line
 }
