@@ -1,6 +1,11 @@
 // Puts a file back together from its reads, or says why it can't.
+part rebuilding
+
+import parallel
 import sha256
 import ./beads { Bead }
+import ./erasure { Point }
+import ./groups { Groups }
 import ./strand { Assumptions, Codec, Piece }
 import ./tube { Label }
 
