@@ -14,7 +14,19 @@ const eighths: [Str] = ["", "▏", "▎", "▍", "▌", "▋", "▊", "▉"]
 pub type Count = Int where it >= 1, "has to be at least 1"
 
 pub data Tally { recovered: Size, tried: Count } where recovered <= tried
-pub data Point { noise: Rate, pore: Pore, strands: Tally, files: Tally }
+
+// Only the file's own strands are counted. Those that were `rebuilt` are among the recovered.
+pub data Results { strands: Tally, files: Tally, rebuilt: Size }
+pub data Point { noise: Rate, pore: Pore, results: Results }
+
+// What came back in some trials.
+data Score { strands: Int = 0, files: Int = 0, rebuilt: Int = 0 }
+
+fn Score.add(edit self, more: Score) {
+  @strands += more.strands
+  @files += more.files
+  @rebuilt += more.rebuilt
+}
 
 // The noise after `step` of `steps` equal steps. It's rounded so that 0.03 comes out as 0.03.
 pub fn noise_at(from: Rate, to: Rate, step: Int, steps: Count) -> Rate {
@@ -25,60 +37,50 @@ pub fn noise_at(from: Rate, to: Rate, step: Int, steps: Count) -> Rate {
 }
 
 // Each trial is what `damage` and `recover` would do, with seeds that count up from the one given.
-// Returns the tallies of strands and of whole files.
 pub fn measure(
   written: Tube,
   assumed: Assumptions,
   lose: Rate,
   trials: Count,
   seed: u64,
-) -> (Tally, Tally) {
-  require not written.strands.is_empty(), written.strands.size == written.label.strand_count()
+) -> Results {
+  require written.label.strand_count() > 0
 
   codec = Codec(written.label.design, written.label.checksum)
-  (strands, files) = parallel.fold(
+  score = parallel.fold(
     trials,
     min(trials, 256),
-    (0, 0),
-    (edit sum, trial) => {
-      (strands, files) = run_trial(written, codec, assumed, lose, seed +% u64(trial))
-      sum = (sum.0 + strands, sum.1 + files)
-    },
-    (edit sum, take part) => { sum = (sum.0 + part.0, sum.1 + part.1) },
+    Score {},
+    (edit sum, trial) => sum.add(run_trial(written, codec, assumed, lose, seed +% u64(trial))),
+    (edit sum, take part) => sum.add(part),
   )
 
-  (
-    Tally { recovered: strands, tried: trials * written.strands.size },
-    Tally { recovered: files, tried: trials },
-  )
+  Results {
+    strands: Tally { recovered: score.strands, tried: trials * written.label.strand_count() },
+    files: Tally { recovered: score.files, tried: trials },
+    rebuilt: score.rebuilt,
+  }
 }
 
-// Returns how many strands came back, and how many files.
-fn run_trial(
-  written: Tube,
-  codec: Codec,
-  assumed: Assumptions,
-  lose: Rate,
-  seed: u64,
-) -> (Int, Int) {
-  proved require written.strands.size == written.label.strand_count()
-
+fn run_trial(written: Tube, codec: Codec, assumed: Assumptions, lose: Rate, seed: u64) -> Score {
   // A strand counts exactly when one of the reads gives it to the decoder that `recover` uses.
-  claim result.0 == range_list(0, written.strands.size)
+  claim result.strands == range_list(0, written.label.strand_count())
     .count(number => comes_back(number, written, codec, assumed, lose, seed))
-  claim if result.1 != 0 { result == (written.strands.size, 1) }
+  claim if result.files != 0 {
+    result.strands == written.label.strand_count() and result.files == 1
+  }
 
-  groups = parallel.filled_by(
-    group_count(written),
-    group => decode_group(written, group, codec, assumed, lose, seed),
+  batches = parallel.filled_by(
+    batch_count(written),
+    batch => decode_batch(written, batch, codec, assumed, lose, seed),
   )
-  pieces = groups.flatten()
+  pieces = batches.flatten()
   prove every number: Int {
-    recovery.has_piece(pieces, number) == any group in groups { recovery.has_piece(group, number) }
+    recovery.has_piece(pieces, number) == any batch in batches { recovery.has_piece(batch, number) }
   }
 
   proof count_same(
-    range_list(0, written.strands.size),
+    range_list(0, written.label.strand_count()),
     number => recovery.has_piece(pieces, number),
     number => comes_back(number, written, codec, assumed, lose, seed),
   )
@@ -93,26 +95,26 @@ spec fn comes_back(
   lose: Rate,
   seed: u64,
 ) -> Bool {
-  any group in 0..group_count(written) {
+  any batch in 0..batch_count(written) {
     recovery.has_read_of(
       number,
-      read_group(written, group, assumed.pore, lose, seed),
+      read_batch(written, batch, assumed.pore, lose, seed),
       codec,
       assumed,
     )
   }
 }
 
-fn group_count(written: Tube) -> Size { written.strands.size.ceil_div(pores.count) }
+fn batch_count(written: Tube) -> Size { written.strands.size.ceil_div(pores.count) }
 
-fn read_group(written: Tube, group: Size, pore: Pore, lose: Rate, seed: u64) -> List<List<Bead>> {
-  first = group * pores.count
+fn read_batch(written: Tube, batch: Size, pore: Pore, lose: Rate, seed: u64) -> List<List<Bead>> {
+  first = batch * pores.count
   pores.read_losing(pore, lose, written.strands[first..].first_items(pores.count), first, seed)
 }
 
-fn decode_group(
+fn decode_batch(
   written: Tube,
-  group: Size,
+  batch: Size,
   codec: Codec,
   assumed: Assumptions,
   lose: Rate,
@@ -121,27 +123,28 @@ fn decode_group(
   claim every number: Int {
     recovery.has_piece(result, number) == recovery.has_read_of(
       number,
-      read_group(written, group, assumed.pore, lose, seed),
+      read_batch(written, batch, assumed.pore, lose, seed),
       codec,
       assumed,
     )
   }
 
-  reads = read_group(written, group, assumed.pore, lose, seed)
+  reads = read_batch(written, batch, assumed.pore, lose, seed)
   parallel.map(reads, read => codec.decode(read, assumed)).filter_map(piece => piece)
 }
 
-fn tally(label: Label, take pieces: List<Piece>) -> (Int, Int) {
-  claim result.0
+fn tally(label: Label, take pieces: List<Piece>) -> Score {
+  claim result.strands
     == range_list(0, label.strand_count()).count(number => recovery.has_piece(old pieces, number))
-  claim result.1 == Int(recovery.assemble(label, old pieces) is :recovered(_))
-  claim if result.1 != 0 { result == (label.strand_count(), 1) }
+  claim result.files == Int(recovery.restore(label, old pieces).0 is :recovered(_))
+  claim if result.files != 0 { result.strands == label.strand_count() and result.files == 1 }
 
   count = label.strand_count()
-  match recovery.assemble(label, pieces) {
-    :recovered(_) => (count, 1)
-    :beyond_repair(runs) => (count - recovery.strands_in(runs), 0)
-    :wrong_checksum => (count, 0)
+  (outcome, rebuilt) = recovery.restore(label, pieces)
+  match outcome {
+    :recovered(_) => Score { strands: count, files: 1, rebuilt }
+    :beyond_repair(runs) => Score { strands: count - recovery.strands_in(runs), files: 0, rebuilt }
+    :wrong_checksum => Score { strands: count, files: 0, rebuilt }
   }
 }
 
@@ -160,26 +163,31 @@ pub fn places_for(from: Rate, to: Rate, steps: Count) -> Places {
   noise_places
 }
 
-pub type Style = bars(Places) | csv
+pub type Style = bars(Places) | csv(has_spares: Bool)
 
 pub fn Style.heading(self) -> Text {
   match self {
     :bars(places) =>
       "{"noise".pad_start(places + 2)}  {"strands recovered".pad_end(bar_width + 9)}  files"
-    :csv => "noise,insert,drop,misread,strands_recovered,strands,files_recovered,files"
+    :csv(has_spares) => {
+      columns = "noise,insert,drop,misread,strands_recovered,strands,files_recovered,files"
+      if has_spares { "{columns},strands_rebuilt" } else { columns }
+    }
   }
 }
 
 pub fn Style.row(self, point: Point) -> Text {
-  Point { noise, pore, strands, files } = point
+  Point { noise, pore, results } = point
+  Results { strands, files, rebuilt } = results
   match self {
     :bars(places) => {
       label = noise.to_fixed(places)
       "{label}  │{bar(strands)}│ {percent(strands)}  {files.recovered}/{files.tried}"
     }
-    :csv => {
+    :csv(has_spares) => {
       tallies = "{strands.recovered},{strands.tried},{files.recovered},{files.tried}"
-      "{noise},{pore.insert},{pore.drop},{pore.misread},{tallies}"
+      columns = "{noise},{pore.insert},{pore.drop},{pore.misread},{tallies}"
+      if has_spares { "{columns},{rebuilt}" } else { columns }
     }
   }
 }

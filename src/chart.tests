@@ -11,8 +11,11 @@ test "a row, in each style" {
   point = Point {
     noise: 0.07,
     pore: Pore { insert: 0.07, drop: 0.01, misread: 0.0 },
-    strands: Tally { recovered: 21, tried: 80 },
-    files: Tally { recovered: 1, tried: 5 },
+    results: Results {
+      strands: Tally { recovered: 21, tried: 80 },
+      files: Tally { recovered: 1, tried: 5 },
+      rebuilt: 3,
+    },
   }
 
   expect Style.bars(4).heading()
@@ -21,7 +24,9 @@ test "a row, in each style" {
     == "0.0700  │██████████▌                             │  26.2%  1/5"
   expect Style.bars(6).heading().starts_with("   noise  strands")
   expect Style.bars(6).row(point).starts_with("0.070000  │")
-  expect Style.csv.row(point) == "0.07,0.07,0.01,0,21,80,1,5"
+  expect Style.csv(false).row(point) == "0.07,0.07,0.01,0,21,80,1,5"
+  expect Style.csv(true).row(point) == "0.07,0.07,0.01,0,21,80,1,5,3"
+  expect Style.csv(true).heading() == Style.csv(false).heading() + ",strands_rebuilt"
 }
 
 test "a bar keeps its width, and only a perfect score looks like one" {
@@ -51,6 +56,36 @@ test "the tallies add up the strands that each trial's reads decode to" {
   }
 
   expect 0 < files < 10
-  expect measure(written, assumed, 0.0, 10, 5)
-    == (Tally { recovered: strands, tried: 40 }, Tally { recovered: files, tried: 10 })
+  expect measure(written, assumed, 0.0, 10, 5) == Results {
+    strands: Tally { recovered: strands, tried: 40 },
+    files: Tally { recovered: files, tried: 10 },
+    rebuilt: 0,
+  }
+}
+
+// 130 strands at 10% make two groups, of the even numbers and the odd, with seven spares each.
+test "a rebuilt strand counts even if the file is lost, and a spare never does" {
+  design = Design { strand_bytes: 1, parity: 100, watermark: 1, spares: 10 }
+  written = tube.encode(List.filled_by(130, i => u8(i)), design)
+  var expected = Score {}, half_lost = 0
+  for seed in 0..10 {
+    missed = List.filled_by(144, i => i).filter(i => pore.misses(0.1, i, u64(seed)))
+    is_whole = [0, 1].map(group => missed.count(i => i % 2 == group) <= 7)
+    own = missed.filter(i => i < 130)
+    rebuilt = own.count(i => is_whole[i % 2])
+    expected.add(Score {
+      strands: 130 - own.size + rebuilt,
+      files: Int(rebuilt == own.size),
+      rebuilt,
+    })
+
+    half_lost += Int(0 < rebuilt < own.size)
+  }
+
+  expect half_lost > 0 and expected.files > 0
+  expect measure(written, Assumptions { pore: Pore.uniform(0.0) }, 0.1, 10, 0) == Results {
+    strands: Tally { recovered: expected.strands, tried: 1_300 },
+    files: Tally { recovered: expected.files, tried: 10 },
+    rebuilt: expected.rebuilt,
+  }
 }

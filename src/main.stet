@@ -279,14 +279,14 @@ fn draw_chart(file: cli.File, sweep: Sweep, rates: Rates, lose: Rate, design: De
 
   // Each row is written as soon as it's known, since a long sweep can take minutes.
   places = chart.places_for(sweep.from, sweep.to, sweep.steps)
-  style: Style = if sweep.csv { :csv } else { :bars(places) }
+  style: Style = if sweep.csv { :csv(design.spares > 0) } else { :bars(places) }
   Console.print(style.heading())
   for step in 0..=sweep.steps {
     noise = chart.noise_at(sweep.from, sweep.to, step, sweep.steps)
     pore = rates.over(Pore.uniform(noise))
     assumed = Assumptions { pore, band }
-    (strands, files) = chart.measure(written, assumed, lose, sweep.trials, sweep.seed)
-    Console.print(style.row(Point { noise, pore, strands, files }))
+    results = chart.measure(written, assumed, lose, sweep.trials, sweep.seed)
+    Console.print(style.row(Point { noise, pore, results }))
     _ = Stdout.flush()  // The runtime reports lost output as the program exits.
   }
 }
