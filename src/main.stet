@@ -9,6 +9,7 @@ import sha256
 import system
 import ./beads { Bead }
 import ./chart { Count, Point, Style }
+import ./groups { Percent }
 import ./losses
 import ./pore { Pore, Rate }
 import ./pores
@@ -33,6 +34,7 @@ data DesignOptions {
   strand_bytes: StrandBytes = 248,  // how much of the file each strand holds
   parity: Parity = 100,             // the outer code's parity, as a percentage of its data
   watermark: u64 = 1,               // the seed of the watermark and the outer code
+  spares: Percent = 0,              // spare strands, as a percentage of the file's own
 }
 
 data Noise {
@@ -67,7 +69,7 @@ Command is cli.Cli
 Output is cli.Cli { out as "-o --out FILE" }
 
 DesignOptions is cli.Cli {
-  parity as "--parity PERCENT", watermark as "--watermark SEED"
+  parity as "--parity PERCENT", watermark as "--watermark SEED", spares as "--spares PERCENT"
 }
 
 Noise is cli.Cli { noise as "--noise RATE" }
@@ -81,7 +83,7 @@ Rates is cli.Cli {
 }
 
 fn DesignOptions.design(self) -> Design {
-  Design { strand_bytes: @strand_bytes, parity: @parity, watermark: @watermark }
+  Design { strand_bytes: @strand_bytes, parity: @parity, watermark: @watermark, spares: @spares }
 }
 
 // Returns the pore with any rates that were given in place of its own.
@@ -166,16 +168,30 @@ fn encode(file: cli.File, out: Path, design: Design) {
   payload = read_payload(file, design)
   label = Label.of(payload, design)
   codec = Codec(design, label.checksum)
+  spares = label.spares(payload)
   numbers = Numbers {
-    end: label.strand_count(),
+    end: label.groups().member_count(),
     per_batch: batch_beads.ceil_div(codec.strand_size()),
   }
 
   contents = save_tube(out, Head { label, pore: none }, numbers, Numbers.next, ((first, count)) => {
-    Lot { strands: List.filled_by(count, i => codec.encode(label.piece(payload, first + i))) }
+    Lot {
+      strands: List.filled_by(
+        count,
+        i => codec.encode(label.piece_or_spare(payload, spares, first + i)),
+      ),
+    }
   })
 
-  summarize(out, "wrote {label.size.with_noun("byte", "bytes")} onto {contents}")
+  var strands = label.strand_count().with_noun("strand", "strands")
+  if design.spares > 0 {
+    strands.add(" and {spares.size.with_noun("spare", "spares")}")
+  }
+
+  summarize(
+    out,
+    "wrote {label.size.with_noun("byte", "bytes")} onto {strands} ({contents.beads()})",
+  )
 }
 
 fn damage(strands: cli.File, out: Path, pore: Pore, lose: Rate, seed: u64) {
@@ -191,7 +207,8 @@ fn damage(strands: cli.File, out: Path, pore: Pore, lose: Rate, seed: u64) {
     Lot { lost_count: batch.strands.size - reads.size, strands: reads }
   })
 
-  var summary = "read {contents}, with {pore}"
+  strands_read = contents.strand_count.with_noun("strand", "strands")
+  var summary = "read {strands_read} ({contents.beads()}), with {pore}"
   if lose > 0.0 {
     summary.add("\nlost {contents.lost_count.with_noun("strand", "strands")}")
   }
@@ -248,14 +265,20 @@ fn recover(reads: cli.File, out: Path, rates: Rates, band: Size?) {
   (head, source) = open_tube(reads, group_size: 1)
   codec = Codec(head.label.design, head.label.checksum)
   pieces = decode_rest(source, codec, rates.assume(head, band))
-  file = match recovery.assemble(head.label, pieces) {
+  (outcome, rebuilt) = recovery.restore(head.label, pieces)
+  file = match outcome {
     :recovered(file) => file
     :beyond_repair(runs) => fail NotRecovered.beyond_repair(head.label, runs)
     :wrong_checksum => fail NotRecovered.wrong_checksum
   }
 
   io.save(out, file)
-  summarize(out, "recovered {file.size.with_noun("byte", "bytes")}, and the checksum agrees")
+  var summary = "recovered {file.size.with_noun("byte", "bytes")}, and the checksum agrees"
+  if rebuilt > 0 {
+    summary.add("\nrebuilt {rebuilt.with_noun("strand", "strands")} from spares")
+  }
+
+  summarize(out, summary)
 }
 
 fn NotRecovered.report(self) -> Text {

@@ -436,3 +436,149 @@ test "no strand is made for an output that can't be saved" {
     }) fails io.Error { .. }
   }
 }
+
+// 1,030 bytes on strands of 4 make 258 strands. At 10% they're three groups with nine spares each.
+fn with_spares(scene: fn()) {
+  with_strands(() => {
+    write_file("file", List.filled_by(103, i => "bead {i.zero_pad(4)}\n").join(""))
+    expect run_command("encode file -o tube --strand-bytes 4 --spares 10")
+      == printed("wrote 1,030 bytes onto 258 strands and 27 spares (68,400 beads)")
+    scene()
+  })
+}
+
+// Recovers the tube without the strands and spares that `is_missing` picks.
+fn recover_without(is_missing: fn(Int) -> Bool) -> CommandResult {
+  text = text_of("tube")
+  lines = text.lines()
+  kept = List.filled_by(lines.size, i => i).filter(i => i < 8 or not is_missing(i - 8))
+  write_file("reads", kept.map(i => lines[i]).join("\n"))
+  run_command("recover reads -o back")
+}
+
+test "spares are recorded in the label, and follow the strands that format 1 has" with scenarios {
+  with_spares(() => {
+    expect run_command("encode file -o plain --strand-bytes 4 --spares 0")
+      == printed("wrote 1,030 bytes onto 258 strands (61,920 beads)")
+    expect text_of("tube").starts_with(
+      text_of("plain").replace("beadlab 1", "beadlab 2").replace("pore", "spares 10\npore")
+    )
+
+    expect run_command("encode poem -o one --spares 1")
+      == printed("wrote 72 bytes onto 1 strand and 1 spare (10,240 beads)")
+    for command in [
+      "encode file -o out --spares 101",
+      "chart file --spares -1",
+      "chart file --spares 0.5",
+    ] {
+      outcome = run_command(command)
+      expect outcome.exit_code == 2 and outcome.stderr.contains("--spares")
+    }
+  })
+}
+
+test "an empty file has no spares, and comes back" with scenarios {
+  with_strands(() => {
+    write_file("empty", "")
+    expect run_command("encode empty -o tube --spares 50")
+      == printed("wrote 0 bytes onto 0 strands and 0 spares (0 beads)")
+    expect text_of("tube").starts_with("beadlab 2\n")
+    expect run_command("recover tube -o back")
+      == printed("recovered 0 bytes, and the checksum agrees")
+  })
+}
+
+test "recover says how many of the file's own strands it rebuilt" with scenarios {
+  with_spares(() => {
+    recovered = "recovered 1,030 bytes, and the checksum agrees"
+    expect recover_without(n => n >= 258) == printed(recovered)
+    expect recover_without(n => n == 257 or n > 260)
+      == printed("{recovered}\nrebuilt 1 strand from spares")
+    expect recover_without(n => n <= 26) == printed("{recovered}\nrebuilt 27 strands from spares")
+    expect text_of("back") == text_of("file")
+  })
+}
+
+test "only the own strands of a group that's missing too many are named" with scenarios {
+  with_spares(() => {
+    named = List.filled_by(10, i => "\n  strand {3 * i} (bytes {12 * i}-{12 * i + 3})")
+    expect recover_without(n => n <= 27)
+      == not_recovered("10 of 258 strands beyond repair{named.join("")}")
+    expect recover_without(n => n <= 26 or n == 258)
+      == not_recovered("9 of 258 strands beyond repair{named[..9].join("")}")
+    expect read_file("back") is none
+  })
+}
+
+test "damage counts spares as strands, and recover doesn't" with scenarios {
+  with_spares(() => {
+    expect run_command("damage tube -o reads --lose 1") == printed("""
+      read 0 strands (0 beads), with insert 0.03, drop 0.03 and misread 0.03
+      lost 285 strands
+      """)
+    expect run_command("recover reads -o back")
+      == not_recovered("258 of 258 strands beyond repair\n  strands 0-257 (bytes 0-1029)")
+  })
+}
+
+test "a tube of format 2 needs none of its spares, and a repeated read counts once" with scenarios {
+  with_strands(() => {
+    write_file("file", "polymer beads\n")
+    expect run_command("encode file -o tube --strand-bytes 4 --spares 50").exit_code == 0
+    text = text_of("tube")
+    lines = text.lines()
+    write_file("reads", (lines[..8] + [3, 2, 1, 0].map(n => lines[8 + n])).join("\n"))
+    expect run_command("recover reads -o back")
+      == printed("recovered 14 bytes, and the checksum agrees")
+    write_file("reads", (lines[..8] + [0, 2, 2, 2, 3, 0].map(n => lines[8 + n])).join("\n"))
+    expect run_command("recover reads -o back")
+      == not_recovered("1 of 4 strands beyond repair\n  strand 1 (bytes 4-7)")
+
+    write_file("bad", "{text}AXA\n")
+    expect run_command("recover bad -o back")
+      == refused("bad, line 15: expected only the beads A, B, C and D")
+  })
+}
+
+test "a chart with spares counts only the file's own strands" with scenarios {
+  with_spares(() => {
+    expect run_command("chart file --strand-bytes 4 --spares 100 --lose 0.2 --to 0.01 --steps 1")
+      == printed("""
+         noise  strands recovered                                  files
+        0.0000  │████████████████████████████████████████│ 100.0%  5/5
+        0.0100  │████████████████████████████████████████│ 100.0%  5/5
+        """)
+
+    sweep = "--insert 0 --misread 0 --to 1 --steps 1 --trials 2 --csv"
+    expect run_command("chart file --strand-bytes 4 --spares 10 {sweep}") == printed("""
+      noise,insert,drop,misread,strands_recovered,strands,files_recovered,files,strands_rebuilt
+      0,0,0,0,516,516,2,2,0
+      1,0,1,0,0,516,0,2,0
+      """)
+  })
+}
+
+// With one group, a trial that loses the file rebuilds nothing.
+test "a chart's trials with spares are what damage and recover do" with scenarios {
+  with_strands(() => {
+    design = "--strand-bytes 4 --spares 20"
+    expect run_command("encode poem -o tube {design}").exit_code == 0
+    var strands = 0, files = 0, rebuilt = 0
+    for seed in 5..11 {
+      expect run_command("damage tube -o reads --noise 0.05 --lose 0.2 --seed {seed}").exit_code
+        == 0
+      outcome = run_command("recover reads -o back")
+      strands += 18 - strands_lost(outcome)
+      files += Int(outcome.exit_code == 0)
+      if outcome.stdout.cut_text("rebuilt ").1 is some(rest) {
+        rebuilt += rest.cut(' ').0.to_int() else panic("a count follows")
+      }
+    }
+
+    expect 0 < files < 6 and rebuilt > 0
+    sweep = "--from 0.05 --to 0 --steps 1 --trials 6 --seed 5 --lose 0.2 --csv"
+    expect run_command("chart poem {design} {sweep}").stdout
+      .lines()[1]
+      .ends_with(",{strands},108,{files},6,{rebuilt}")
+  })
+}

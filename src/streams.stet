@@ -90,11 +90,7 @@ data Lot { strands: List<List<Bead>>, lost_count: Size = 0 }
 
 data Contents { strand_count: Size = 0, bead_count: Size = 0, lost_count: Size = 0 }
 
-Contents is Shown {
-  fn text(self) -> Text {
-    "{@strand_count.with_noun("strand", "strands")} ({@bead_count.with_noun("bead", "beads")})"
-  }
-}
+fn Contents.beads(self) -> Text { @bead_count.with_noun("bead", "beads") }
 
 fn Contents.count(edit self, lot: Lot) {
   @strand_count += lot.strands.size
