@@ -41,8 +41,10 @@ pub fn read_losing(
   first_index: Size,
   seed: u64,
 ) -> List<List<Bead>> {
+  reads = read(pore, strands, first_index, seed)
+  if lose == 0.0 { return reads }
   var kept = List<List<Bead>>()
-  for i, seen in take read(pore, strands, first_index, seed) {
+  for i, seen in take reads {
     if not misses(lose, first_index + i, seed) { kept.push(seen) }
   }
 
