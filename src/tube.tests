@@ -44,3 +44,14 @@ test "the limit of 2^32 strands includes spares" {
     expect not can_number_strands(size + 1, 4, spares)
   }
 }
+
+// These were worked out separately, by Lagrange's formula, for groups of 86, 86 and 85 strands.
+test "the spares of format 2 never change" {
+  file = List.filled_by(1_028, i => u8(i * i % 251))
+  spares = Label.of(file, Design { ..design, spares: 100 }).spares(file)
+  expect spares[0] == Piece { number: 257, bytes: [114, 71, 95, 17] }
+  expect spares[1] == Piece { number: 258, bytes: [111, 169, 132, 82] }
+  expect spares[2] == Piece { number: 259, bytes: [193, 147, 102, 88] }
+  expect spares[3] == Piece { number: 260, bytes: [226, 149, 164, 208] }
+  expect spares[257] == Piece { number: 514, bytes: [88, 129, 198, 32] }
+}

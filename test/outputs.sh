@@ -26,3 +26,13 @@ done
   | "$PROGRAM" damage /dev/stdin -o /dev/stdout \
   | "$PROGRAM" recover /dev/stdin -o piped
 cmp file piped
+
+# A summary's second line stays out of the result too.
+{
+  "$PROGRAM" encode file -o /dev/stdout --spares 100 \
+    | "$PROGRAM" damage /dev/stdin -o /dev/stdout --lose 0.3 \
+    | "$PROGRAM" recover /dev/stdin -o /dev/stdout \
+    | cmp file -
+} 2> said
+grep -q '^lost [1-5] strands*$' said
+grep -q '^rebuilt [1-5] strands* from spares$' said
