@@ -1,6 +1,7 @@
 // Measures how often a file survives each level of noise, and lays the results out.
 import parallel
 import ./beads { Bead }
+import ./groups
 import ./pore { Pore, Rate }
 import ./pores
 import ./recovery
@@ -63,9 +64,12 @@ pub fn measure(
 }
 
 fn run_trial(written: Tube, codec: Codec, assumed: Assumptions, lose: Rate, seed: u64) -> Score {
-  // A strand counts exactly when one of the reads gives it to the decoder that `recover` uses.
-  claim result.strands == range_list(0, written.label.strand_count())
-    .count(number => comes_back(number, written, codec, assumed, lose, seed))
+  // A strand counts exactly when `recover` wouldn't name it, given what its decoder makes of the
+  // reads.
+  claim result.strands == range_list(0, written.label.strand_count()).count(
+    number => not written.label.groups()
+      .is_beyond_repair(number, each => comes_back(each, written, codec, assumed, lose, seed))
+  )
   claim if result.files != 0 {
     result.strands == written.label.strand_count() and result.files == 1
   }
@@ -79,10 +83,19 @@ fn run_trial(written: Tube, codec: Codec, assumed: Assumptions, lose: Rate, seed
     recovery.has_piece(pieces, number) == any batch in batches { recovery.has_piece(batch, number) }
   }
 
+  spec dealt = written.label.groups()
+  proof groups.same_reads(
+    dealt,
+    each => recovery.has_piece(pieces, each),
+    each => comes_back(each, written, codec, assumed, lose, seed),
+  )
   proof count_same(
     range_list(0, written.label.strand_count()),
-    number => recovery.has_piece(pieces, number),
-    number => comes_back(number, written, codec, assumed, lose, seed),
+    number => not recovery.is_lost(pieces, dealt, number),
+    number => not dealt.is_beyond_repair(
+      number,
+      each => comes_back(each, written, codec, assumed, lose, seed),
+    ),
   )
   tally(written.label, pieces)
 }
@@ -134,8 +147,9 @@ fn decode_batch(
 }
 
 fn tally(label: Label, take pieces: List<Piece>) -> Score {
-  claim result.strands
-    == range_list(0, label.strand_count()).count(number => recovery.has_piece(old pieces, number))
+  claim result.strands == range_list(0, label.strand_count())
+    .count(number => { not recovery.is_lost(old pieces, label.groups(), number) })
+
   claim result.files == Int(recovery.restore(label, old pieces).0 is :recovered(_))
   claim if result.files != 0 { result.strands == label.strand_count() and result.files == 1 }
 

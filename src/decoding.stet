@@ -8,8 +8,11 @@ fn decode_rest(take source: Source, codec: Codec, assumed: Assumptions) -> List<
         and io.holds(old source.lines.reader.name, contents)
         and (old source.lines).follows(contents) {
       rest = lines_of(contents)[old source.lines.given.size..]
-      every number: Int {
-        recovery.has_piece(result, number) == has_line_for(number, rest, codec, assumed)
+      every dealt: Groups {
+        every number: Int {
+          recovery.is_lost(result, dealt, number)
+            == is_lost_from(rest, dealt, number, codec, assumed)
+        }
       }
     }
   }
@@ -37,7 +40,44 @@ fn decode_rest(take source: Source, codec: Codec, assumed: Assumptions) -> List<
     recovery.has_piece(found.pieces, number) == has_line_for(number, found.lines, codec, assumed)
   }
 
+  proof the_same_strands_are_lost(found.pieces, found.lines, codec, assumed)
   found.pieces
+}
+
+// Whether a strand is beyond repair, given these lines of reads.
+spec fn is_lost_from(
+  lines: [[u8]],
+  dealt: Groups,
+  number: Int,
+  codec: Codec,
+  assumed: Assumptions,
+) -> Bool {
+  opaque
+
+  dealt.is_beyond_repair(number, each => has_line_for(each, lines, codec, assumed))
+}
+
+proof fn the_same_strands_are_lost(
+  pieces: [Piece],
+  lines: [[u8]],
+  codec: Codec,
+  assumed: Assumptions,
+) {
+  require every number: Int {
+    recovery.has_piece(pieces, number) == has_line_for(number, lines, codec, assumed)
+  }
+
+  claim every dealt: Groups {
+    every number: Int {
+      recovery.is_lost(pieces, dealt, number) == is_lost_from(lines, dealt, number, codec, assumed)
+    }
+  } by {
+    groups.same_reads(
+      dealt,
+      each => recovery.has_piece(pieces, each),
+      each => has_line_for(each, lines, codec, assumed),
+    )
+  }
 }
 
 // The pieces that some lines decode to.
@@ -88,5 +128,6 @@ pub proof fn an_undamaged_strand_counts(
   require lines.has(line), tube_file.spells_strand(line, strand), codec.is_strand_of(strand, piece)
   claim if codec.decode(strand, assumed) returns _ {
     has_line_for(piece.number, lines, codec, assumed)
+      and every dealt: Groups { not is_lost_from(lines, dealt, piece.number, codec, assumed) }
   }
 }

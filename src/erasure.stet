@@ -10,6 +10,8 @@ pub data Point { place: u8, bytes: List<u8> }
 // Returns the points at these places on the polynomials through the known ones, by Newton's method.
 // The known points are at different places, and each has `width` bytes.
 pub fn interpolate(take known: List<Point>, places: [u8], width: Size) -> List<Point> {
+  claim result.size == places.size and every i, point in result { point.place == places[i] }
+
   pivot = known.pop() else return places.map(place => Point { place, bytes: List.filled(width, 0) })
 
   // The slopes from the pivot to the other points lie on polynomials of one degree less.

@@ -9,7 +9,7 @@ import sha256
 import system
 import ./beads { Bead }
 import ./chart { Count, Point, Style }
-import ./groups { Percent }
+import ./groups { Groups, Percent }
 import ./losses
 import ./pore { Pore, Rate }
 import ./pores
@@ -235,8 +235,8 @@ fn recover(reads: cli.File, out: Path, rates: Rates, band: Size?) {
   claim if succeeds { io.save returned _ }
   claim never uses Stdout except [Console.print]
 
-  // A strand is named exactly when it's one of the label's, and no read in the file decodes to it.
-  // That's unless the command is refused, or a file can't be read or written.
+  // A strand is named exactly when it's one of the file's own, no read decodes to it, and its group
+  // is missing too many. That's unless the command is refused, or a file can't be read or written.
   claim every contents: List<u8> {
     if io.holds(reads.path().display(), contents) and (succeeds or fails NotRecovered(_)) {
       any open_tube(_, _) returned (head, _) {
@@ -249,13 +249,13 @@ fn recover(reads: cli.File, out: Path, rates: Rates, band: Size?) {
           })
           and every number: Int {
             (fails NotRecovered(:beyond_repair(_, runs)) and recovery.covers(runs, number))
-              == (label.has_strand(number)
-                and not has_line_for(
-                  number,
-                  lines[tube_file.label_lines(label)..],
-                  codec,
-                  rates.assume(head, band),
-                ))
+              == is_lost_from(
+                lines[tube_file.label_lines(label)..],
+                label.groups(),
+                number,
+                codec,
+                rates.assume(head, band),
+              )
           }
       }
     }

@@ -5,7 +5,9 @@ import parallel
 import sha256
 import ./beads { Bead }
 import ./erasure { Point }
-import ./groups { Groups }
+import ./groups {
+  Groups, a_member_has_a_place, missing_by_place, rebuilding_takes_a_spare, same_reads,
+}
 import ./strand { Assumptions, Codec, Piece }
 import ./tube { Label }
 
