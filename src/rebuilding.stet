@@ -13,16 +13,67 @@ pub fn restore(label: Label, take pieces: List<Piece>) -> (Outcome, Size) {
       == is_lost(old pieces, label.groups(), number)
   }
 
+  // Spares change nothing when all of the file's own strands are here.
+  claim if every number in 0..label.strand_count() { has_piece(old pieces, number) } {
+    result == (assemble(label, old pieces), 0)
+  }
+
+  // A file is only refused for want of pieces, if those that are here are right.
+  claim every original: List<u8> {
+    every members: List<Piece> {
+      if label.describes(original)
+          and label.cuts(original, members)
+          and tube.are_coded(members, label.groups(), label.design.strand_bytes)
+          and are_among(old pieces, members) {
+        result.0 is :beyond_repair(_) or result.0 == :recovered(original)
+      }
+    }
+  }
+
   rebuilt = rebuild(label.groups(), label.design.strand_bytes, pieces)
+  prove if rebuilt.size > 0 { has_piece(rebuilt, rebuilt[0].number) }
   count = rebuilt.size
   pieces.append(rebuilt)
   (assemble(label, pieces), count)
+}
+
+// If no group is missing more members than it has spares, the file comes back byte for byte. The
+// pieces may be any of those that are written, in any order and more than once.
+pub proof fn enough_members_give_their_file(
+  file: List<u8>,
+  label: Label,
+  members: List<Piece>,
+  pieces: List<Piece>,
+) {
+  require label.describes(file), label.cuts(file, members), members.size >= label.strand_count()
+  require label.spares(file) returns _, members[label.strand_count()..] == label.spares(file)
+  require every piece in pieces { members.has(piece) }
+  require every group in 0..label.groups().count {
+    label.groups().missing_from(group, each => has_piece(pieces, each))
+      <= label.groups().spares_each
+  }
+
+  claim if restore(label, pieces) returns (outcome, _) { outcome == :recovered(file) }
+
+  prove tube.are_coded(members, label.groups(), label.design.strand_bytes)
+  prove are_among(pieces, members)
+
+  if restore(label, pieces) returns (:beyond_repair(runs), _) {
+    prove covers(runs, runs[0].first)
+    prove not is_lost(pieces, label.groups(), runs[0].first)
+  }
 }
 
 // Returns a piece for each of the file's missing strands whose group isn't missing too many.
 fn rebuild(groups: Groups, width: Size, pieces: [Piece]) -> List<Piece> {
   claim every number: Int {
     has_piece(result, number) == can_rebuild(groups, number, each => has_piece(pieces, each))
+  }
+
+  claim every members: List<Piece> {
+    if tube.are_coded(members, groups, width) and are_among(pieces, members) {
+      are_among(result, members)
+    }
   }
 
   // Only the groups that have a spare here are looked at, since a label may promise millions.
@@ -67,6 +118,13 @@ fn rebuild(groups: Groups, width: Size, pieces: [Piece]) -> List<Piece> {
   rebuilt
 }
 
+// Whether each of these pieces is the member that its number says.
+spec fn are_among(pieces: [Piece], members: [Piece]) -> Bool {
+  every piece in pieces {
+    members.get(piece.number) is some(member) and member.bytes == piece.bytes
+  }
+}
+
 // Whether a strand is beyond repair, given these pieces.
 pub spec fn is_lost(pieces: [Piece], groups: Groups, number: Int) -> Bool {
   opaque
@@ -83,6 +141,9 @@ spec fn can_rebuild(groups: Groups, number: Int, is_read: fn(Int) -> Bool) -> Bo
 // Takes the first piece for each number, as `join` does.
 fn by_number(pieces: [Piece]) -> Map<Int, List<u8>> {
   claim every number: Int { result.has(number) == has_piece(pieces, number) }
+  claim every number, bytes in result {
+    any piece in pieces { piece.number == number and piece.bytes == bytes }
+  }
 
   var found = Map<Int, List<u8>>()
   for piece in pieces {
@@ -98,9 +159,19 @@ fn rebuild_group(
   width: Size,
   found: Map<Int, List<u8>>,
 ) -> List<Piece> {
+  require groups.spares_each > 0
   claim every number: Int {
     has_piece(result, number)
       == (groups.dealt_to(number) == group and can_rebuild(groups, number, each => found.has(each)))
+  }
+
+  claim every members: List<Piece> {
+    if tube.are_coded(members, groups, width)
+        and (every number, bytes in found {
+          members.get(number) is some(member) and member.bytes == bytes
+        }) {
+      are_among(result, members)
+    }
   }
 
   size = groups.size(group)
@@ -108,6 +179,10 @@ fn rebuild_group(
   for place in 0..size + groups.spares_each {
     invariant known.size
       == place - range_list(0, place).count(each => not found.has(groups.number_at(group, each)))
+    invariant every point in known {
+      point.place < place and found.get(groups.number_at(group, point.place)) == point.bytes
+    }
+
     invariant every each: u8 {
       lost.has(each) == (each < min(place, size) and not found.has(groups.number_at(group, each)))
     }
@@ -131,6 +206,17 @@ fn rebuild_group(
 
   if lost.is_empty() or known.size < size { return [] }
   known.truncate(size)
-  erasure.interpolate(known, lost, width)
-    .map(point => Piece { number: u32(groups.member(group, point.place)), bytes: point.bytes })
+  spec given = known
+  points = erasure.interpolate(known, lost, width)
+  prove every i, point in points { lost.has(lost[i]) and point.place < size }
+  prove are_placed(given, groups, group) and are_placed(points, groups, group)
+  prove every members: List<Piece> {
+    if tube.are_coded(members, groups, width) and are_members(given, members, groups, group) {
+      are_members(points, members, groups, group)
+    }
+  } by {
+    found_points_are_members(members, groups, group, width, given, points)
+  }
+
+  points.map(point => Piece { number: u32(groups.member(group, point.place)), bytes: point.bytes })
 }

@@ -1,12 +1,13 @@
 // Puts a file back together from its reads, or says why it can't.
-part rebuilding
+part rebuilding, proofs/recovery
 
 import parallel
 import sha256
 import ./beads { Bead }
 import ./erasure { Point }
 import ./groups {
-  Groups, a_member_has_a_place, missing_by_place, rebuilding_takes_a_spare, same_reads,
+  Groups, a_member_has_a_place, a_place_has_a_member, missing_by_place, rebuilding_takes_a_spare,
+  same_reads,
 }
 import ./strand { Assumptions, Codec, Piece }
 import ./tube { Label }

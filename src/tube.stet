@@ -1,10 +1,12 @@
 // A tube holds a file's strands, or their reads, in any order. Its label doesn't go through the
 // pore, and doesn't say which strand is which: each carries its own number.
+part proofs/tube
+
 import parallel
 import sha256
 import ./beads { Bead }
-import ./erasure { Point }
-import ./groups { Groups, Percent }
+import ./erasure { Point, Polynomial }
+import ./groups { Groups, Percent, a_place_has_a_member }
 import ./pore { Pore }
 import ./strand { Checksum, Codec, Design, Piece, StrandBytes }
 
@@ -70,7 +72,7 @@ pub fn Label.of(file: [u8], design: Design) -> Label {
 // Strands are numbered from 0, and the last one's piece is padded with zeros.
 pub fn Label.piece(self, file: [u8], number: Size) -> Piece {
   claim result.number == number
-  claim if file.size == @size { @is_piece_of(file, result) }
+  claim if file.size == @size { @is_piece_of(file, result) and @is_cut(file, result) }
   claim every byte in 0..@size {
     if @strand_of(byte) == number { result.bytes[byte % @design.strand_bytes] == file[byte] }
   }
@@ -82,16 +84,61 @@ pub fn Label.piece(self, file: [u8], number: Size) -> Piece {
 
 // Returns the pieces of the file's spares, in order.
 pub fn Label.spares(self, file: [u8]) -> List<Piece> {
+  claim result.size == @groups().spare_count()
+  claim every members: List<Piece> {
+    if members.size == @strand_count() + result.size
+        and @cuts(file, members)
+        and members[@strand_count()..] == result {
+      are_coded(members, @groups(), @design.strand_bytes)
+    }
+  }
+
   groups = @groups()
   if groups.spare_count() == 0 { return [] }
   points = parallel.filled_by(groups.count, group => @spare_points(file, group))
-  List.filled_by(groups.spare_count(), j => Piece {
+  spares = List.filled_by(groups.spare_count(), j => Piece {
     number: u32(groups.strand_count + j),
     bytes: points[j % groups.count][j / groups.count].bytes,
   })
+
+  prove every members: List<Piece> {
+    if members.size == groups.strand_count + spares.size
+        and members[groups.strand_count..] == spares {
+      every group in 0..groups.count {
+        has_points(members, groups, group, groups.size(group), points[group])
+      }
+    }
+  } by {
+    prove every group in 0..groups.count {
+      has_points(members, groups, group, groups.size(group), points[group])
+    } by {
+      prove every i in 0..groups.spares_each {
+        members.get(groups.number_at(group, groups.size(group) + i)) is some(member)
+          and member.bytes == points[group][i].bytes
+      } by {
+        index_splits(i, group, groups.count)
+        a_place_has_a_member(groups, group, groups.size(group) + i)
+        prove members[groups.strand_count + i * groups.count + group]
+          == spares[i * groups.count + group]
+      }
+    }
+  }
+
+  spares
 }
 
 fn Label.spare_points(self, file: [u8], group: Size) -> List<Point> {
+  claim result.size == @groups().spares_each and every i, point in result {
+    point.place == @groups().size(group) + i and point.bytes.size == @design.strand_bytes
+  }
+
+  claim every members: List<Piece> {
+    if @cuts(file, members)
+        and has_points(members, @groups(), group, @groups().size(group), result) {
+      every column in 0..@design.strand_bytes { is_coded(members, @groups(), group, column) }
+    }
+  }
+
   groups = @groups()
   own = List.filled_by(groups.size(group), place => Point {
     place: u8(place),
@@ -99,7 +146,26 @@ fn Label.spare_points(self, file: [u8], group: Size) -> List<Point> {
   })
 
   places = List.filled_by(groups.spares_each, spare => u8(own.size + spare))
-  erasure.interpolate(own, places, @design.strand_bytes)
+  spec given = own
+  spares = erasure.interpolate(own, places, @design.strand_bytes)
+  prove every members: List<Piece> {
+    if @cuts(file, members) and has_points(members, groups, group, given.size, spares) {
+      every column in 0..@design.strand_bytes { is_coded(members, groups, group, column) }
+    }
+  } by {
+    prove every i, point in given {
+      members.get(groups.number_at(group, i)) is some(member) and member.bytes == point.bytes
+    } by {
+      a_place_has_a_member(groups, group, i)
+      prove @is_cut(file, members[groups.number_at(group, i)])
+    }
+
+    prove every column in 0..@design.strand_bytes { is_coded(members, groups, group, column) } by {
+      spares_complete_a_word(members, groups, group, given, spares, column)
+    }
+  }
+
+  spares
 }
 
 // The piece that any strand carries, given the file's spares.
@@ -112,9 +178,14 @@ pub fn encode(file: [u8], design: Design) -> Tube {
   require can_number_strands(file.size, design.strand_bytes, design.spares)
   claim result.label == Label.of(file, design)
     and result.strands.size == result.label.groups().member_count()
-  claim every number in 0..result.label.strand_count() {
-    Codec(design, result.label.checksum)
-      .is_strand_of(result.strands[number], result.label.piece(file, number))
+  claim every number, strand in result.strands {
+    piece = if number < result.label.strand_count() {
+      result.label.piece(file, number)
+    } else {
+      result.label.spares(file)[number - result.label.strand_count()]
+    }
+
+    Codec(design, result.label.checksum).is_strand_of(strand, piece)
   }
 
   label = Label.of(file, design)

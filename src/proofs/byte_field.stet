@@ -30,6 +30,16 @@ pub proof fn an_inverse_undoes(a: u8, b: u8, undo: u8) {
   zero_and_one(a)
 }
 
+pub proof fn a_factor_keeps_bytes_apart(a: u8, b: u8, factor: u8) {
+  require factor != 0
+  claim if product_of(a, factor) == product_of(b, factor) { a == b }
+
+  prove product_of(factor, inverses[factor]) == 1
+
+  an_inverse_undoes(a, factor, inverses[factor])
+  an_inverse_undoes(b, factor, inverses[factor])
+}
+
 pub proof fn zero_and_one(a: u8) {
   claim product_of(a, 0) == 0 and product_of(0, a) == 0 and product_of(a, 1) == a
 }
