@@ -47,6 +47,10 @@ fn open_tube(file: cli.File, group_size: Size) -> (Head, Source) {
 
   var lines = FileLines { reader: io.reader(file.path()) }, first_lines = List<List<u8>>()
   while lines.next() is some(line) {
+    // This shows that none of the reads is taken for part of the label.
+    invariant lines.given == first_lines
+      and (first_lines.is_empty() or first_lines.size < tube_file.head_lines(first_lines[0]))
+
     first_lines.push(line)
     if first_lines.size == tube_file.head_lines(first_lines[0]) { break }
   }
