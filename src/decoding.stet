@@ -36,6 +36,7 @@ fn decode_rest(take source: Source, codec: Codec, assumed: Assumptions) -> List<
     }
   }
 
+  // There's a piece for just the members that have a line, so both leave the same ones missing.
   prove every number: Int {
     recovery.has_piece(found.pieces, number) == has_line_for(number, found.lines, codec, assumed)
   }

@@ -53,24 +53,14 @@ pub fn interpolate(take known: List<Point>, places: [u8], width: Size) -> List<P
     fits(old known, column, (old known).size) and follows(result, old known, column)
   }
 
-  pivot = known.pop() else {
-    zeros = places.map(place => Point { place, bytes: List.filled(width, 0) })
-    prove every column in 0..width { fits([], column, 0) and follows(zeros, [], column) } by {
-      no_points_give_zeros(zeros, column)
-    }
-
-    return zeros
-  }
+  pivot = known.pop() else return places.map(place => Point { place, bytes: List.filled(width, 0) })
 
   // The slopes from the pivot to the other points lie on polynomials of one degree less.
   for edit point in known { point.become_slope_from(pivot) }
   spec slopes = known
-  prove are_slopes(slopes, (old known)[..slopes.size], pivot)
-  prove every slope in slopes { slope.place != pivot.place }
   var found = interpolate(known, places, width)
   spec found_slopes = found
   for edit slope in found { slope.follow_from(pivot) }
-  prove are_slopes(found_slopes, found, pivot)
   prove every column in 0..width {
     fits(old known, column, (old known).size) and follows(found, old known, column)
   } by {

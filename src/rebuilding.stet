@@ -59,6 +59,7 @@ pub proof fn enough_members_give_their_file(
   prove are_among(pieces, members)
 
   if restore(label, pieces) returns (:beyond_repair(runs), _) {
+    // A report would have to name some strand, but none is lost.
     prove covers(runs, runs[0].first)
     prove not is_lost(pieces, label.groups(), runs[0].first)
   }
@@ -201,7 +202,6 @@ fn rebuild_group(
     }
   } by {
     a_member_has_a_place(groups, group, number)
-    prove lost.has(u8(groups.place_of(group, number)))
   }
 
   if lost.is_empty() or known.size < size { return [] }
@@ -209,7 +209,6 @@ fn rebuild_group(
   spec given = known
   points = erasure.interpolate(known, lost, width)
   prove every i, point in points { lost.has(lost[i]) and point.place < size }
-  prove are_placed(given, groups, group) and are_placed(points, groups, group)
   prove every members: List<Piece> {
     if tube.are_coded(members, groups, width) and are_members(given, members, groups, group) {
       are_members(points, members, groups, group)

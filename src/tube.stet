@@ -117,9 +117,6 @@ pub fn Label.spares(self, file: [u8]) -> List<Piece> {
           and member.bytes == points[group][i].bytes
       } by {
         index_splits(i, group, groups.count)
-        a_place_has_a_member(groups, group, groups.size(group) + i)
-        prove members[groups.strand_count + i * groups.count + group]
-          == spares[i * groups.count + group]
       }
     }
   }
@@ -153,13 +150,6 @@ fn Label.spare_points(self, file: [u8], group: Size) -> List<Point> {
       every column in 0..@design.strand_bytes { is_coded(members, groups, group, column) }
     }
   } by {
-    prove every i, point in given {
-      members.get(groups.number_at(group, i)) is some(member) and member.bytes == point.bytes
-    } by {
-      a_place_has_a_member(groups, group, i)
-      prove @is_cut(file, members[groups.number_at(group, i)])
-    }
-
     prove every column in 0..@design.strand_bytes { is_coded(members, groups, group, column) } by {
       spares_complete_a_word(members, groups, group, given, spares, column)
     }

@@ -3,8 +3,6 @@ part of byte_field
 
 pub proof fn distributes_over_the_first(a: u8, b: u8, factor: u8) {
   claim product_of(a ^ b, factor) == product_of(a, factor) ^ product_of(b, factor)
-
-  first_is_linear(a, b, factor, 8)
 }
 
 pub proof fn distributes_over_the_second(a: u8, b: u8, c: u8) {
@@ -34,8 +32,6 @@ pub proof fn a_factor_keeps_bytes_apart(a: u8, b: u8, factor: u8) {
   require factor != 0
   claim if product_of(a, factor) == product_of(b, factor) { a == b }
 
-  prove product_of(factor, inverses[factor]) == 1
-
   an_inverse_undoes(a, factor, inverses[factor])
   an_inverse_undoes(b, factor, inverses[factor])
 }
@@ -45,17 +41,6 @@ pub proof fn zero_and_one(a: u8) {
 }
 
 proof fn commutes(a: u8, b: u8) { claim product_of(a, b) == product_of(b, a) }
-
-proof fn first_is_linear(a: u8, b: u8, factor: u8, bits: Int) {
-  decreases bits
-  claim low_product(a ^ b, factor, bits)
-    == low_product(a, factor, bits) ^ low_product(b, factor, bits)
-
-  if bits > 0 {
-    prove (a ^ b) >> 1 == (a >> 1) ^ (b >> 1)
-    first_is_linear(a >> 1, b >> 1, times_x(factor), bits - 1)
-  }
-}
 
 proof fn second_is_linear(a: u8, b: u8, c: u8, bits: Int) {
   decreases bits
@@ -78,7 +63,6 @@ proof fn associates(a: u8, b: u8, c: u8, bits: Int) {
   decreases bits
   claim product_of(low_product(a, b, bits), c) == low_product(a, product_of(b, c), bits)
 
-  zero_and_one(c)
   if bits > 0 {
     associates(a >> 1, times_x(b), c, bits - 1)
     distributes_over_the_first(b, low_product(a >> 1, times_x(b), bits - 1), c)

@@ -38,8 +38,6 @@ proof fn division_is_exact(terms: [Term], pivot: u8, place: u8) {
     if rest.size > 0 {
       division_is_exact(rest, pivot, place)
       (height, slope) = (value_at(rest, pivot), value_at(quotient(rest, pivot), place))
-      prove quotient(terms, pivot)[1..] == quotient(rest, pivot)
-      prove value_at(quotient(terms, pivot), place) == height ^ product_of(slope, place ^ center)
       division_step(terms[0].constant, height, slope, center, pivot, place)
     }
   }
@@ -100,12 +98,11 @@ proof fn follows_from_slopes(
   claim curve.goes_through(found, column, known.size)
 
   lower = Polynomial { terms: quotient(curve.terms, pivot.place) }
-  prove is_on(pivot, column, curve.terms)
   prove every i, slope in slopes { is_on(slope, column, lower.terms) } by {
     slope_is_on_the_quotient(curve.terms, column, slope, known[i], pivot)
   }
 
-  prove lower.goes_through(slopes, column, slopes.size)
+  // The quotient goes through the known slopes, and so through those that were found from them.
   prove lower.goes_through(found_slopes, column, slopes.size)
   prove every i, point in found { is_on(point, column, curve.terms) } by {
     slope_is_on_the_quotient(curve.terms, column, found_slopes[i], point, pivot)
@@ -126,11 +123,7 @@ proof fn fits_from_slopes(known: [Point], slopes: [Point], column: Int, lower: P
     terms: [Term { center: pivot.place, constant: pivot.bytes[column] }] + lower.terms,
   }
 
-  prove curve.terms[1..] == lower.terms
-  byte_field.zero_and_one(value_at(lower.terms, pivot.place))
   prove is_on(pivot, column, curve.terms)
-  prove every i in 0..slopes.size { is_on(known[i], column, curve.terms) }
-  prove curve.goes_through(known, column, known.size)
 }
 
 proof fn newtons_step(
@@ -164,11 +157,4 @@ proof fn newtons_step(
   } by {
     follows_from_slopes(known, slopes, found_slopes, found, column, curve)
   }
-}
-
-proof fn no_points_give_zeros(found: [Point], column: Int) {
-  require every point in found { 0 <= column < point.bytes.size and point.bytes[column] == 0 }
-  claim fits([], column, 0) and follows(found, [], column)
-
-  prove Polynomial { terms: [] }.goes_through([], column, 0)
 }

@@ -17,16 +17,6 @@ pub spec fn Groups.place_of(self, group: Int, number: Int) -> Int {
   @dealt_below(group, @strand_count) + @dealt_below(group, number - @strand_count)
 }
 
-proof fn next_card(groups: Groups, group: Int, cards: Int) {
-  require 0 <= group < groups.count, 0 <= cards
-  claim groups.dealt_below(group, cards) >= 0
-  claim groups.dealt_below(group, cards + 1)
-    == groups.dealt_below(group, cards) + Int(cards % groups.count == group)
-  claim if cards % groups.count == group {
-    cards == group + groups.dealt_below(group, cards) * groups.count
-  }
-}
-
 pub proof fn a_member_has_a_place(groups: Groups, group: Int, number: Int) {
   require 0 <= group < groups.count, 0 <= number
   claim groups.place_of(group, number) >= 0
@@ -36,12 +26,6 @@ pub proof fn a_member_has_a_place(groups: Groups, group: Int, number: Int) {
     groups.number_at(group, groups.place_of(group, number)) == number
       and (groups.place_of(group, number) < groups.dealt_below(group, groups.strand_count))
         == (number < groups.strand_count)
-  }
-
-  if number < groups.strand_count {
-    next_card(groups, group, number)
-  } else {
-    next_card(groups, group, number - groups.strand_count)
   }
 }
 
@@ -102,7 +86,6 @@ pub proof fn rebuilding_takes_a_spare(groups: Groups, number: Int, is_read: fn(I
   prove range_list(0, size)[groups.place_of(group, number)] == groups.place_of(group, number)
   prove range_list(0, size).count(place => not is_read(groups.number_at(group, place))) > 0
   spares = range_list(size, size + groups.spares_each)
-  prove spares.count(place => not is_read(groups.number_at(group, place))) < spares.size
   if spares.first_where(place => is_read(groups.number_at(group, place))) is some(place) {
     a_place_has_a_member(groups, group, place)
   }

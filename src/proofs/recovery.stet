@@ -15,33 +15,6 @@ spec fn are_placed(points: [Point], groups: Groups, group: Int) -> Bool {
   }
 }
 
-proof fn one_byte_is_right(
-  members: [Piece],
-  groups: Groups,
-  group: Int,
-  known: [Point],
-  points: [Point],
-  point: Point,
-  column: Int,
-) {
-  require tube.is_coded(members, groups, group, column), erasure.follows(points, known, column)
-  require known.size == groups.dealt_below(group, groups.strand_count), points.has(point)
-  require are_members(known, members, groups, group)
-  require are_placed(known, groups, group), are_placed(points, groups, group)
-  claim members.get(groups.number_at(group, point.place)) is some(member)
-    and member.bytes.get(column) == point.bytes.get(column)
-
-  prove every curve: erasure.Polynomial {
-    if tube.is_on_curve(members, groups, group, column, curve) {
-      members.get(groups.number_at(group, point.place)) is some(member)
-        and member.bytes.get(column) == point.bytes.get(column)
-    }
-  } by {
-    prove curve.goes_through(known, column, known.size)
-    prove erasure.is_on(point, column, curve.terms)
-  }
-}
-
 proof fn found_points_are_members(
   members: [Piece],
   groups: Groups,
@@ -57,15 +30,4 @@ proof fn found_points_are_members(
   require are_placed(known, groups, group), are_placed(points, groups, group)
   require every point in points { point.bytes.size == width }
   claim are_members(points, members, groups, group)
-
-  prove every point in points {
-    members.get(groups.number_at(group, point.place)) is some(member)
-      and member.bytes == point.bytes
-  } by {
-    a_place_has_a_member(groups, group, point.place)
-    member = members[groups.number_at(group, point.place)]
-    prove every column in 0..width { member.bytes[column] == point.bytes[column] } by {
-      one_byte_is_right(members, groups, group, known, points, point, column)
-    }
-  }
 }

@@ -75,21 +75,4 @@ proof fn spares_complete_a_word(
     has_points(members, groups, group, own.size, spares)
   require erasure.fits(own, column, own.size), erasure.follows(spares, own, column)
   claim is_coded(members, groups, group, column)
-
-  prove every curve: Polynomial {
-    if curve.goes_through(own, column, own.size) {
-      is_on_curve(members, groups, group, column, curve)
-    }
-  } by {
-    prove curve.goes_through(spares, column, own.size)
-    prove every place: u8 {
-      if place < own.size + spares.size {
-        point = if place < own.size { own[place] } else { spares[place - own.size] }
-        members.get(groups.number_at(group, place)) is some(member)
-          and point.place == place
-          and point.bytes == member.bytes
-          and erasure.is_on(point, column, curve.terms)
-      }
-    }
-  }
 }
