@@ -1,7 +1,7 @@
 # Notes
 
 ## Open questions
-- Should a bad first line be told about format 2? It still gets `expected 'beadlab 1'`, since every answer without the new options has to stay as it was.
+None.
 
 ## Rules that must always hold
 1. A file is reported as recovered, and written, only when its checksum agrees.
@@ -30,6 +30,7 @@
 - `chart` refuses to run with all three rates fixed. Its trials use the seeds from `--seed` upward at every level, so `damage` can repeat any one's reads. Its bars and percentages round down, and its labels have four decimal places, or more if that's needed for two digits of the step or of the least noise.
 - The strands that formats 1 and 2 give for a file and a label never change. A change to how the code is drawn from its seed, or how spares are made, needs a new format number.
 - A label of format 2 has `spares` from 1 to 100. With `spares 0` it's malformed, since that tube is written in format 1.
+- A first line that's neither format's gets `expected 'beadlab 1'`, because of rule 11.
 - A read of a spare that the label doesn't count, as from a tube with a higher `--spares`, is ignored.
 - Whether a strand is lost depends only on the seed, the rate and its place in the tube. So a higher `--lose` loses the same strands and more, and a chart's trial loses the same ones at every level.
 - Both lines of a summary go to the same stream.

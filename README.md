@@ -22,7 +22,20 @@ Strands beyond repair are named, and then nothing is written:
       strand 2 (bytes 496-743)
       strands 12-14 (bytes 2976-3719)
 
-`chart` damages and recovers a file several times at each level of noise. `--csv` prints a table instead.
+With `--spares`, a lost strand needn't lose the file. `--lose` has the pore miss whole strands:
+
+    $ beadlab encode file -o strands --spares 10
+    wrote 20,480 bytes onto 83 strands and 9 spares (471,040 beads)
+    $ beadlab damage strands -o reads --noise 0.05 --lose 0.05
+    read 86 strands (439,193 beads), with insert 0.05, drop 0.05 and misread 0.05
+    lost 6 strands
+    $ beadlab recover reads -o back
+    recovered 20,480 bytes, and the checksum agrees
+    rebuilt 5 strands from spares
+
+The sixth was a spare. `damage` counts spares as strands, but `recover` and `chart` count only the file's own.
+
+`chart` damages and recovers a file several times at each level of noise, and counts a rebuilt strand as recovered. `--csv` prints a table instead, which with spares has a last column, `strands_rebuilt`.
 
     $ beadlab chart file --from 0.07 --to 0.1 --steps 6
      noise  strands recovered                                  files
@@ -37,17 +50,31 @@ Strands beyond repair are named, and then nothing is written:
 | Option | Of | What it does |
 |-|-|-|
 | `--strand-bytes`, `--parity`, `--watermark` | encode, chart | Set the bytes on a strand (1 to 65,536), the outer code's parity (0 to 400%) and the code's seed |
+| `--spares` | encode, chart | Add spare strands (0 to 100%, by default 0) |
+| `--lose` | damage, chart | Set the chance that the pore misses each strand or spare (by default 0, whatever the noise) |
 | `--insert`, `--drop`, `--misread` | damage, chart | Fix one fault's rate, while the others follow the noise |
 | `--insert`, `--drop`, `--misread` | recover | Have the decoder assume another rate than the one that `damage` recorded |
 | `--band` | recover, chart | Set how many beads of drift the lattice allows either way |
-| `--seed` | damage, chart | Choose the pore's faults |
+| `--seed` | damage, chart | Choose the pore's faults, and which strands it misses |
 
 `beadlab COMMAND --help` has the rest. The exit code is 1 if the file wasn't recovered, and 2 for a bad option or a file that can't be read, understood or written. With `-o /dev/stdout`, the summary goes to standard error, so the commands can be piped into each other.
+
+## Limits
+
+- **A strand that was cut by hand may need a wider `--band`.** The default follows only the assumed rates. So with 30 beads cut out of an otherwise undamaged strand, it's lost until you give, say, `--band 40`.
+- **Spares only help their own group.** If one is missing more members than it has spares, none of its strands is rebuilt, however many the others have left. A larger file has more groups that could be unlucky, so set `--spares` well above the share that you expect to lose.
+- **A file can have at most 2^32 strands,** counting its spares, and has to fit in memory. The label has no protection, so it has to arrive intact.
+- **Keep different files' reads apart.** Only a CRC-32 tells them apart, so one pair of files in 2^32 take each other's strands, as "file 0080612" and "file 0186742" do, each with a newline. If their reads are mixed, `recover` can say that the checksum disagrees though every right strand is there.
+- **`-o` can't be a named pipe or `>(command)`.** They're refused with exit code 2, so pipe from `-o /dev/stdout`.
+- **Long strands and hopeless reads are slow.** If the quick decoder is in doubt anywhere, the full one does the whole strand, even where a spare could replace it. 20 KB as one strand, with a parity of 400 and a noise of 0.1 to 0.15, takes up to 25 seconds.
+- **An insertion is always a stutter:** a second reading of the same bead, which may be misread like any other.
+- **The likelihoods are only known to be exact on tiny strands,** of up to four symbols, and the shortest that `encode` writes has 18. On longer ones, a burst of faults that's less likely than about 1e-100 is taken as a jump in the drift.
 
 ## How it works
 
 - **Strands.** Each holds its number, 248 bytes of the file and a CRC-32. They're kept as lines of text, in any order, under a label that has the file's size, its SHA-256 and the code's settings. The label doesn't go through the pore. See src/strand.stet and src/tube_file.stet for the formats.
 - **Outer code.** Each strand has its own LDPC code over GF(16), of rate 1/2 by default, which is decoded by belief propagation.
+- **Spares.** The file's N strands are dealt into G groups, where G is N/128 rounded up, and strand i goes to group i mod G. Every group gets `--spares` percent of the largest one's size, rounded up. The spares follow the file's own strands, and number N+j belongs to group j mod G. Each group is a Reed-Solomon code over GF(256), so any of its spares can stand in for any of its strands (src/groups.stet and src/erasure.stet). A label with spares begins `beadlab 2`.
 - **Watermark.** There are four beads, A to D. A 4-bit symbol covers five beads of a pseudorandom watermark, and changes at most one.
 - **Pore.** A bead is dropped, or else read once, or twice if the pore stutters. Any reading may give one of the other three beads.
 - **Lattice.** Forward-backward inference gives each symbol's likelihoods. Its band follows the straight line from the start of the read to its end, and by default is six standard deviations of the drift to each side. The chances of a drop and a stutter are tilted to fit the read's length, which cancels out of the answer. Rows are rescaled at each symbol, and no drift's share may fall below 1e-100.
@@ -57,25 +84,28 @@ On four cores with AVX-512:
 
 | Run | Time | Memory |
 |-|-|-|
-| A chart of 20 KB, at 11 levels with 10 trials | 3.5 s | 13 MB |
-| 2 MB at a noise of 0.05: encode, damage, recover | 0.08 s, 0.12 s, 0.45 s | 6, 5, 9 MB |
-| 20 KB as one strand, likewise | 0.03 s, 0.01 s, 0.08 s | 10, 4, 29 MB |
+| A chart of 20 KB, at 11 levels with 10 trials | 2.8 s | 13 MB |
+| 2 MB at a noise of 0.05: encode, damage, recover | 0.06 s, 0.08 s, 0.42 s | 6, 4, 9 MB |
+| The same with `--spares 10` and `--lose 0.02` | 0.06 s, 0.08 s, 0.43 s | 6, 4, 11 MB |
+| 100 MB at a noise of 0.03, with `--spares 100` and `--lose 0.3` | 4 s, 5 s, 24 s | 324, 6, 397 MB |
+| 20 KB as one strand, at a noise of 0.05 | 0.03 s, 0.01 s, 0.08 s | 10, 4, 29 MB |
 
-With only AVX2, decoding takes up to twice as long. The full decoder is some 20 times slower than the quick one on a default strand, and does all the work where the three rates add up to over 0.42, or the band is too narrow for the window. It also goes over every strand that's lost, which is most of that chart's time. Its time grows with `--band`, and as a strand's length to the power 1.5: the longest, of 3.3 million beads, takes two minutes and 290 MB at a noise of 0.15. The file itself is held in memory, but its strands are read and written in batches, except by `chart` or to a device.
+With only AVX2, decoding takes up to twice as long. The full decoder is some 20 times slower than the quick one on a default strand, and does all the work where the three rates add up to over 0.42, or the band is too narrow for the window. It also goes over every read that can't be repaired, which is most of that chart's time. Its time grows with `--band`, and as a strand's length to the power 1.5: the longest, of 3.3 million beads, takes two minutes and 290 MB at a noise of 0.15. The bytes of the file and its spares are held in memory, but the strands are read and written in batches, except by `chart` or to a device.
 
 ## What's proved, and what's tested
 
 Proved, for every run that doesn't panic:
 - **What's saved.** `recover` saves only bytes whose SHA-256 is the one in the reads file's label, saves nothing else, and reports success only after saving. This holds because the checksum is checked on every call.
-- **What's named.** Unless it stops with exit code 2, `recover` names a strand exactly when it's one of the label's and no read in the whole file decodes to it. That a well-formed file isn't refused, and that the decoder is told the right rates and band, are only tested.
+- **What's named.** Unless it stops with exit code 2, `recover` names a strand exactly when it's one of the file's own, no read in the whole file decodes to it, and its group is missing more members than it has spares. That a well-formed file isn't refused, and that the decoder is told the right rates and band, are only tested.
 - **The list.** It's printed, with exit code 1. It has each lost strand once and in order, its count is right, and a line's range has just the bytes that its strands held.
 - **Undamaged strands.** One always decodes to its own piece, whatever the rates and the band, so it's never named. A full set of them, in any order and with repeats, decodes and assembles into the file, and so does any full set of correct pieces. That the commands write those strands as text and hand the pieces on unchanged is only tested.
+- **Spares.** If no group is missing more members than it has spares, the pieces that are left give the file byte for byte, whichever they are, in any order and with repeats. That's for pieces that are as they were written, and only its CRC vouches for a damaged read's. That the commands write the spares and hand their pieces on unchanged, and the count of rebuilt strands, are only tested.
 - **Damaged reads.** A read is given up only if the full decoder gives it up. That one looks at any read of up to twice a strand's length, and gives the piece of the word that it ends with exactly when the CRC agrees. If the clearly likeliest symbols are a codeword, that's its word. Whether the likelihoods are right, and how much damage is repaired, are only tested.
 - **Frames.** A strand carries its number, its piece and their CRC-32 as src/strand.stet lays them out, and no piece is taken from a word whose CRC disagrees.
 - **The outer encoder.** For every code that can be drawn, it gives a word that starts with the message and meets every check in GF(16). That the checks are good ones is only tested.
 - **The watermark.** Each symbol is laid over it in its sparse form, which changes at most one bead, and no two symbols have the same form.
 - **Standard output.** A summary is printed there only after a check that it isn't also the command's output file.
-- **A chart's trial.** It counts a strand exactly when one of its reads decodes to it, by the decoder that `recover` uses. That those reads are the ones that `damage` gives, and adding up and drawing the trials, are only tested.
+- **A chart's trial.** It counts just those of the file's own strands that `recover` wouldn't name, given the trial's reads. That those reads are the ones that `damage` gives, the count of rebuilt strands, and adding up and drawing the trials, are only tested.
 
 The first two take it that the reads file doesn't change while it's read. All the proofs rely on Stet's library, as for SHA-256 and CRC-32, and on work across cores giving what a plain loop would.
 
@@ -85,6 +115,10 @@ Only tested:
 - In both decoders, belief propagation's messages match plain sums, and its beliefs stay positive when the evidence contradicts itself.
 - The code, the pore and the full decoder match plain versions to the bit.
 - On longer reads that the assumed pore made, the quick decoder's likelihoods match the full one's to about three places. That's a matter of chance, and not a guarantee, so it might repair a strand that the full one would lose. That didn't happen in 2.3 million strands of seven designs, most of them at their code's limit.
+- Spares leave the file's own strands as they are, and more of them only add strands at the end. Without `--spares` and `--lose`, tubes, reads and charts match those from before they were added.
+- `--lose` misses strands at its rate, and leaves the other reads as they would have been.
 - The pore's rates, the rest of the file format, the speed, and that files come back through noise, the same way for the same seed on one core or several.
 
 Indexes and arithmetic that the compiler couldn't prove safe are checked at run time.
+
+To check it all, run `stet prove --thorough` and `stet test --thorough --scripts`. The scripts' time limits are for an optimized build, so they need `--thorough`.
