@@ -1,20 +1,23 @@
 # Notes
 
 ## Open questions
-None.
+- Should `--length-slack` set aside an undamaged strand? Its ticket makes no exception, but then the strand could be named, against rule 2. With drop 0.1 and a slack of 5, a whole strand of 240 beads is 24 over. So an undamaged read of one of the file's own strands is kept, and isn't counted as set aside. That's so even if another read or a spare could replace it, or a wider slack could break rule 13. A spare is never named, so it's screened as the ticket says, even if it's undamaged.
 
 ## Rules that must always hold
 1. A file is reported as recovered, and written, only when its checksum agrees.
-2. A strand is named exactly when it's one of the file's own, no read decodes to it, and its group is missing more members than it has spares. An undamaged strand is never named.
+2. A strand is named exactly when it's one of the file's own, no read decodes to it, and its group is missing more members than it has spares. A read that's set aside decodes to nothing. An undamaged strand is never named, whatever the slack.
 3. On tiny strands, the inferred probabilities match a sum over every allowed alignment, to within rounding. That's up to four symbols and 12 digits for the full decoder, and three symbols and five places for the quick one.
 4. Long strands never underflow into meaningless answers.
-5. A file that's read through a mildly noisy pore comes back byte for byte, and one of twenty kilobytes does so in seconds.
+5. A file that's read through a mildly noisy pore comes back byte for byte, and one of twenty kilobytes does so in seconds. That's unless `--length-slack` sets aside reads that it needs.
 6. The same command with the same seed gives the same result, so an experiment can be repeated.
 7. Each of a chart's trials is what `damage` and `recover` would do.
 8. If no group is missing more members than it has spares, the file comes back byte for byte, whichever are missing. Rule 1 comes first, if a wrong read passes its CRC.
 9. Spares leave the file's own strands as they are, bead for bead, and raising `--spares` only adds strands at the end.
 10. With the same seed, the strands that get through `--lose` have the same reads as without it.
 11. Without `--spares` and `--lose`, every tube, read and answer is as it was before they were added.
+12. A read within `--length-slack` of its expected length is decoded just as it would be without the option.
+13. A wider slack never sets aside a read that a narrower one keeps.
+14. Without `--length-slack`, every answer is as it was before that was added.
 
 ## Other rules
 - The decoder takes a rate below 0.001 as 0.001, and one above 0.999 as 0.999. So strands that were edited by hand can be repaired, even if their label says `pore none`.
@@ -33,4 +36,5 @@ None.
 - A first line that's neither format's gets `expected 'beadlab 1'`, because of rule 11.
 - A read of a spare that the label doesn't count, as from a tube with a higher `--spares`, is ignored.
 - Whether a strand is lost depends only on the seed, the rate and its place in the tube. So a higher `--lose` loses the same strands and more, and a chart's trial loses the same ones at every level.
-- Both lines of a summary go to the same stream.
+- All the lines of a summary go to the same stream.
+- With `--length-slack`, the count of reads that were set aside also ends the report that the checksum disagrees. It has commas, like other counts, and isn't printed with exit code 2.
