@@ -24,6 +24,12 @@ pub fn Pore.read(self, strand: [Bead], edit rng: random.Rng) -> List<Bead> {
   seen
 }
 
+// The mean length of a strand's reads, to the nearest bead.
+pub fn Pore.expected_length(self, strand_size: Size) -> Int {
+  mean = F64(strand_size) * (1.0 - @drop) * (1.0 + @insert)
+  mean.round().to_int() else panic("a read is at most twice as long as its strand")
+}
+
 fn Pore.sense(self, bead: Bead, edit rng: random.Rng) -> Bead {
   if rng.chance(@misread) { bead ^ u8(rng.between(1, beads.kinds - 1)) } else { bead }
 }

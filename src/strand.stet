@@ -40,8 +40,17 @@ pub type Checksum = [u8; 32]
 
 pub data Piece { number: u32, bytes: List<u8> }
 
+// Sets aside the reads that are more than `slack` beads from their expected length. It lets through
+// any of the file's own strands that's undamaged, since such a strand must never be named.
+pub data Screen { slack: Size, own_strands: Size }
+
 // What the decoder is told. Without a `band`, it chooses one that suits the pore.
-pub data Assumptions { pore: Pore, band: Size? = none }
+pub data Assumptions { pore: Pore, band: Size? = none, screen: Screen? = none }
+
+// Whether an undamaged read of this strand or spare is kept, whatever length is expected.
+pub spec fn Assumptions.exempts(self, number: Int) -> Bool {
+  if @screen is some(screen) { number < screen.own_strands } else { true }
+}
 
 pub type Codec {
   design: Design,
@@ -107,13 +116,36 @@ fn Codec.frame(self, piece: Piece) -> List<Symbol> {
   field.from_bytes(frame)
 }
 
-// Returns none if the read is beyond repair. Only the full decoder can say that.
-pub fn Codec.decode(self, read: [Bead], assumed: Assumptions) -> Piece? {
-  claim if result is none { @decode_in_full(read, assumed) is none }
+pub fn Codec.sets_aside(self, read: [Bead], assumed: Assumptions) -> Bool {
+  claim result
+    == (assumed.screen is some(screen)
+      and not @is_within(screen.slack, read, assumed.pore)
+      and not any piece: Piece { @is_strand_of(read, piece) and assumed.exempts(piece.number) })
 
-  // An undamaged strand always gives its own piece, whatever the decoder is told.
+  screen = assumed.screen else return false
+  expected = assumed.pore.expected_length(@strand_size())
+  if (read.size - expected).abs() <= screen.slack { return false }
+  not (@decode_intact(read) is some(piece) and piece.number < screen.own_strands)
+}
+
+pub spec fn Codec.is_within(self, slack: Int, read: [Bead], pore: Pore) -> Bool {
+  expected = pore.expected_length(@strand_size())
+  expected - slack <= read.size <= expected + slack
+}
+
+// Returns none if the read is set aside, or beyond repair, which only the full decoder can say.
+pub fn Codec.decode(self, read: [Bead], assumed: Assumptions) -> Piece? {
+  claim if @sets_aside(read, assumed) { result is none }
+  claim if result is none {
+    @sets_aside(read, assumed) or @decode_in_full(read, assumed) is none
+  }
+
+  // An undamaged strand always gives its own piece, whatever the decoder is told, unless it's a
+  // spare that's set aside.
   claim every piece: Piece {
-    if @is_strand_of(read, piece) { result == piece }
+    if @is_strand_of(read, piece) {
+      result == piece or (not assumed.exempts(piece.number) and @sets_aside(read, assumed))
+    }
   }
 
   // The quick decoder's piece is only taken from a word whose CRC agrees.
@@ -123,6 +155,7 @@ pub fn Codec.decode(self, read: [Bead], assumed: Assumptions) -> Piece? {
       or @decode_in_full(read, assumed) == piece
   }
 
+  if @sets_aside(read, assumed) { return none }
   if @decode_intact(read) is some(piece) { return piece }
   if @quick_word(read, assumed) is some(word) and @unframe(word) is some(piece) { return piece }
   @decode_in_full(read, assumed)
@@ -137,7 +170,7 @@ fn Codec.decode_intact(self, read: [Bead]) -> Piece? {
 }
 
 pub proof fn a_strand_decodes_to_its_piece(codec: Codec, piece: Piece, assumed: Assumptions) {
-  require piece.bytes.size == codec.design.strand_bytes
+  require piece.bytes.size == codec.design.strand_bytes, assumed.exempts(piece.number)
   claim codec.decode(codec.encode(piece), assumed) == piece
 }
 

@@ -131,3 +131,53 @@ test "the CRC notices any one wrong symbol of a frame, and any two that are side
     }
   }
 }
+
+// A strand of 240 beads is expected as 216.
+const small = Design { ..usual, strand_bytes: 4 }
+const skipping = Pore { drop: 0.1, insert: 0.0, misread: 0.0 }
+
+fn screened(slack: Size) -> Assumptions {
+  Assumptions { pore: skipping, screen: Screen { slack, own_strands: 6 } }
+}
+
+test "a screen keeps the lengths up to its slack from the expected one" {
+  codec = Codec(small, [7; 32])
+  (slack, shortest, longest) = each((0, 216, 216), (5, 211, 221), (215, 1, 431), (216, 0, 432))
+  for size in 0..500 {
+    read = List.filled(size, Bead(0))
+    expect codec.sets_aside(read, screened(slack)) == not (shortest <= size <= longest)
+    expect not codec.sets_aside(read, Assumptions { pore: skipping })
+  }
+}
+
+test "a read within the slack decodes as it would have, and any other to nothing" {
+  var rng = random.new(1), kept = 0, lost = 0
+  codec = Codec(small, [7; 32])
+  for _ in 0..40 {
+    read = read_of(codec, skipping, edit rng)
+    unscreened = codec.decode(read, Assumptions { pore: skipping })
+    if 211 <= read.size <= 221 {
+      expect codec.decode(read, screened(5)) == unscreened
+      kept += Int(unscreened is not none)
+    } else {
+      expect codec.decode(read, screened(5)) is none
+      lost += Int(unscreened is not none)
+    }
+  }
+
+  expect kept > 0 and lost > 0
+}
+
+test "outside the slack, only an undamaged strand that's one of the file's own is kept" {
+  codec = Codec(small, [7; 32])
+  own = Piece { number: 5, bytes: "abcd" }
+  expect codec.decode(codec.encode(own), screened(0)) == own
+
+  var misread = codec.encode(own)
+  misread[100] ^= 1
+  spare = codec.encode(Piece { ..own, number: 6 })
+  foreign = Codec(small, [8; 32]).encode(own)
+  for read in [misread, spare, foreign] {
+    expect codec.sets_aside(read, screened(23)) and not codec.sets_aside(read, screened(24))
+  }
+}
