@@ -1,8 +1,8 @@
 // Decodes a tube's batches on all the cores, and proves that none of its lines is left out.
 part of main
 
-// Returns the pieces that the rest of a tube's reads decode to.
-fn decode_rest(take source: Source, codec: Codec, assumed: Assumptions) -> List<Piece> {
+// Decodes the rest of a tube's reads.
+fn decode_rest(take source: Source, codec: Codec, assumed: Assumptions) -> Decoded {
   claim every contents: List<u8> {
     if succeeds
         and io.holds(old source.lines.reader.name, contents)
@@ -10,7 +10,7 @@ fn decode_rest(take source: Source, codec: Codec, assumed: Assumptions) -> List<
       rest = lines_of(contents)[old source.lines.given.size..]
       every dealt: Groups {
         every number: Int {
-          recovery.is_lost(result, dealt, number)
+          recovery.is_lost(result.pieces, dealt, number)
             == is_lost_from(rest, dealt, number, codec, assumed)
         }
       }
@@ -42,7 +42,7 @@ fn decode_rest(take source: Source, codec: Codec, assumed: Assumptions) -> List<
   }
 
   proof the_same_strands_are_lost(found.pieces, found.lines, codec, assumed)
-  found.pieces
+  found
 }
 
 // Whether a strand is beyond repair, given these lines of reads.
@@ -81,8 +81,12 @@ proof fn the_same_strands_are_lost(
   }
 }
 
-// The pieces that some lines decode to.
-data Decoded { pieces: List<Piece> = [], lines: ProofOnly<List<List<u8>>> = proof_only([]) }
+// The pieces that some lines decode to, and how many of the lines were set aside.
+data Decoded {
+  pieces: List<Piece> = [],
+  set_aside: Size = 0,
+  lines: ProofOnly<List<List<u8>>> = proof_only([]),
+}
 
 fn Decoded.add(edit self, take more: Decoded) {
   claim @lines == old @lines + (old more).lines
@@ -92,6 +96,7 @@ fn Decoded.add(edit self, take more: Decoded) {
   }
 
   @lines = proof_only(@lines + more.lines)
+  @set_aside += more.set_aside
   @pieces.append(more.pieces)
 }
 
@@ -101,7 +106,11 @@ fn Batch.decode(self, codec: Codec, assumed: Assumptions) -> Decoded {
     recovery.has_piece(result.pieces, number) == has_line_for(number, @lines, codec, assumed)
   }
 
-  Decoded { pieces: recovery.decode_all(codec, @strands, assumed), lines: @lines }
+  Decoded {
+    pieces: recovery.decode_all(codec, @strands, assumed),
+    set_aside: @strands.count(read => codec.sets_aside(read, assumed)),
+    lines: @lines,
+  }
 }
 
 // Whether one of these lines is a read that decodes to this strand.

@@ -14,7 +14,7 @@ import ./losses
 import ./pore { Pore, Rate }
 import ./pores
 import ./recovery { Run }
-import ./strand { Assumptions, Codec, Design, Parity, Piece, StrandBytes }
+import ./strand { Assumptions, Codec, Design, Parity, Piece, Screen, StrandBytes }
 import ./tube { Head, Label }
 import ./tube_file
 
@@ -23,8 +23,8 @@ import ./tube_file
 type Command =
   | encode(file: cli.File, Output, DesignOptions)  // write a file onto strands
   | damage(strands: cli.File, Output, Noise, Rates, Lose)  // read the strands through a noisy pore
-  | recover(reads: cli.File, Output, Rates, Band)  // decode, by default with the label's rates
-  | chart(file: cli.File, Sweep, Rates, Lose, DesignOptions, Band)  // plot success against noise
+  | recover(reads: cli.File, Output, Rates, Decoder)  // decode, by default with the label's rates
+  | chart(file: cli.File, Sweep, Rates, Lose, DesignOptions, Decoder)  // plot success against noise
 
 data Output {
   out: cli.File,  // where to save the result
@@ -52,8 +52,9 @@ data Lose {
   lose: Rate = 0.0,  // the chance that the pore misses a whole strand
 }
 
-data Band {
-  band: Size?,  // how many beads of drift to allow either way, if not as the rates suggest
+data Decoder {
+  band: Size?,          // how many beads of drift to allow either way, if not as the rates suggest
+  length_slack: Size?,  // set aside reads that are further than this from their expected length
 }
 
 data Sweep {
@@ -76,6 +77,8 @@ Noise is cli.Cli { noise as "--noise RATE" }
 
 Lose is cli.Cli { lose as "--lose RATE" }
 
+Decoder is cli.Cli { length_slack as "--length-slack BEADS" }
+
 Sweep is cli.Cli { from as "--from RATE", to as "--to RATE" }
 
 Rates is cli.Cli {
@@ -95,9 +98,14 @@ fn Rates.over(self, pore: Pore) -> Pore {
   }
 }
 
+fn Decoder.assume(self, pore: Pore, label: Label) -> Assumptions {
+  slack = @length_slack else return Assumptions { pore, band: @band }
+  Assumptions { pore, band: @band, screen: Screen { slack, own_strands: label.strand_count() } }
+}
+
 // What `recover` tells the decoder of a tube's reads.
-fn Rates.assume(self, head: Head, band: Size?) -> Assumptions {
-  Assumptions { pore: @over(head.pore else Pore.uniform(0.0)), band }
+fn Rates.assume(self, head: Head, decoder: Decoder) -> Assumptions {
+  decoder.assume(@over(head.pore else Pore.uniform(0.0)), head.label)
 }
 
 const standard_output: Path = "/dev/stdout"
@@ -105,8 +113,10 @@ const standard_output: Path = "/dev/stdout"
 // Input that the command can't work with.
 data Refusal { message: Text }
 
-// The reads didn't give the file.
-type NotRecovered = beyond_repair(Label, List<Run>) | wrong_checksum
+// The reads didn't give the file. `set_aside` is none if they weren't screened.
+data NotRecovered { cause: Cause, set_aside: Size? }
+
+type Cause = beyond_repair(Label, List<Run>) | wrong_checksum
 
 fn main() -> u8 {
   // No command takes the quick decoder's word without the full one to fall back on.
@@ -157,9 +167,9 @@ fn run(command: Command) {
       pore = rates.over(Pore.uniform(noise.noise))
       damage(strands, output.out.path(), pore, lose.lose, noise.seed)
     }
-    :recover(reads, output, rates, band) => recover(reads, output.out.path(), rates, band.band)
-    :chart(file, sweep, rates, lose, options, band) =>
-      draw_chart(file, sweep, rates, lose.lose, options.design(), band.band)
+    :recover(reads, output, rates, decoder) => recover(reads, output.out.path(), rates, decoder)
+    :chart(file, sweep, rates, lose, options, decoder) =>
+      draw_chart(file, sweep, rates, lose.lose, options.design(), decoder)
   }
 }
 
@@ -216,7 +226,7 @@ fn damage(strands: cli.File, out: Path, pore: Pore, lose: Rate, seed: u64) {
   summarize(out, summary)
 }
 
-fn recover(reads: cli.File, out: Path, rates: Rates, band: Size?) {
+fn recover(reads: cli.File, out: Path, rates: Rates, decoder: Decoder) {
   // What's saved has the SHA-256 that's on the third line of the reads file.
   claim before io.save(path, bytes, _) {
     path == out and every contents: List<u8> {
@@ -244,17 +254,19 @@ fn recover(reads: cli.File, out: Path, rates: Rates, band: Size?) {
         lines = lines_of(contents)
         codec = Codec(label.design, label.checksum)
         tube_file.spells_label(lines, label)
-          and (if fails NotRecovered(:beyond_repair(shown, runs)) {
+          and (if fails NotRecovered(loss) and loss.cause is :beyond_repair(shown, runs) {
             shown == label and recovery.are_in_order(runs, label.strand_count())
           })
           and every number: Int {
-            (fails NotRecovered(:beyond_repair(_, runs)) and recovery.covers(runs, number))
+            (fails NotRecovered(loss)
+                and loss.cause is :beyond_repair(_, runs)
+                and recovery.covers(runs, number))
               == is_lost_from(
                 lines[tube_file.label_lines(label)..],
                 label.groups(),
                 number,
                 codec,
-                rates.assume(head, band),
+                rates.assume(head, decoder),
               )
           }
       }
@@ -264,12 +276,13 @@ fn recover(reads: cli.File, out: Path, rates: Rates, band: Size?) {
   refuse_to_overwrite(reads, out)
   (head, source) = open_tube(reads, group_size: 1)
   codec = Codec(head.label.design, head.label.checksum)
-  pieces = decode_rest(source, codec, rates.assume(head, band))
-  (outcome, rebuilt) = recovery.restore(head.label, pieces)
+  decoded = decode_rest(source, codec, rates.assume(head, decoder))
+  set_aside = decoder.length_slack.map(_ => decoded.set_aside)
+  (outcome, rebuilt) = recovery.restore(head.label, take decoded.pieces)
   file = match outcome {
     :recovered(file) => file
-    :beyond_repair(runs) => fail NotRecovered.beyond_repair(head.label, runs)
-    :wrong_checksum => fail NotRecovered.wrong_checksum
+    :beyond_repair(runs) => fail NotRecovered { cause: :beyond_repair(head.label, runs), set_aside }
+    :wrong_checksum => fail NotRecovered { cause: :wrong_checksum, set_aside }
   }
 
   io.save(out, file)
@@ -278,19 +291,37 @@ fn recover(reads: cli.File, out: Path, rates: Rates, band: Size?) {
     summary.add("\nrebuilt {rebuilt.with_noun("strand", "strands")} from spares")
   }
 
-  summarize(out, summary)
+  summarize(out, summary + set_aside_line(set_aside))
 }
 
 fn NotRecovered.report(self) -> Text {
-  claim if self is :beyond_repair(label, runs) { result == losses.describe(label, runs) }
+  claim if @cause is :beyond_repair(label, runs) {
+    result == losses.describe(label, runs) + set_aside_line(@set_aside)
+  }
 
-  match self {
+  cause: Text = match @cause {
     :beyond_repair(label, runs) => losses.describe(label, runs)
     :wrong_checksum => "every strand was decoded, but the file's checksum disagrees"
   }
+
+  cause + set_aside_line(@set_aside)
 }
 
-fn draw_chart(file: cli.File, sweep: Sweep, rates: Rates, lose: Rate, design: Design, band: Size?) {
+fn set_aside_line(set_aside: Size?) -> Text {
+  claim if set_aside is none { result == "" }
+
+  count = set_aside else return ""
+  "\nset aside {count.with_noun("read", "reads")}"
+}
+
+fn draw_chart(
+  file: cli.File,
+  sweep: Sweep,
+  rates: Rates,
+  lose: Rate,
+  design: Design,
+  decoder: Decoder,
+) {
   if rates.insert is not none and rates.drop is not none and rates.misread is not none {
     fail Refusal { message: "every rate is fixed, so leave one out for the chart to vary" }
   }
@@ -307,7 +338,7 @@ fn draw_chart(file: cli.File, sweep: Sweep, rates: Rates, lose: Rate, design: De
   for step in 0..=sweep.steps {
     noise = chart.noise_at(sweep.from, sweep.to, step, sweep.steps)
     pore = rates.over(Pore.uniform(noise))
-    assumed = Assumptions { pore, band }
+    assumed = decoder.assume(pore, written.label)
     results = chart.measure(written, assumed, lose, sweep.trials, sweep.seed)
     Console.print(style.row(Point { noise, pore, results }))
     _ = Stdout.flush()  // The runtime reports lost output as the program exits.

@@ -3,6 +3,7 @@ import server/scenarios {
   CommandResult, check_all_or_nothing, read_file, read_file_bytes, run_command, start_command,
   write_file,
 }
+import ./sample_reads { more_noisy, noisy, shortened }
 
 const poem = "Beads on a string, in a row, in a row, and a pore that reads them slow.\n"
 
@@ -358,13 +359,16 @@ fn strands_lost(outcome: CommandResult) -> Int {
   report.cut(' ').0.to_int() else panic("the report starts with a count")
 }
 
-// Each noise is about the most that its design can bear, so that some strands are lost.
+// Each noise is about the most that its design or its slack can bear, so that some strands are
+// lost.
 test "a chart's trials are what damage and recover do" with scenarios {
-  (design, noise, rates, band) = each(
+  (design, noise, rates, decoder) = each(
     ("--strand-bytes 4", "0.05", "--lose 0.1", ""),
     ("--strand-bytes 4", "0.08", "", ""),
     ("--strand-bytes 6 --parity 50 --watermark 7", "0.07", "--misread 0.01", ""),
     ("--strand-bytes 6", "0.06", "--insert 0.03", "--band 3"),
+    ("--strand-bytes 4", "0.03", "--insert 0.01 --lose 0.1", "--length-slack 3"),
+    ("--strand-bytes 4", "0.005", "--insert 0 --misread 0", "--length-slack 0"),
   )
 
   with_strands(() => {
@@ -373,14 +377,14 @@ test "a chart's trials are what damage and recover do" with scenarios {
     var strands = 0, files = 0
     for seed in 5..8 {
       expect run_words("damage tube -o reads --noise {noise} --seed {seed} {rates}").exit_code == 0
-      outcome = run_words("recover reads -o back {band}")
+      outcome = run_words("recover reads -o back {decoder}")
       strands += count - strands_lost(outcome)
       files += Int(outcome.exit_code == 0)
     }
 
     expect 0 < strands < 3 * count
     sweep = "--from {noise} --to 0 --steps 1 --trials 3 --seed 5 --csv"
-    rows = run_words("chart poem {design} {sweep} {rates} {band}").stdout
+    rows = run_words("chart poem {design} {sweep} {rates} {decoder}").stdout
     expect rows.lines()[1].ends_with(",{strands},{3 * count},{files},3")
   })
 }
@@ -580,5 +584,119 @@ test "a chart's trials with spares are what damage and recover do" with scenario
     expect run_command("chart poem {design} {sweep}").stdout
       .lines()[1]
       .ends_with(",{strands},108,{files},6,{rebuilt}")
+  })
+}
+
+const noisy_pore = "insert 0.03 drop 0.03 misread 0.01"
+const sample_recovered = "recovered 14 bytes, and the checksum agrees"
+
+// Saves these as the file `reads`, under the label of the file that the samples came from.
+fn write_samples(reads: [Text], pore: Str, spares: Int = 0) {
+  write_file("file", "polymer beads\n")
+  expect run_command("encode file -o tube --strand-bytes 4 --spares {spares}").exit_code == 0
+  write_file("reads", "{text_of("tube").cut_text("none").0}{pore}\n{reads.join("\n")}\n")
+}
+
+fn recover_with_slack(slack: Int, options: Str = "") -> CommandResult {
+  run_words("recover reads -o back {options} --length-slack {slack}")
+}
+
+test "recover counts the lines that are further from their length than the slack" with scenarios {
+  with_strands(() => {
+    fragment: Text = noisy[0][..100]
+    write_samples(noisy + [fragment, fragment, "", noisy[3] + fragment[..60]], noisy_pore)
+    expect recover_with_slack(2) == not_recovered(
+      "2 of 4 strands beyond repair\n  strands 1-2 (bytes 4-11)\nset aside 6 reads"
+    )
+    expect read_file("back") is none
+    expect recover_with_slack(3) == printed("{sample_recovered}\nset aside 4 reads")
+    expect text_of("back") == text_of("file")
+    expect recover_with_slack(239) == printed("{sample_recovered}\nset aside 1 read")
+    expect recover_with_slack(240) == printed("{sample_recovered}\nset aside 0 reads")
+    expect recover_with_slack(1 << 56) == printed("{sample_recovered}\nset aside 0 reads")
+    expect run_command("recover reads -o back") == printed(sample_recovered)
+
+    write_file("reads", text_of("reads").replace("\n", "\r\n"))
+    expect recover_with_slack(3) == printed("{sample_recovered}\nset aside 4 reads")
+  })
+}
+
+test "a spare makes up for a read that's set aside" with scenarios {
+  with_strands(() => {
+    reads = [noisy[0], noisy[1], more_noisy[0], noisy[3], more_noisy[1]]
+    write_samples(reads, noisy_pore, spares: 50)
+    expect recover_with_slack(2)
+      == printed("{sample_recovered}\nrebuilt 1 strand from spares\nset aside 1 read")
+  })
+}
+
+test "the expected length follows the label's rates, or those given instead" with scenarios {
+  with_strands(() => {
+    write_samples(shortened, "insert 0 drop 0.1 misread 0")
+    expect recover_with_slack(5) == printed("{sample_recovered}\nset aside 2 reads")
+    expect recover_with_slack(5, "--drop 0.11")
+      == not_recovered("1 of 4 strands beyond repair\n  strand 1 (bytes 4-7)\nset aside 2 reads")
+  })
+}
+
+// The decoder takes a rate of 0 as 0.001, which would be five beads of this strand's 5,120.
+test "the screen takes a rate of 0, or no pore, as 0" with scenarios {
+  with_strands(() => {
+    expect run_command("encode poem -o tube").exit_code == 0
+    tube = text_of("tube")
+    write_file("reads", tube[..tube.size - 6])
+    expect recover_with_slack(0, "--drop 0.001") == printed("{poem_recovered}\nset aside 0 reads")
+    write_file("reads", "{tube.trim_end()}AAAAA")
+    expect recover_with_slack(0, "--insert 0.001") == printed("{poem_recovered}\nset aside 0 reads")
+  })
+}
+
+test "an undamaged strand is never named, whatever the slack, but spares are screened"
+    with scenarios {
+  with_spares(() => {
+    write_file("reads", text_of("tube"))
+    expect recover_with_slack(5, "--drop 0.1")
+      == printed("recovered 1,030 bytes, and the checksum agrees\nset aside 27 reads")
+
+    // Strand 0 gains a bead. It isn't in the spares' batch.
+    write_file("reads", text_of("tube").replace("none\n", "insert 0 drop 0.1 misread 0\nA"))
+    expect recover_with_slack(5)
+      == not_recovered("1 of 258 strands beyond repair\n  strand 0 (bytes 0-3)\nset aside 28 reads")
+  })
+}
+
+test "the count follows the report that the checksum disagrees" with scenarios {
+  with_strands(() => {
+    write_file("reads", text_of("strands").replace("size 72", "size 71") + "\n".repeat(1_000))
+    expect recover_with_slack(0) == not_recovered(
+      "every strand was decoded, but the file's checksum disagrees\nset aside 1,000 reads"
+    )
+  })
+}
+
+test "a malformed line is refused whatever its length, and so is a bad slack" with scenarios {
+  with_strands(() => {
+    write_samples(noisy + ["ABXD"], noisy_pore)
+    expect recover_with_slack(3) == refused("reads, line 12: expected only the beads A, B, C and D")
+    for command in ["recover strands -o back", "chart poem"] {
+      for value in ["-1", "1.5", "wide", "99999999999999999999"] {
+        message = run_command("{command} --band {value}").stderr.replace("--band", "--length-slack")
+        expect run_command("{command} --length-slack {value}")
+          == CommandResult { exit_code: 2, stderr: message }
+      }
+    }
+  })
+}
+
+test "a chart shows what a tight screen costs" with scenarios {
+  with_strands(() => {
+    write_file("file", List.filled_by(8, i => "bead {i.zero_pad(4)}\n").join(""))
+    sweep = "--to 0.04 --steps 2 --trials 2 --csv"
+    expect run_command("chart file --strand-bytes 4 {sweep} --length-slack 3") == printed("""
+      noise,insert,drop,misread,strands_recovered,strands,files_recovered,files
+      0,0,0,0,40,40,2,2
+      0.02,0.02,0.02,0.02,25,40,0,2
+      0.04,0.04,0.04,0.04,26,40,0,2
+      """)
   })
 }
