@@ -1,0 +1,23 @@
+#!/bin/sh
+# Runs the built program, $PROGRAM, on a file of real size whose reads are mixed with fragments.
+set -eu
+
+seq 1000000 | head -c 2000000 > file
+"$PROGRAM" encode file -o strands
+"$PROGRAM" damage strands -o reads --noise 0.05
+sed '1,7d' reads | cut -c 1-1000 > fragments
+
+# The count goes with the summary, and stays out of the result.
+head -n 800 fragments | cat reads - > mixed
+"$PROGRAM" recover mixed -o /dev/stdout --length-slack 200 2> said | cmp file -
+printf 'recovered 2,000,000 bytes, and the checksum agrees\nset aside 800 reads\n' | cmp said -
+
+# Fragments get no inference. These take a fraction of a second, and would otherwise take minutes.
+{
+  head -n 7 reads
+  cat fragments fragments fragments fragments
+} > broken
+code=0
+STET_CORES=1 timeout 10 "$PROGRAM" recover broken -o lost --length-slack 200 2> report || code=$?
+[ "$code" = 1 ]
+[ "$(tail -n 1 report)" = 'set aside 32,260 reads' ]
