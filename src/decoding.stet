@@ -126,7 +126,8 @@ spec fn has_line_for(number: Int, lines: [[u8]], codec: Codec, assumed: Assumpti
   }
 }
 
-// So `recover` never names a strand that's in the file undamaged.
+// So `recover` never names a strand that's in the file undamaged, since `Decoder.assume` exempts
+// all of the file's own.
 pub proof fn an_undamaged_strand_counts(
   line: [u8],
   strand: List<Bead>,
@@ -136,6 +137,7 @@ pub proof fn an_undamaged_strand_counts(
   assumed: Assumptions,
 ) {
   require lines.has(line), tube_file.spells_strand(line, strand), codec.is_strand_of(strand, piece)
+  require assumed.exempts(piece.number)
   claim if codec.decode(strand, assumed) returns _ {
     has_line_for(piece.number, lines, codec, assumed)
       and every dealt: Groups { not is_lost_from(lines, dealt, piece.number, codec, assumed) }

@@ -99,6 +99,13 @@ fn Rates.over(self, pore: Pore) -> Pore {
 }
 
 fn Decoder.assume(self, pore: Pore, label: Label) -> Assumptions {
+  claim result.screen?.slack == @length_slack
+
+  // No option can cost the file an undamaged strand of its own.
+  claim every number: Int {
+    if label.has_strand(number) { result.exempts(number) }
+  }
+
   slack = @length_slack else return Assumptions { pore, band: @band }
   Assumptions { pore, band: @band, screen: Screen { slack, own_strands: label.strand_count() } }
 }

@@ -26,6 +26,8 @@ pub fn Pore.read(self, strand: [Bead], edit rng: random.Rng) -> List<Bead> {
 
 // The mean length of a strand's reads, to the nearest bead.
 pub fn Pore.expected_length(self, strand_size: Size) -> Int {
+  claim never panics
+
   mean = F64(strand_size) * (1.0 - @drop) * (1.0 + @insert)
   mean.round().to_int() else panic("a read is at most twice as long as its strand")
 }

@@ -110,6 +110,7 @@ pub proof fn undamaged_strands_give_their_file(
   assumed: Assumptions,
 ) {
   require label.describes(file)
+  require every number in 0..label.strand_count() { assumed.exempts(number) }
   require every read in reads {
     any piece: Piece {
       codec.is_strand_of(read, piece) and label.is_piece_of(file, piece)

@@ -174,6 +174,28 @@ pub proof fn a_strand_decodes_to_its_piece(codec: Codec, piece: Piece, assumed: 
   claim codec.decode(codec.encode(piece), assumed) == piece
 }
 
+pub proof fn a_read_within_the_slack_decodes_as_usual(
+  codec: Codec,
+  read: List<Bead>,
+  assumed: Assumptions,
+) {
+  require assumed.screen is some(screen) and codec.is_within(screen.slack, read, assumed.pore)
+  claim codec.decode(read, assumed) == codec.decode(read, Assumptions { ..assumed, screen: none })
+}
+
+pub proof fn a_wider_slack_keeps_as_much(
+  codec: Codec,
+  read: [Bead],
+  assumed: Assumptions,
+  narrow: Screen,
+  slack: Size,
+) {
+  require slack >= narrow.slack
+  claim if codec.sets_aside(read, Assumptions { ..assumed, screen: Screen { ..narrow, slack } }) {
+    codec.sets_aside(read, Assumptions { ..assumed, screen: narrow })
+  }
+}
+
 fn Codec.reach(self, assumed: Assumptions) -> Size {
   assumed.band else lattice.plausible_reach(@watermark.size, assumed.pore)
 }
