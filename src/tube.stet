@@ -109,6 +109,7 @@ pub fn Label.spares(self, file: [u8]) -> List<Piece> {
       }
     }
   } by {
+    // A group's i-th point is the spare that's dealt to it in round i.
     prove every group in 0..groups.count {
       has_points(members, groups, group, groups.size(group), points[group])
     } by {
