@@ -35,6 +35,16 @@ With `--spares`, a lost strand needn't lose the file. `--lose` has the pore miss
 
 The sixth was a spare. `damage` counts spares as strands, but `recover` and `chart` count only the file's own.
 
+`--length-slack` screens reads by their length, so that fragments cost next to no time:
+
+    $ tail -n 3 reads | cut -c 1-1000 | cat reads - > mixed
+    $ beadlab recover mixed -o back --length-slack 200
+    recovered 20,480 bytes, and the checksum agrees
+    rebuilt 5 strands from spares
+    set aside 3 reads
+
+A read is expected to have a strand's beads × (1 − drop) × (1 + insert), to the nearest bead. The rates are the label's, or those given in their place, or a chart's at each level. A read that's further off than the slack is set aside, and decodes to nothing. The exception is an undamaged read of one of the file's own strands, which is always kept, so that it's never named.
+
 `chart` damages and recovers a file several times at each level of noise, and counts a rebuilt strand as recovered. `--csv` prints a table instead, which with spares has a last column, `strands_rebuilt`.
 
     $ beadlab chart file --from 0.07 --to 0.1 --steps 6
@@ -55,6 +65,7 @@ The sixth was a spare. `damage` counts spares as strands, but `recover` and `cha
 | `--insert`, `--drop`, `--misread` | damage, chart | Fix one fault's rate, while the others follow the noise |
 | `--insert`, `--drop`, `--misread` | recover | Have the decoder assume another rate than the one that `damage` recorded |
 | `--band` | recover, chart | Set how many beads of drift the lattice allows either way |
+| `--length-slack` | recover, chart | Set aside reads that are more than this many beads from their expected length |
 | `--seed` | damage, chart | Choose the pore's faults, and which strands it misses |
 
 `beadlab COMMAND --help` has the rest. The exit code is 1 if the file wasn't recovered, and 2 for a bad option or a file that can't be read, understood or written. With `-o /dev/stdout`, the summary goes to standard error, so the commands can be piped into each other.
@@ -96,11 +107,12 @@ With only AVX2, decoding takes up to twice as long. The full decoder is some 20 
 
 Proved, for every run that doesn't panic:
 - **What's saved.** `recover` saves only bytes whose SHA-256 is the one in the reads file's label, saves nothing else, and reports success only after saving. This holds because the checksum is checked on every call.
-- **What's named.** Unless it stops with exit code 2, `recover` names a strand exactly when it's one of the file's own, no read in the whole file decodes to it, and its group is missing more members than it has spares. That a well-formed file isn't refused, and that the decoder is told the right rates and band, are only tested.
+- **What's named.** Unless it stops with exit code 2, `recover` names a strand exactly when it's one of the file's own, no read in the whole file is kept and decodes to it, and its group is missing more members than it has spares. That a well-formed file isn't refused, and that the decoder is told the right rates and band, are only tested.
 - **The list.** It's printed, with exit code 1. It has each lost strand once and in order, its count is right, and a line's range has just the bytes that its strands held.
-- **Undamaged strands.** One always decodes to its own piece, whatever the rates and the band, so it's never named. A full set of them, in any order and with repeats, decodes and assembles into the file, and so does any full set of correct pieces. That the commands write those strands as text and hand the pieces on unchanged is only tested.
+- **Undamaged strands.** One of the file's own always decodes to its own piece, whatever the rates, the band and the slack, so it's never named. An undamaged spare decodes too, unless it's set aside. A full set of the file's own, in any order and with repeats, decodes and assembles into the file, and so does any full set of correct pieces. That the commands write those strands as text and hand the pieces on unchanged is only tested.
 - **Spares.** If no group is missing more members than it has spares, the pieces that are left give the file byte for byte, whichever they are, in any order and with repeats. That's for pieces that are as they were written, and only its CRC vouches for a damaged read's. That the commands write the spares and hand their pieces on unchanged, and the count of rebuilt strands, are only tested.
-- **Damaged reads.** A read is given up only if the full decoder gives it up. That one looks at any read of up to twice a strand's length, and gives the piece of the word that it ends with exactly when the CRC agrees. If the clearly likeliest symbols are a codeword, that's its word. Whether the likelihoods are right, and how much damage is repaired, are only tested.
+- **Damaged reads.** A read is given up only if it's set aside, or the full decoder gives it up. That one looks at any read of up to twice a strand's length, and gives the piece of the word that it ends with exactly when the CRC agrees. If the clearly likeliest symbols are a codeword, that's its word. Whether the likelihoods are right, and how much damage is repaired, are only tested.
+- **The length screen.** A read is set aside exactly when there's a slack, it's further than that from the expected length, and it isn't one of the file's own strands undamaged. It then decodes to nothing. A read within the slack decodes as it would without one, and a wider slack keeps all that a narrower one does. Working out the expected length, the count of reads set aside, and that they get no inference, are only tested.
 - **Frames.** A strand carries its number, its piece and their CRC-32 as src/strand.stet lays them out, and no piece is taken from a word whose CRC disagrees.
 - **The outer encoder.** For every code that can be drawn, it gives a word that starts with the message and meets every check in GF(16). That the checks are good ones is only tested.
 - **The watermark.** Each symbol is laid over it in its sparse form, which changes at most one bead, and no two symbols have the same form.
