@@ -106,12 +106,22 @@ fn Decoder.assume(self, pore: Pore, label: Label) -> Assumptions {
     if label.has_strand(number) { result.exempts(number) }
   }
 
+  // A screen makes no exception for a spare, or for any other strand past the file's end.
+  claim every number: Size {
+    if @length_slack is not none and result.exempts(number) { label.has_strand(number) }
+  }
+
   slack = @length_slack else return Assumptions { pore, band: @band }
   Assumptions { pore, band: @band, screen: Screen { slack, own_strands: label.strand_count() } }
 }
 
 // What `recover` tells the decoder of a tube's reads.
 fn Rates.assume(self, head: Head, decoder: Decoder) -> Assumptions {
+  claim result.screen?.slack == decoder.length_slack
+  claim every number: Size {
+    result.exempts(number) == (decoder.length_slack is none or head.label.has_strand(number))
+  }
+
   decoder.assume(@over(head.pore else Pore.uniform(0.0)), head.label)
 }
 
