@@ -112,7 +112,7 @@ Proved, for every run that doesn't panic:
 - **Undamaged strands.** One of the file's own always decodes to its own piece, whatever the rates, the band and the slack, so it's never named. An undamaged spare decodes too, unless it's set aside. A full set of the file's own, in any order and with repeats, decodes and assembles into the file, and so does any full set of correct pieces. That the commands write those strands as text and hand the pieces on unchanged is only tested.
 - **Spares.** If no group is missing more members than it has spares, the pieces that are left give the file byte for byte, whichever they are, in any order and with repeats. That's for pieces that are as they were written, and only its CRC vouches for a damaged read's. That the commands write the spares and hand their pieces on unchanged, and the count of rebuilt strands, are only tested.
 - **Damaged reads.** A read is given up only if it's set aside, or the full decoder gives it up. That one looks at any read of up to twice a strand's length, and gives the piece of the word that it ends with exactly when the CRC agrees. If the clearly likeliest symbols are a codeword, that's its word. Whether the likelihoods are right, and how much damage is repaired, are only tested.
-- **The length screen.** A read is set aside exactly when there's a slack, it's further than that from the expected length, and it isn't one of the file's own strands undamaged. It then decodes to nothing. A read within the slack decodes as it would without one, and a wider slack keeps all that a narrower one does. Working out the expected length, the count of reads set aside, and that they get no inference, are only tested.
+- **The length screen.** A read is set aside exactly when there's a slack, it's further than that from the expected length, and it isn't one of the file's own strands undamaged. It then decodes to nothing. A read within the slack decodes as it would without one, and a wider slack keeps all that a narrower one does. That the option's value reaches each command's screen, working out the expected length, the count of reads set aside, and that they get no inference, are only tested.
 - **Frames.** A strand carries its number, its piece and their CRC-32 as src/strand.stet lays them out, and no piece is taken from a word whose CRC disagrees.
 - **The outer encoder.** For every code that can be drawn, it gives a word that starts with the message and meets every check in GF(16). That the checks are good ones is only tested.
 - **The watermark.** Each symbol is laid over it in its sparse form, which changes at most one bead, and no two symbols have the same form.
