@@ -106,22 +106,28 @@ With only AVX2, decoding takes up to twice as long. The full decoder is some 20 
 ## What's proved, and what's tested
 
 Proved, for every run that doesn't panic:
-- **What's saved.** `recover` saves only bytes whose SHA-256 is the one in the reads file's label, saves nothing else, and reports success only after saving. This holds because the checksum is checked on every call.
-- **What's named.** Unless it stops with exit code 2, `recover` names a strand exactly when it's one of the file's own, no read in the whole file is kept and decodes to it, and its group is missing more members than it has spares. That a well-formed file isn't refused, and that the decoder is told the right rates and band, are only tested.
-- **The list.** It's printed, with exit code 1. It has each lost strand once and in order, its count is right, and a line's range has just the bytes that its strands held.
-- **Undamaged strands.** One of the file's own always decodes to its own piece, whatever the rates, the band and the slack, so it's never named. An undamaged spare decodes too, unless it's set aside. A full set of the file's own, in any order and with repeats, decodes and assembles into the file, and so does any full set of correct pieces. That the commands write those strands as text and hand the pieces on unchanged is only tested.
-- **Spares.** If no group is missing more members than it has spares, the pieces that are left give the file byte for byte, whichever they are, in any order and with repeats. That's for pieces that are as they were written, and only its CRC vouches for a damaged read's. That the commands write the spares and hand their pieces on unchanged, and the count of rebuilt strands, are only tested.
-- **Damaged reads.** A read is given up only if it's set aside, or the full decoder gives it up. That one looks at any read of up to twice a strand's length, and gives the piece of the word that it ends with exactly when the CRC agrees. If the clearly likeliest symbols are a codeword, that's its word. Whether the likelihoods are right, and how much damage is repaired, are only tested.
-- **The length screen.** A read is set aside exactly when there's a slack, it's further than that from the expected length, and it isn't one of the file's own strands undamaged. It then decodes to nothing. A read within the slack decodes as it would without one, and a wider slack keeps all that a narrower one does. That the option's value reaches each command's screen, working out the expected length, the count of reads set aside, and that they get no inference, are only tested.
-- **Frames.** A strand carries its number, its piece and their CRC-32 as src/strand.stet lays them out, and no piece is taken from a word whose CRC disagrees.
-- **The outer encoder.** For every code that can be drawn, it gives a word that starts with the message and meets every check in GF(16). That the checks are good ones is only tested.
-- **The watermark.** Each symbol is laid over it in its sparse form, which changes at most one bead, and no two symbols have the same form.
+- **What's saved.** `recover` saves only a file whose SHA-256 is the one in the label, and reports success only after saving it. This holds because the checksum is checked on every call.
+- **What's named.** `recover` names a strand exactly when it's one of the file's own, no read decodes to it, and its group is missing more members than it has spares. That's unless it stops with exit code 2.
+- **The list of lost strands.** It's printed, with exit code 1. It has each lost strand once and in order, its count is right, and each line gives just the bytes that its strands held.
+- **Undamaged strands.** One of the file's own always decodes to the bytes that were written on it, whatever the rates, the band and the slack, so it's never named. A full set of them gives the file back, in any order and with repeats. An undamaged spare decodes too, unless it's set aside.
+- **Spares.** If no group is missing more members than it has spares, those that are left give the file byte for byte, in any order and with repeats. That's if they decoded to the right bytes, and for a damaged read only its CRC vouches for that.
+- **Damaged reads.** A read that isn't set aside is given up only if the full decoder fails on it. That decoder tries any read of up to twice a strand's length, and accepts its own best guess exactly when the CRC agrees. If each symbol has one likeliest value, and those values meet the outer code's checks, they're its guess. Whether the likelihoods are right, and how much damage is repaired, are only tested.
+- **The length screen.** With `--length-slack`, a read is set aside exactly when it's further than that from the expected length, and isn't one of the file's own strands undamaged. It then decodes to nothing. Without the option, none is set aside. The screen doesn't change how a read within the slack decodes, and a wider slack keeps all that a narrower one does. Working out the expected length, and that reads set aside get no inference, are only tested.
+- **What a strand holds.** It has its number, its bytes and their CRC-32, as src/strand.stet lays them out. No bytes are taken from a read whose CRC disagrees once it's decoded.
+- **The outer encoder.** Whatever the design and the seed, it gives the message and then parity that meets every one of the code's checks. That the checks are good ones is only tested.
+- **The watermark.** Each symbol changes at most one of the five beads that it covers, and no two symbols make the same change.
 - **Standard output.** A summary is printed there only after a check that it isn't also the command's output file.
-- **A chart's trial.** It counts just those of the file's own strands that `recover` wouldn't name, given the trial's reads. That those reads are the ones that `damage` gives, the count of rebuilt strands, and adding up and drawing the trials, are only tested.
+- **A chart's trial.** Given the trial's reads, it counts just those of the file's own strands that `recover` wouldn't name. The rest of a chart is only tested: that those reads are the ones that `damage` gives, the count of files recovered, and adding up and drawing the trials.
 
-The first two take it that the reads file doesn't change while it's read. All the proofs rely on Stet's library, as for SHA-256 and CRC-32, and on work across cores giving what a plain loop would.
+That `encode` and then `recover` give the file back is tested, and not proved, even with no damage. That's because these steps around the rules above are only tested:
+- `encode` writes the right label, strands and spares, and a well-formed file isn't refused.
+- The decoder is given the rates, the band and the slack that you asked for, and `--length-slack` changes none of its other settings.
+- The bytes that reads decode to are passed on unchanged.
+- The counts of strands rebuilt and of reads set aside are right.
 
-Only tested:
+The first two rules assume that the reads file doesn't change while it's read. All the proofs rely on Stet's library, as for SHA-256 and CRC-32, and on work across cores giving what a plain loop would.
+
+Also only tested:
 - On strands of one to three symbols, the likelihoods match a sum over every alignment in the band, taken one at a time. The full decoder's match to 12 digits, and the quick one's to five places wherever it gives an answer. The full decoder's also match on the shortest and longest reads of four symbols. On a longer strand, a read that the pore all but rules out can reach the floor of 1e-100, and then its likelihoods aren't that sum.
 - Long strands don't underflow, in either decoder. One whose probability is too small for a float matches a version in logarithms. Symbols are right as often as their likelihoods say, along 50,000 beads for the full decoder and 200,000 for the quick one. A burst of up to 300 drops spoils only the symbols near it, or has the quick decoder give no answer. A very wide band changes nothing in the full decoder, even if it's told the wrong rates of drops and stutters, and the longest strand comes back through each.
 - In both decoders, belief propagation's messages match plain sums, and its beliefs stay positive when the evidence contradicts itself.
