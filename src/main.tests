@@ -544,6 +544,19 @@ test "a tube of format 2 needs none of its spares, and a repeated read counts on
   })
 }
 
+const all_decoded = "every strand was decoded, but the file's checksum disagrees"
+const some_rebuilt = "every strand was decoded or rebuilt, but the file's checksum disagrees"
+
+test "a strand that was rebuilt isn't said to have been decoded" with scenarios {
+  with_strands(() => {
+    write_file("file", "polymer beads\n")
+    expect run_command("encode file -o tube --strand-bytes 4 --spares 50").exit_code == 0
+    write_file("tube", text_of("tube").replace("size 14", "size 13"))
+    expect recover_without(n => n == 1) == not_recovered(some_rebuilt)
+    expect recover_without(n => n == 5) == not_recovered(all_decoded)
+  })
+}
+
 test "a chart with spares counts only the file's own strands" with scenarios {
   with_spares(() => {
     expect run_command("chart file --strand-bytes 4 --spares 100 --lose 0.2 --to 0.01 --steps 1")
