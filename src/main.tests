@@ -557,6 +557,29 @@ test "a strand that was rebuilt isn't said to have been decoded" with scenarios 
   })
 }
 
+// The four strands and two spares are one group, and each bit of `missing` stands for one.
+test "whichever members are missing, every report is true of what was rebuilt" with scenarios {
+  size = each(13, 14)
+  with_strands(() => {
+    write_file("file", "polymer beads\n")
+    expect run_command("encode file -o tube --strand-bytes 4 --spares 50").exit_code == 0
+    write_file("tube", text_of("tube").replace("size 14", "size {size}"))
+    for missing in 0..64 {
+      members = [0, 1, 2, 3, 4, 5].filter(n => (missing >> n) & 1 == 1)
+      own = members.count(n => n < 4)
+      outcome = recover_without(n => members.has(n))
+      if members.size > 2 {
+        expect strands_lost(outcome) == own and not outcome.stderr.contains("rebuilt")
+      } else if size == 13 {
+        expect outcome == not_recovered(if own == 0 { all_decoded } else { some_rebuilt })
+      } else {
+        rebuilt = ["", "\nrebuilt 1 strand from spares", "\nrebuilt 2 strands from spares"][own]
+        expect outcome == printed("{sample_recovered}{rebuilt}")
+      }
+    }
+  })
+}
+
 test "a chart with spares counts only the file's own strands" with scenarios {
   with_spares(() => {
     expect run_command("chart file --strand-bytes 4 --spares 100 --lose 0.2 --to 0.01 --steps 1")
