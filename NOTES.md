@@ -24,7 +24,7 @@
 - An undamaged strand is recovered even if the label or the options give rates under which inference would lose it.
 - Strands and bytes are numbered from 0.
 - A read may be missing or repeated, and a read of another file's strand is ignored, unless its CRC agrees by chance.
-- If every strand is decoded or rebuilt but the checksum disagrees, `recover` says so, names no strand and exits with 1.
+- If every strand is decoded or rebuilt but the checksum disagrees, `recover` says so, names no strand and exits with 1. It says `decoded or rebuilt` if any was rebuilt, and otherwise `decoded`.
 - A character other than A to D in a read makes the whole file malformed, and isn't treated as a misreading.
 - `damage` refuses reads that have already been through a pore, since the decoder models a single pass.
 - A command refuses to overwrite its own input. It replaces any other output file, all at once.

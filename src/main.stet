@@ -133,7 +133,7 @@ data Refusal { message: Text }
 // The reads didn't give the file. `set_aside` is none if they weren't screened.
 data NotRecovered { cause: Cause, set_aside: Size? }
 
-type Cause = beyond_repair(Label, List<Run>) | wrong_checksum
+type Cause = beyond_repair(Label, List<Run>) | wrong_checksum(rebuilt: Size)
 
 fn main() -> u8 {
   // No command takes the quick decoder's word without the full one to fall back on.
@@ -299,7 +299,7 @@ fn recover(reads: cli.File, out: Path, rates: Rates, decoder: Decoder) {
   file = match outcome {
     :recovered(file) => file
     :beyond_repair(runs) => fail NotRecovered { cause: :beyond_repair(head.label, runs), set_aside }
-    :wrong_checksum => fail NotRecovered { cause: :wrong_checksum, set_aside }
+    :wrong_checksum => fail NotRecovered { cause: :wrong_checksum(rebuilt), set_aside }
   }
 
   io.save(out, file)
@@ -318,7 +318,8 @@ fn NotRecovered.report(self) -> Text {
 
   cause: Text = match @cause {
     :beyond_repair(label, runs) => losses.describe(label, runs)
-    :wrong_checksum => "every strand was decoded, but the file's checksum disagrees"
+    :wrong_checksum(0) => "every strand was decoded, but the file's checksum disagrees"
+    :wrong_checksum(_) => "every strand was decoded or rebuilt, but the file's checksum disagrees"
   }
 
   cause + set_aside_line(@set_aside)
