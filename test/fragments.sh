@@ -21,3 +21,16 @@ code=0
 STET_CORES=1 timeout 10 "$PROGRAM" recover broken -o lost --length-slack 200 2> report || code=$?
 [ "$code" = 1 ]
 [ "$(tail -n 1 report)" = 'set aside 32,260 reads' ]
+
+# A read of under a quarter of a strand needs no slack. This one would take a minute and a half.
+head -c 65536 file > most
+"$PROGRAM" encode most -o strands --strand-bytes 65536 --parity 400
+"$PROGRAM" damage strands -o reads --noise 0.05
+tail -n 1 reads | cut -c 1-5000 | cat reads - > mixed
+timeout 20 "$PROGRAM" recover mixed -o back
+cmp most back
+
+# So a chart is quick where the pore drops most of the beads.
+timeout 20 "$PROGRAM" chart most --strand-bytes 65536 --parity 400 --from 0.8 --to 0.9 --steps 1 \
+  --insert 0 --trials 1 --csv > chart
+[ "$(tail -n 2 chart)" = "$(printf '0.8,0,0.8,0.8,0,1,0,1\n0.9,0,0.9,0.9,0,1,0,1')" ]
