@@ -135,7 +135,11 @@ pub spec fn Codec.is_within(self, slack: Int, read: [Bead], pore: Pore) -> Bool 
 
 // Returns none if the read is set aside, or beyond repair, which only the full decoder can say.
 pub fn Codec.decode(self, read: [Bead], assumed: Assumptions) -> Piece? {
-  claim if @sets_aside(read, assumed) { result is none }
+  // No time goes into a read that's set aside, or that has under a quarter of a strand's beads.
+  claim if @sets_aside(read, assumed) or 4 * read.size < @strand_size() {
+    result is none and beam.infer never called and lattice.infer never called
+  }
+
   claim if result is none {
     @sets_aside(read, assumed) or @decode_in_full(read, assumed) is none
   }

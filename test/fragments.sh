@@ -6,21 +6,22 @@ seq 1000000 | head -c 2000000 > file
 "$PROGRAM" encode file -o strands
 "$PROGRAM" damage strands -o reads --noise 0.05
 sed '1,7d' reads | cut -c 1-1000 > fragments
+sed '1,7d' reads | cut -c 1-2000 > longer
 
 # The count goes with the summary, and stays out of the result.
 head -n 800 fragments | cat reads - > mixed
 "$PROGRAM" recover mixed -o /dev/stdout --length-slack 200 2> said | cmp file -
 printf 'recovered 2,000,000 bytes, and the checksum agrees\nset aside 800 reads\n' | cmp said -
 
-# Fragments get no inference. These take a fraction of a second, and would otherwise take minutes.
-{
-  head -n 7 reads
-  cat fragments fragments fragments fragments
-} > broken
-code=0
-STET_CORES=1 timeout 10 "$PROGRAM" recover broken -o lost --length-slack 200 2> report || code=$?
-[ "$code" = 1 ]
-[ "$(tail -n 1 report)" = 'set aside 32,260 reads' ]
+# Fragments that are set aside get no inference, whether or not they have a quarter of a strand's
+# beads. These take a fraction of a second, and would otherwise take minutes.
+for each in fragments longer; do
+  head -n 7 reads | cat - $each $each $each $each > broken
+  code=0
+  STET_CORES=1 timeout 10 "$PROGRAM" recover broken -o lost --length-slack 200 2> report || code=$?
+  [ "$code" = 1 ]
+  [ "$(tail -n 1 report)" = 'set aside 32,260 reads' ]
+done
 
 # A read of under a quarter of a strand needs no slack. This one would take a minute and a half.
 head -c 65536 file > most
