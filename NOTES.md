@@ -5,7 +5,7 @@
 
 ## Rules that must always hold
 1. A file is reported as recovered, and written, only when its checksum agrees.
-2. A strand is named exactly when it's one of the file's own, no read decodes to it, and its group is missing more members than it has spares. A read that's set aside decodes to nothing. An undamaged strand is never named, whatever the slack.
+2. A strand is named exactly when it's one of the file's own, no read decodes to it, and its group is missing more members than it has spares. A read that's set aside, or has fewer than a quarter of a strand's beads, decodes to nothing, in next to no time. An undamaged strand is never named, whatever the slack.
 3. On tiny strands, the inferred probabilities match a sum over every allowed alignment, to within rounding. That's up to four symbols and 12 digits for the full decoder, and three symbols and five places for the quick one.
 4. Long strands never underflow into meaningless answers.
 5. A file that's read through a mildly noisy pore comes back byte for byte, and one of twenty kilobytes does so in seconds. That's unless `--length-slack` sets aside reads that it needs.
@@ -37,4 +37,5 @@
 - A read of a spare that the label doesn't count, as from a tube with a higher `--spares`, is ignored.
 - Whether a strand is lost depends only on the seed, the rate and its place in the tube. So a higher `--lose` loses the same strands and more, and a chart's trial loses the same ones at every level.
 - All the lines of a summary go to the same stream.
+- A read that's under a quarter of a strand only counts as set aside if the slack sets it aside.
 - With `--length-slack`, the count of reads that were set aside also ends the report that the checksum disagrees. It has commas, like other counts, and isn't printed with exit code 2.

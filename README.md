@@ -35,9 +35,9 @@ With `--spares`, a lost strand needn't lose the file. `--lose` has the pore miss
 
 The sixth was a spare. `damage` counts spares as strands, but `recover` and `chart` count only the file's own.
 
-`--length-slack` screens reads by their length, so that fragments cost next to no time:
+A read with fewer than a quarter of a strand's beads decodes to nothing, in next to no time. `--length-slack` screens reads by their length, so that longer fragments are as cheap:
 
-    $ tail -n 3 reads | cut -c 1-1000 | cat reads - > mixed
+    $ tail -n 3 reads | cut -c 1-2000 | cat reads - > mixed
     $ beadlab recover mixed -o back --length-slack 200
     recovered 20,480 bytes, and the checksum agrees
     rebuilt 5 strands from spares
@@ -111,8 +111,9 @@ Proved, for every run that doesn't panic:
 - **The list of lost strands.** It's printed, with exit code 1. It has each lost strand once and in order, its count is right, and each line gives just the bytes that its strands held.
 - **Undamaged strands.** One of the file's own always decodes to the bytes that were written on it, whatever the rates, the band and the slack, so it's never named. A full set of them gives the file back, in any order and with repeats. An undamaged spare decodes too, unless it's set aside.
 - **Spares.** If no group is missing more members than it has spares, those that are left give the file byte for byte, in any order and with repeats. That's if they decoded to the right bytes, and for a damaged read only its CRC vouches for that.
-- **Damaged reads.** A read that isn't set aside is given up only if the full decoder fails on it. That decoder tries any read of up to twice a strand's length, and accepts its own best guess exactly when the CRC agrees. If each symbol has one likeliest value, and those values meet the outer code's checks, they're its guess. Whether the likelihoods are right, and how much damage is repaired, are only tested.
-- **The length screen.** With `--length-slack`, a read is set aside exactly when it's further than that from the expected length, and isn't one of the file's own strands undamaged. It then decodes to nothing. Without the option, none is set aside. The screen doesn't change how a read within the slack decodes, and a wider slack keeps all that a narrower one does. Working out the expected length, and that reads set aside get no inference, are only tested.
+- **Damaged reads.** A read that has at least a quarter of a strand's beads, and isn't set aside, is given up only if the full decoder fails on it. That decoder tries any read of up to twice a strand's length, and accepts its own best guess exactly when the CRC agrees. If each symbol has one likeliest value, and those values meet the outer code's checks, they're its guess. Whether the likelihoods are right, and how much damage is repaired, are only tested.
+- **The length screen.** With `--length-slack`, a read is set aside exactly when it's further than that from the expected length, and isn't one of the file's own strands undamaged. It then decodes to nothing. Without the option, none is set aside. The screen doesn't change how a read within the slack decodes, and a wider slack keeps all that a narrower one does. Working out the expected length is only tested.
+- **Fragments.** A read that's set aside, or has under a quarter of a strand's beads, decodes to nothing, and neither decoder runs its inference on it. That inference couldn't have repaired one so short is only tested.
 - **What a strand holds.** It has its number, its bytes and their CRC-32, as src/strand.stet lays them out. No bytes are taken from a read whose CRC disagrees once it's decoded.
 - **The outer encoder.** Whatever the design and the seed, it gives the message and then parity that meets every one of the code's checks. That the checks are good ones is only tested.
 - **The watermark.** Each symbol changes at most one of the five beads that it covers, and no two symbols make the same change.

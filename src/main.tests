@@ -736,3 +736,14 @@ test "a chart shows what a tight screen costs" with scenarios {
       """)
   })
 }
+
+test "a read that's too short is only counted if the slack sets it aside" with scenarios {
+  with_strands(() => {
+    expect run_command("encode poem -o tube --strand-bytes 200 --parity 400").exit_code == 0
+    write_file("reads", text_of("tube").cut_text("none").0 + "none\n" + "ABCD".repeat(500))
+    lost = "1 of 1 strand beyond repair\n  strand 0 (bytes 0-71)"
+    expect run_command("recover reads -o back") == not_recovered(lost)
+    expect recover_with_slack(8_400) == not_recovered("{lost}\nset aside 0 reads")
+    expect recover_with_slack(8_399) == not_recovered("{lost}\nset aside 1 read")
+  })
+}

@@ -133,14 +133,17 @@ pub spec fn Codec.is_within(self, slack: Int, read: [Bead], pore: Pore) -> Bool 
   expected - slack <= read.size <= expected + slack
 }
 
-// Returns none if the read is set aside, or beyond repair, which only the full decoder can say.
+// Whether a read has too few beads to hold a strand.
+fn Codec.is_too_short(self, read: [Bead]) -> Bool { 4 * read.size < @strand_size() }
+
+// Returns none if the read is too short or is set aside, or else if the full decoder fails on it.
 pub fn Codec.decode(self, read: [Bead], assumed: Assumptions) -> Piece? {
   // No time goes into a read that's set aside, or that has under a quarter of a strand's beads.
   claim if @sets_aside(read, assumed) or 4 * read.size < @strand_size() {
     result is none and beam.infer never called and lattice.infer never called
   }
 
-  claim if result is none {
+  claim if result is none and 4 * read.size >= @strand_size() {
     @sets_aside(read, assumed) or @decode_in_full(read, assumed) is none
   }
 
@@ -159,7 +162,7 @@ pub fn Codec.decode(self, read: [Bead], assumed: Assumptions) -> Piece? {
       or @decode_in_full(read, assumed) == piece
   }
 
-  if @sets_aside(read, assumed) { return none }
+  if @is_too_short(read) or @sets_aside(read, assumed) { return none }
   if @decode_intact(read) is some(piece) { return piece }
   if @quick_word(read, assumed) is some(word) and @unframe(word) is some(piece) { return piece }
   @decode_in_full(read, assumed)

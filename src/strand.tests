@@ -181,3 +181,19 @@ test "outside the slack, only an undamaged strand that's one of the file's own i
     expect codec.sets_aside(read, screened(23)) and not codec.sets_aside(read, screened(24))
   }
 }
+
+// With the most parity, a strand's first fifth is its whole frame, so it's the likeliest to be
+// missed.
+test "the full decoder couldn't have repaired a read that's too short" {
+  var rng = random.new(1)
+  codec = Codec(Design { ..usual, strand_bytes: each(1, 4), parity: 400 }, [7; 32])
+  strand = codec.encode(Piece { number: 5, bytes: rng.bytes(codec.design.strand_bytes) })
+  longest = (strand.size - 1) / 4
+  thinned = List.filled_by(longest, i => strand[4 * i])
+  assumed = Assumptions { pore: Pore { ..skipping, drop: each(0.0, 0.75) }, band: each(20, 1_000) }
+  for read in [strand[..longest], strand[..strand.size / 5], thinned[..]] {
+    expect codec.is_too_short(read) and codec.decode_in_full(read, assumed) is none
+  }
+
+  expect not codec.is_too_short(strand[..longest + 1])
+}
