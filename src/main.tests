@@ -747,3 +747,22 @@ test "a read that's too short is only counted if the slack sets it aside" with s
     expect recover_with_slack(8_399) == not_recovered("{lost}\nset aside 1 read")
   })
 }
+
+test "reads that a wider band would repair get a hint" with scenarios {
+  with_strands(() => {
+    write_file("file", "polymer beads\n")
+    expect run_command("encode file -o tube --strand-bytes 4 --parity 400").exit_code == 0
+    var lines = text_of("tube").lines().map(line => "{line}")
+    lines[8] = "{lines[8][..41]}{lines[8][71..]}"
+    lines[9] = lines[9][..560]
+    write_file("reads", lines.join("\n"))
+
+    lost = "2 of 4 strands beyond repair\n  strands 1-2 (bytes 4-11)"
+    expect run_command("recover reads -o back")
+      == not_recovered("{lost}\na --band wider than 8 may help 2 reads of unexpected length")
+    expect recover_with_slack(30) == not_recovered(
+      "{lost}\na --band wider than 8 may help 1 read of unexpected length\nset aside 1 read"
+    )
+    expect recover_with_slack(40, "--band 60") == printed("{sample_recovered}\nset aside 0 reads")
+  })
+}

@@ -35,3 +35,15 @@ cmp most back
 timeout 20 "$PROGRAM" chart most --strand-bytes 65536 --parity 400 --from 0.8 --to 0.9 --steps 1 \
   --insert 0 --trials 1 --csv > chart
 [ "$(tail -n 2 chart)" = "$(printf '0.8,0,0.8,0.8,0,1,0,1\n0.9,0,0.9,0.9,0,1,0,1')" ]
+
+# Reads that have lost their last 100 beads need a wider band, and the report says so.
+seq 100000 | head -c 20480 > file
+"$PROGRAM" encode file -o strands
+"$PROGRAM" damage strands -o reads
+sed '8,$s/.\{100\}$//' reads > cut
+code=0
+"$PROGRAM" recover cut -o lost 2> report || code=$?
+[ "$code" = 1 ]
+[ "$(tail -n 1 report)" = 'a --band wider than 57 may help 82 reads of unexpected length' ]
+"$PROGRAM" recover cut -o back --band 500
+cmp file back
