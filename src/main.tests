@@ -1,4 +1,5 @@
 // These tests run the real main on a simulated machine.
+import random
 import server/scenarios {
   CommandResult, check_all_or_nothing, read_file, read_file_bytes, run_command, start_command,
   write_file,
@@ -764,5 +765,74 @@ test "reads that a wider band would repair get a hint" with scenarios {
       "{lost}\na --band wider than 8 may help 1 read of unexpected length\nset aside 1 read"
     )
     expect recover_with_slack(40, "--band 60") == printed("{sample_recovered}\nset aside 0 reads")
+  })
+}
+
+// Recovers strands 0, 2 and 3, undamaged, among reads of these sizes that decode to nothing. A
+// strand has 240 beads, and is expected as 216.
+fn recover_among(sizes: [Int], options: Str) -> CommandResult {
+  write_samples(sizes.map(size => "{"ACBD".repeat(size)[..size]}"), "insert 0 drop 0.1 misread 0")
+  tube = text_of("tube")
+  write_file("reads", text_of("reads") + [0, 2, 3].map(n => tube.lines()[7 + n]).join("\n"))
+  run_words("recover reads -o back {options}")
+}
+
+const second_lost = "1 of 4 strands beyond repair\n  strand 1 (bytes 4-7)"
+
+test "the hint counts just the lines that the band may have lost" with scenarios {
+  var rng = random.new(1)
+  with_strands(() => {
+    for _ in 0..60 {
+      sizes = List.filled_by(rng.between(1, 8), _ => Int(rng.below(520)))
+      (band, slack) = (rng.below(280), if rng.chance(0.5) { some(rng.below(280)) } else { none })
+      kept = sizes.filter(size => slack.map(most => (size - 216).abs() <= most) else true)
+      count = kept.count(size => 60 <= size <= 480 and (size - 216).abs() > band)
+
+      var options = "--band {band}", report: Text = second_lost
+      if count > 0 {
+        reads = count.with_noun("read", "reads")
+        report.add("\na --band wider than {band} may help {reads} of unexpected length")
+      }
+
+      if slack is some(most) {
+        options.add(" --length-slack {most}")
+        report.add("\nset aside {(sizes.size - kept.size).with_noun("read", "reads")}")
+      }
+
+      expect recover_among(sizes, options) == not_recovered(report)
+    }
+  })
+}
+
+test "the hint's limits are exact" with scenarios {
+  with_strands(() => {
+    sizes = [59, 60, 205, 206, 226, 227, 480, 481]
+    hint = "a --band wider than 10 may help 4 reads of unexpected length"
+    expect recover_among(sizes, "--band 10 --length-slack 300")
+      == not_recovered("{second_lost}\n{hint}\nset aside 0 reads")
+    expect recover_among(sizes, "--band 264 --length-slack 300")
+      == not_recovered("{second_lost}\nset aside 0 reads")
+  })
+}
+
+test "the hint's count has commas, and its band has none" with scenarios {
+  with_strands(() => {
+    expect recover_among(List.filled(1_200, 60), "--band 0").stderr
+      .ends_with("\na --band wider than 0 may help 1,200 reads of unexpected length\n")
+
+    expect run_command("encode poem -o tube --strand-bytes 72").exit_code == 0
+    tube = text_of("tube")
+    write_file("reads", tube[..tube.size - 1_100])
+    expect run_command("recover reads -o back --band 1000").stderr
+      .ends_with("\na --band wider than 1000 may help 1 read of unexpected length\n")
+  })
+}
+
+test "there's no hint unless strands are named" with scenarios {
+  with_strands(() => {
+    write_file("reads", text_of("strands") + "ACBD".repeat(50))
+    expect run_command("recover reads -o back") == printed(poem_recovered)
+    write_file("reads", text_of("reads").replace("size 72", "size 71"))
+    expect run_command("recover reads -o back") == not_recovered(all_decoded)
   })
 }
