@@ -38,4 +38,5 @@
 - Whether a strand is lost depends only on the seed, the rate and its place in the tube. So a higher `--lose` loses the same strands and more, and a chart's trial loses the same ones at every level.
 - All the lines of a summary go to the same stream.
 - A read that's under a quarter of a strand only counts as set aside if the slack sets it aside.
+- The hint about `--band` only follows a list of lost strands, and comes before any `set aside` line. Its expected length is the one that `--length-slack` uses. Its count has commas, and its band doesn't.
 - With `--length-slack`, the count of reads that were set aside also ends the report that the checksum disagrees. It has commas, like other counts, and isn't printed with exit code 2.

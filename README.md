@@ -22,6 +22,16 @@ Strands beyond repair are named, and then nothing is written:
       strand 2 (bytes 496-743)
       strands 12-14 (bytes 2976-3719)
 
+If reads that decoded to nothing are further from their expected length than the band in use, the list is followed by a hint:
+
+    $ sed '8,$s/.\{100\}$//' reads > cut
+    $ beadlab recover cut -o back
+    beadlab: not recovered: 83 of 83 strands beyond repair
+      strands 0-82 (bytes 0-20479)
+    a --band wider than 72 may help 77 reads of unexpected length
+
+It counts the lines that have from a quarter to twice a strand's beads, and weren't set aside. It's only a hint, which goes by length alone. A wider band may not repair those reads, they may not be of the strands that were lost, and it may repair others that weren't counted.
+
 With `--spares`, a lost strand needn't lose the file. `--lose` has the pore miss whole strands:
 
     $ beadlab encode file -o strands --spares 10
@@ -124,7 +134,7 @@ That `encode` and then `recover` give the file back is tested, and not proved, e
 - `encode` writes the right label, strands and spares, and a well-formed file isn't refused.
 - The decoder is given the rates, the band and the slack that you asked for, and `--length-slack` changes none of its other settings.
 - The bytes that reads decode to are passed on unchanged.
-- The counts of strands rebuilt and of reads set aside are right.
+- The counts of strands rebuilt, of reads set aside and of those in the hint about `--band` are right.
 
 The first two rules assume that the reads file doesn't change while it's read. All the proofs rely on Stet's library, as for SHA-256 and CRC-32, and on work across cores giving what a plain loop would.
 

@@ -81,10 +81,11 @@ proof fn the_same_strands_are_lost(
   }
 }
 
-// The pieces that some lines decode to, and how many of the lines were set aside.
+// The pieces that some lines decode to, and counts of the lines that gave none.
 data Decoded {
   pieces: List<Piece> = [],
   set_aside: Size = 0,
+  out_of_band: Size = 0,
   lines: ProofOnly<List<List<u8>>> = proof_only([]),
 }
 
@@ -97,6 +98,7 @@ fn Decoded.add(edit self, take more: Decoded) {
 
   @lines = proof_only(@lines + more.lines)
   @set_aside += more.set_aside
+  @out_of_band += more.out_of_band
   @pieces.append(more.pieces)
 }
 
@@ -106,8 +108,10 @@ fn Batch.decode(self, codec: Codec, assumed: Assumptions) -> Decoded {
     recovery.has_piece(result.pieces, number) == has_line_for(number, @lines, codec, assumed)
   }
 
+  (pieces, out_of_band) = recovery.decode_all(codec, @strands, assumed)
   Decoded {
-    pieces: recovery.decode_all(codec, @strands, assumed),
+    pieces,
+    out_of_band,
     set_aside: @strands.count(read => codec.sets_aside(read, assumed)),
     lines: @lines,
   }

@@ -133,7 +133,10 @@ data Refusal { message: Text }
 // The reads didn't give the file. `set_aside` is none if they weren't screened.
 data NotRecovered { cause: Cause, set_aside: Size? }
 
-type Cause = beyond_repair(Label, List<Run>) | wrong_checksum(rebuilt: Size)
+type Cause = beyond_repair(Label, List<Run>, BandHint) | wrong_checksum(rebuilt: Size)
+
+// The band in use, and how many reads a wider one may help.
+data BandHint { band: Size, read_count: Size }
 
 fn main() -> u8 {
   // No command takes the quick decoder's word without the full one to fall back on.
@@ -271,12 +274,12 @@ fn recover(reads: cli.File, out: Path, rates: Rates, decoder: Decoder) {
         lines = lines_of(contents)
         codec = Codec(label.design, label.checksum)
         tube_file.spells_label(lines, label)
-          and (if fails NotRecovered(loss) and loss.cause is :beyond_repair(shown, runs) {
+          and (if fails NotRecovered(loss) and loss.cause is :beyond_repair(shown, runs, _) {
             shown == label and recovery.are_in_order(runs, label.strand_count())
           })
           and every number: Int {
             (fails NotRecovered(loss)
-                and loss.cause is :beyond_repair(_, runs)
+                and loss.cause is :beyond_repair(_, runs, _)
                 and recovery.covers(runs, number))
               == is_lost_from(
                 lines[tube_file.label_lines(label)..],
@@ -293,12 +296,17 @@ fn recover(reads: cli.File, out: Path, rates: Rates, decoder: Decoder) {
   refuse_to_overwrite(reads, out)
   (head, source) = open_tube(reads, group_size: 1)
   codec = Codec(head.label.design, head.label.checksum)
-  decoded = decode_rest(source, codec, rates.assume(head, decoder))
+  assumed = rates.assume(head, decoder)
+  decoded = decode_rest(source, codec, assumed)
+  hint = BandHint { band: codec.reach(assumed), read_count: decoded.out_of_band }
   set_aside = decoder.length_slack.map(_ => decoded.set_aside)
   (outcome, rebuilt) = recovery.restore(head.label, take decoded.pieces)
   file = match outcome {
     :recovered(file) => file
-    :beyond_repair(runs) => fail NotRecovered { cause: :beyond_repair(head.label, runs), set_aside }
+    :beyond_repair(runs) => fail NotRecovered {
+      cause: :beyond_repair(head.label, runs, hint),
+      set_aside,
+    }
     :wrong_checksum => fail NotRecovered { cause: :wrong_checksum(rebuilt), set_aside }
   }
 
@@ -312,17 +320,25 @@ fn recover(reads: cli.File, out: Path, rates: Rates, decoder: Decoder) {
 }
 
 fn NotRecovered.report(self) -> Text {
-  claim if @cause is :beyond_repair(label, runs) {
-    result == losses.describe(label, runs) + set_aside_line(@set_aside)
+  claim if @cause is :beyond_repair(label, runs, hint) {
+    result == losses.describe(label, runs) + hint.line() + set_aside_line(@set_aside)
   }
 
   cause: Text = match @cause {
-    :beyond_repair(label, runs) => losses.describe(label, runs)
+    :beyond_repair(label, runs, hint) => losses.describe(label, runs) + hint.line()
     :wrong_checksum(0) => "every strand was decoded, but the file's checksum disagrees"
     :wrong_checksum(_) => "every strand was decoded or rebuilt, but the file's checksum disagrees"
   }
 
   cause + set_aside_line(@set_aside)
+}
+
+fn BandHint.line(self) -> Text {
+  claim if @read_count == 0 { result == "" }
+
+  if @read_count == 0 { return "" }
+  reads = @read_count.with_noun("read", "reads")
+  "\na --band wider than {@band} may help {reads} of unexpected length"
 }
 
 fn set_aside_line(set_aside: Size?) -> Text {

@@ -145,10 +145,12 @@ test "a file whose checksum disagrees isn't written" with scenarios {
 
 test "recover follows the rates and the band that it's given" with scenarios {
   with_strands(() => {
-    all_lost = not_recovered("5 of 5 strands beyond repair\n  strands 0-4 (bytes 0-71)")
+    all_lost = "5 of 5 strands beyond repair\n  strands 0-4 (bytes 0-71)"
     expect run_command("damage strands -o reads --noise 0.03 --misread 0").exit_code == 0
-    expect run_command("recover reads -o back --band 0") == all_lost
-    expect run_command("recover reads -o back --misread 0.9") == all_lost
+    expect text_of("reads").lines()[7..].count(read => read.size != 480) == 4
+    expect run_command("recover reads -o back --band 0")
+      == not_recovered("{all_lost}\na --band wider than 0 may help 4 reads of unexpected length")
+    expect run_command("recover reads -o back --misread 0.9") == not_recovered(all_lost)
     expect run_command("recover reads -o back --band 1000000000") == printed(poem_recovered)
     expect run_command("recover reads -o back --band -1").exit_code == 2
     expect run_command("recover reads -o reads")
@@ -815,18 +817,8 @@ test "the hint's limits are exact" with scenarios {
   })
 }
 
-test "the hint's count has commas, and its band has none" with scenarios {
-  with_strands(() => {
-    expect recover_among(List.filled(1_200, 60), "--band 0").stderr
-      .ends_with("\na --band wider than 0 may help 1,200 reads of unexpected length\n")
-
-    expect run_command("encode poem -o tube --strand-bytes 72").exit_code == 0
-    tube = text_of("tube")
-    write_file("reads", tube[..tube.size - 1_100])
-    expect run_command("recover reads -o back --band 1000").stderr
-      .ends_with("\na --band wider than 1000 may help 1 read of unexpected length\n")
-  })
-}
+expect BandHint { band: 1_000, read_count: 1_200 }.line()
+  == "\na --band wider than 1000 may help 1,200 reads of unexpected length"
 
 test "there's no hint unless strands are named" with scenarios {
   with_strands(() => {

@@ -58,17 +58,26 @@ pub type Outcome =
   | beyond_repair(List<Run>)
   | wrong_checksum  // Every strand passed its own CRC, but together they aren't the label's file.
 
-// Returns the pieces that these reads decode to.
-pub fn decode_all(codec: Codec, reads: [List<Bead>], assumed: Assumptions) -> List<Piece> {
+// Returns the pieces that these reads decode to, and how many of the other reads are out of band.
+pub fn decode_all(codec: Codec, reads: [List<Bead>], assumed: Assumptions) -> (List<Piece>, Size) {
   claim every number: Int {
-    has_piece(result, number) == has_read_of(number, reads, codec, assumed)
+    has_piece(result.0, number) == has_read_of(number, reads, codec, assumed)
   }
 
-  claim every piece in result {
+  claim every piece in result.0 {
     any read in reads { codec.decode(read, assumed) == piece }
   }
 
-  reads.filter_map(read => codec.decode(read, assumed))
+  var pieces = List<Piece>(), out_of_band = 0
+  for read in reads {
+    if codec.decode(read, assumed) is some(piece) {
+      pieces.push(piece)
+    } else if codec.is_out_of_band(read, assumed) {
+      out_of_band += 1
+    }
+  }
+
+  (pieces, out_of_band)
 }
 
 // The pieces may come in any order, and more than once.
@@ -123,11 +132,11 @@ pub proof fn undamaged_strands_give_their_file(
     }
   }
 
-  claim if decode_all(codec, reads, assumed) returns pieces {
+  claim if decode_all(codec, reads, assumed) returns (pieces, _) {
     assemble(label, pieces) == :recovered(file)
   }
 
-  if decode_all(codec, reads, assumed) returns pieces {
+  if decode_all(codec, reads, assumed) returns (pieces, _) {
     prove every number in 0..label.strand_count() { has_piece(pieces, number) }
     if assemble(label, pieces) returns :beyond_repair(runs) { prove covers(runs, runs[0].first) }
   }

@@ -123,9 +123,12 @@ pub fn Codec.sets_aside(self, read: [Bead], assumed: Assumptions) -> Bool {
       and not any piece: Piece { @is_strand_of(read, piece) and assumed.exempts(piece.number) })
 
   screen = assumed.screen else return false
-  expected = assumed.pore.expected_length(@strand_size())
-  if (read.size - expected).abs() <= screen.slack { return false }
+  if @length_error(read, assumed.pore) <= screen.slack { return false }
   not (@decode_intact(read) is some(piece) and piece.number < screen.own_strands)
+}
+
+fn Codec.length_error(self, read: [Bead], pore: Pore) -> Int {
+  (read.size - pore.expected_length(@strand_size())).abs()
 }
 
 pub spec fn Codec.is_within(self, slack: Int, read: [Bead], pore: Pore) -> Bool {
@@ -203,8 +206,20 @@ pub proof fn a_wider_slack_keeps_as_much(
   }
 }
 
-fn Codec.reach(self, assumed: Assumptions) -> Size {
+// The band in use.
+pub fn Codec.reach(self, assumed: Assumptions) -> Size {
   assumed.band else lattice.plausible_reach(@watermark.size, assumed.pore)
+}
+
+// Whether this is a read that the decoder tries, whose length is off by more than the band.
+pub fn Codec.is_out_of_band(self, read: [Bead], assumed: Assumptions) -> Bool {
+  claim result
+    == (not @sets_aside(read, assumed)
+      and @strand_size() <= 4 * read.size <= 8 * @strand_size()
+      and not @is_within(@reach(assumed), read, assumed.pore))
+
+  if @is_too_short(read) or read.size > 2 * @strand_size() { return false }
+  @length_error(read, assumed.pore) > @reach(assumed) and not @sets_aside(read, assumed)
 }
 
 fn Codec.quick_word(self, read: [Bead], assumed: Assumptions) -> List<Symbol>? {

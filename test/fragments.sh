@@ -47,3 +47,13 @@ code=0
 [ "$(tail -n 1 report)" = 'a --band wider than 57 may help 82 reads of unexpected length' ]
 "$PROGRAM" recover cut -o back --band 500
 cmp file back
+
+# The hint counts the lines of every batch, and gives the band as the option takes it.
+"$PROGRAM" encode file -o strands --strand-bytes 16
+sed '8,$s/.\{300\}$//' strands > cut
+"$PROGRAM" recover cut -o lost --insert 1 --band 700 2> report && exit 1
+[ "$(tail -n 1 report)" = 'a --band wider than 700 may help 1,280 reads of unexpected length' ]
+"$PROGRAM" encode file -o strands
+head -n 8 strands | sed '8s/.\{1100\}$//' > cut
+"$PROGRAM" recover cut -o lost --band 1000 2> report && exit 1
+[ "$(tail -n 1 report)" = 'a --band wider than 1000 may help 1 read of unexpected length' ]
