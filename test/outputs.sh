@@ -36,3 +36,18 @@ cmp file piped
 } 2> said
 grep -q '^lost [1-5] strands*$' said
 grep -q '^rebuilt [1-5] strands* from spares$' said
+
+# A tube goes to standard output as it's made, so it's never all in memory. Here, most of the reads
+# have to arrive before the strands end.
+seq 100000 | head -c 200000 > file
+"$PROGRAM" encode file -o strands
+"$PROGRAM" damage strands -o reads
+for out in /dev/stdout /dev/fd/1; do
+  : > got
+  {
+    cat strands
+    timeout 20 sh -c 'until [ "$(wc -c < got)" -gt 3000000 ]; do sleep 0.05; done' || touch held
+  } | "$PROGRAM" damage /dev/stdin -o $out | cat >> got
+  [ ! -e held ]
+  cmp reads got
+done
