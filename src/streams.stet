@@ -110,6 +110,13 @@ inline fn save_tube<From: Owned, Job: Owned, E: Copy>(
   next: concurrent fn(edit From) -> Job? fails E,
   make: concurrent fn(take Job) -> Lot,
 ) -> Contents {
+  // A tube is only gathered in memory after a check that it isn't for standard output.
+  claim before io.save(_, _, _) {
+    io.is_same_file failed _ or any io.is_same_file(path, other) returned false {
+      path == out and other == standard_output
+    }
+  }
+
   var unread: From? = source, contents = Contents {}
   file_changes.save_by_writer(out, (edit writer) => {
     writer.add(tube_file.write_head(head))

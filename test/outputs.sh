@@ -51,3 +51,50 @@ for out in /dev/stdout /dev/fd/1; do
   [ ! -e held ]
   cmp reads got
 done
+
+# However it's redirected, standard output gets the bytes that would be saved, in their place.
+for command in 'encode file' 'damage strands' 'damage strands --lose 0.5'; do
+  "$PROGRAM" $command -o saved > summary
+  "$PROGRAM" $command -o /dev/stdout 2> said | cmp saved -
+  cmp summary said
+
+  echo first > got
+  "$PROGRAM" $command -o /dev/stdout >> got
+  echo first | cat - saved | cmp got -
+
+  { echo first; "$PROGRAM" $command -o /dev/stdout; echo last; } > got
+  { echo first; cat saved; echo last; } | cmp got -
+done
+
+# Runs a command that has to be refused with this message.
+refused() {
+  message=$1
+  shift
+  code=0
+  "$PROGRAM" "$@" 2> said || code=$?
+  [ "$code" = 2 ] && [ "$(cat said)" = "beadlab: $message" ] || touch wrong
+}
+
+# Lost output is reported under the name that it was given, but a malformed line comes first.
+echo AXA | cat strands - > bad
+malformed='bad, line 815: expected only the beads A, B, C and D'
+for out in /dev/stdout /dev/fd/1; do
+  for command in 'encode file' 'damage strands' 'recover reads'; do
+    refused "$out: it's closed" $command -o $out | true
+    refused "$out: the disk is full" $command -o $out > /dev/full
+  done
+
+  refused "$malformed" damage bad -o $out | cat > got
+  cmp -n "$(wc -c < got)" reads got
+  refused "$malformed" damage bad -o $out | true
+  refused "$malformed" damage bad -o $out > /dev/full
+done
+[ ! -e wrong ]
+
+# Any other descriptor is replaced, and gets nothing unless the tube is whole.
+echo first > got
+refused "$malformed" damage bad -o /dev/fd/3 3>> got
+[ ! -e wrong ]
+[ "$(cat got)" = first ]
+"$PROGRAM" damage strands -o /dev/fd/3 3>> got
+cmp reads got
