@@ -18,6 +18,7 @@
 12. A read within `--length-slack` of its expected length is decoded just as it would be without the option.
 13. A wider slack never sets aside a read that a narrower one keeps.
 14. Without `--length-slack`, every answer is as it was before that was added.
+15. A tube that's piped is byte for byte the one that would be saved, with no summary in it.
 
 ## Other rules
 - The decoder takes a rate below 0.001 as 0.001, and one above 0.999 as 0.999. So strands that were edited by hand can be repaired, even if their label says `pore none`.
@@ -28,6 +29,7 @@
 - A character other than A to D in a read makes the whole file malformed, and isn't treated as a misreading.
 - `damage` refuses reads that have already been through a pore, since the decoder models a single pass.
 - A command refuses to overwrite its own input. It replaces any other output file, all at once.
+- If standard output can't take a result, the exit code is 2. `damage` still reads the rest of its input, and reports a malformed line first.
 - If standard output can't take a summary or a chart, the exit code is 101.
 - An empty file has no strands. It can be recovered, but not charted. A file can have at most 2^32 strands, counting its spares.
 - `chart` refuses to run with all three rates fixed. Its trials use the seeds from `--seed` upward at every level, so `damage` can repeat any one's reads. Its bars and percentages round down, and its labels have four decimal places, or more if that's needed for two digits of the step or of the least noise.

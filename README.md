@@ -80,6 +80,8 @@ A read is expected to have a strand's beads × (1 − drop) × (1 + insert), to 
 
 `beadlab COMMAND --help` has the rest. The exit code is 1 if the file wasn't recovered, and 2 for a bad option or a file that can't be read, understood or written. With `-o /dev/stdout`, the summary goes to standard error, so the commands can be piped into each other.
 
+`encode` and `damage` write to `/dev/stdout` or `/dev/fd/1` as they go, in about as little memory as a file takes. So if `damage` meets a malformed line, part of the tube may already have gone there. The next command can't tell that from a tube with strands missing, so check every exit code in a pipeline.
+
 ## Limits
 
 - **A strand that was cut by hand may need a wider `--band`.** The default follows only the assumed rates. So with 30 beads cut out of an otherwise undamaged strand, it's lost until you give, say, `--band 40`.
@@ -87,6 +89,7 @@ A read is expected to have a strand's beads × (1 − drop) × (1 + insert), to 
 - **A file can have at most 2^32 strands,** counting its spares, and has to fit in memory. The label has no protection, so it has to arrive intact.
 - **Keep different files' reads apart.** Only a CRC-32 tells them apart, so one pair of files in 2^32 take each other's strands, as "file 0080612" and "file 0186742" do, each with a newline. If their reads are mixed, `recover` can say that the checksum disagrees though every right strand is there.
 - **`-o` can't be a named pipe or `>(command)`.** They're refused with exit code 2, so pipe from `-o /dev/stdout`.
+- **Other devices take more memory.** For any other output in /dev or /sys, such as `/dev/null`, `/dev/stderr` or `/dev/fd/3`, `encode` and `damage` gather the whole tube first. That's about 21 times the file's size, with the default design. Files in /dev/shm are saved like any others.
 - **Long strands and hopeless reads are slow.** If the quick decoder is in doubt anywhere, the full one does the whole strand, even where a spare could replace it. 20 KB as one strand, with a parity of 400 and a noise of 0.1 to 0.15, takes up to 25 seconds.
 - **An insertion is always a stutter:** a second reading of the same bead, which may be misread like any other.
 - **The likelihoods are only known to be exact on tiny strands,** of up to four symbols, and the shortest that `encode` writes has 18. On longer ones, a burst of faults that's less likely than about 1e-100 is taken as a jump in the drift.
@@ -111,7 +114,7 @@ On four cores with AVX-512:
 | 100 MB at a noise of 0.03, with `--spares 100` and `--lose 0.3` | 4 s, 5 s, 24 s | 324, 6, 397 MB |
 | 20 KB as one strand, at a noise of 0.05 | 0.03 s, 0.01 s, 0.08 s | 10, 4, 29 MB |
 
-With only AVX2, decoding takes up to twice as long. The full decoder is some 20 times slower than the quick one on a default strand, and does all the work where the three rates add up to over 0.42, or the band is too narrow for the window. It also goes over every read that can't be repaired, which is most of that chart's time. Its time grows with `--band`, and as a strand's length to the power 1.5: the longest, of 3.3 million beads, takes two minutes and 290 MB at a noise of 0.15. The bytes of the file and its spares are held in memory, but the strands are read and written in batches, except by `chart` or to a device.
+With only AVX2, decoding takes up to twice as long. The full decoder is some 20 times slower than the quick one on a default strand, and does all the work where the three rates add up to over 0.42, or the band is too narrow for the window. It also goes over every read that can't be repaired, which is most of that chart's time. Its time grows with `--band`, and as a strand's length to the power 1.5: the longest, of 3.3 million beads, takes two minutes and 290 MB at a noise of 0.15. The bytes of the file and its spares are held in memory, but the strands are read and written in batches, except by `chart` or to a device other than standard output.
 
 ## What's proved, and what's tested
 
@@ -127,7 +130,7 @@ Proved, for every run that doesn't panic:
 - **What a strand holds.** It has its number, its bytes and their CRC-32, as src/strand.stet lays them out. No bytes are taken from a read whose CRC disagrees once it's decoded.
 - **The outer encoder.** Whatever the design and the seed, it gives the message and then parity that meets every one of the code's checks. That the checks are good ones is only tested.
 - **The watermark.** Each symbol changes at most one of the five beads that it covers, and no two symbols make the same change.
-- **Standard output.** A summary is printed there only after a check that it isn't also the command's output file.
+- **Standard output.** A summary is printed there only after a check that it isn't also the command's output file. That a tube which is piped is the one that would be saved, and the memory that takes, aren't proved: the first is tested, and the second was measured.
 - **A chart's trial.** Given the trial's reads, it counts just those of the file's own strands that `recover` wouldn't name. The rest of a chart is only tested: that those reads are the ones that `damage` gives, the count of files recovered, and adding up and drawing the trials.
 
 That `encode` and then `recover` give the file back is tested, and not proved, even with no damage. That's because these steps around the rules above are only tested:

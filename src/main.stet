@@ -172,7 +172,7 @@ fn report(exit_code: u8, message: Str) -> u8 {
 
 fn run(command: Command) {
   // Nothing is printed into a result that was sent to standard output.
-  claim never uses Stdout except [Console.print, draw_chart]
+  claim never uses Stdout except [Console.print, draw_chart, print_tube]
   claim before Console.print(_) {
     if command is :encode(_, output, _) | :damage(_, output, _, _, _) | :recover(_, output, _, _) {
       any io.is_same_file(path, other) returned false {

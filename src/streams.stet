@@ -102,7 +102,8 @@ fn Contents.count(edit self, lot: Lot) {
   @lost_count += lot.lost_count
 }
 
-// Saves a tube, all at once, with the strands that `make` gives for each of the source's batches.
+// Saves a tube, with the strands that `make` gives for each of the source's batches. A file is
+// replaced all at once.
 inline fn save_tube<From: Owned, Job: Owned, E: Copy>(
   out: Path,
   head: Head,
@@ -110,11 +111,11 @@ inline fn save_tube<From: Owned, Job: Owned, E: Copy>(
   next: concurrent fn(edit From) -> Job? fails E,
   make: concurrent fn(take Job) -> Lot,
 ) -> Contents {
-  // A tube is only gathered in memory after a check that it isn't for standard output.
-  claim before io.save(_, _, _) {
-    io.is_same_file failed _ or any io.is_same_file(path, other) returned false {
-      path == out and other == standard_output
-    }
+  // A tube for standard output is never gathered in memory.
+  claim if out.display() is "/dev/stdout" | "/dev/fd/1" { io.save never called }
+
+  if out.display() is "/dev/stdout" | "/dev/fd/1" {
+    return print_tube(out, head, source, next, make)
   }
 
   var unread: From? = source, contents = Contents {}
@@ -152,4 +153,38 @@ inline fn save_tube<From: Owned, Job: Owned, E: Copy>(
   }
 
   contents
+}
+
+// Writes a tube to standard output as it's made. `out` is the name that the user gave that.
+inline fn print_tube<From: Owned, Job: Owned, E: Copy>(
+  out: Path,
+  head: Head,
+  take source: From,
+  next: concurrent fn(edit From) -> Job? fails E,
+  make: concurrent fn(take Job) -> Lot,
+) -> Contents {
+  var printer = Printer {}
+  printer.add(tube_file.write_head(head))
+  ((finished, contents), _) = cores.fold_stream(
+    source,
+    next,
+    :in_order,
+    (printer, Contents {}),
+    (take job) => make(job),
+    (edit printing, take lot) => {
+      printing.0.add(tube_file.write_strands(lot.strands))
+      printing.1.count(lot)
+    },
+  )
+
+  if finished.failure is some(reason) { fail io.error(out, reason) }
+  contents
+}
+
+// Keeps a failure to write for later, so that a malformed line is reported first.
+data Printer { failure: system.FsError? = none }
+
+fn Printer.add(edit self, text: [u8]) {
+  if @failure is not none { return }
+  io.write_stdout(text) catch error { @failure = error.reason }
 }

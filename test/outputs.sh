@@ -98,3 +98,6 @@ refused "$malformed" damage bad -o /dev/fd/3 3>> got
 [ "$(cat got)" = first ]
 "$PROGRAM" damage strands -o /dev/fd/3 3>> got
 cmp reads got
+
+# /dev/null isn't taken for standard output, even if that leads there and can't be written.
+"$PROGRAM" encode file -o /dev/null 1< /dev/null
