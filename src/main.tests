@@ -4,6 +4,7 @@ import server/scenarios {
   CommandResult, check_all_or_nothing, read_file, read_file_bytes, run_command, start_command,
   write_file,
 }
+import unix
 import ./sample_reads { more_noisy, noisy, shortened }
 
 const poem = "Beads on a string, in a row, in a row, and a pore that reads them slow.\n"
@@ -826,5 +827,34 @@ test "there's no hint unless strands are named" with scenarios {
     expect run_command("recover reads -o back") == printed(poem_recovered)
     write_file("reads", text_of("reads").replace("size 72", "size 71"))
     expect run_command("recover reads -o back") == not_recovered(all_decoded)
+  })
+}
+
+fn names_on_disk() -> List<Text> {
+  scenarios.main_host().edit_disk(disk => disk.files.keys().sorted())
+}
+
+// A save waits for two syncs, so the signals come before the first, during each, and after both.
+test "a signal at any moment leaves only the old output or the whole new one" with scenarios {
+  command = each("encode poem", "damage strands", "recover strands")
+  signal: unix.SignalKind = each(:int, :term, :hup)
+  with_strands(() => {
+    expect run_command("{command} -o out").exit_code == 0
+    (whole, names) = (text_of("out"), names_on_disk())
+    scenarios.set_disk_fault(:slow(100ms))
+    var interrupted = 0
+    for delay in 0..30 {
+      write_file("out", "earlier")
+      process = start_command("{command} -o out")
+      scenarios.wait(10ms * delay)
+      is_running = process.exit_code() is none
+      process.signal(signal)
+      expect process.wait_for_exit(2s) == if is_running { signal.exit_code() } else { 0 }
+      expect names_on_disk() == names and process.stderr() == ""
+      expect text_of("out") == whole or (is_running and text_of("out") == "earlier")
+      interrupted += Int(is_running)
+    }
+
+    expect 10 < interrupted < 30
   })
 }
