@@ -19,6 +19,7 @@
 13. A wider slack never sets aside a read that a narrower one keeps.
 14. Without `--length-slack`, every answer is as it was before that was added.
 15. A tube that's piped is byte for byte the one that would be saved, with no summary in it.
+16. An interrupted command never leaves part of a result under the output file's name. After SIGINT, SIGTERM or SIGHUP it leaves no hidden file either, and ends by that signal within two seconds.
 
 ## Other rules
 - The decoder takes a rate below 0.001 as 0.001, and one above 0.999 as 0.999. So strands that were edited by hand can be repaired, even if their label says `pore none`.
@@ -29,6 +30,7 @@
 - A character other than A to D in a read makes the whole file malformed, and isn't treated as a misreading.
 - `damage` refuses reads that have already been through a pore, since the decoder models a single pass.
 - A command refuses to overwrite its own input. It replaces any other output file, all at once.
+- A command that's ended by a signal prints no message. A signal that was ignored when it started, as under `nohup`, stays ignored.
 - If standard output can't take a result, the exit code is 2. `damage` still reads the rest of its input, and reports a malformed line first.
 - If standard output can't take a summary or a chart, the exit code is 101.
 - An empty file has no strands. It can be recovered, but not charted. A file can have at most 2^32 strands, counting its spares.

@@ -82,6 +82,8 @@ A read is expected to have a strand's beads × (1 − drop) × (1 + insert), to 
 
 `encode` and `damage` write to `/dev/stdout` or `/dev/fd/1` as they go, in about as little memory as a file takes. So if `damage` meets a malformed line, part of the tube may already have gone there. The next command can't tell that from a tube with strands missing, so check every exit code in a pipeline.
 
+Ctrl-C, SIGTERM or a hangup ends any command by that signal, within two seconds. The output file is then as it was, or else complete, and nothing else is left. What has gone to standard output or another device stays there.
+
 ## Limits
 
 - **A strand that was cut by hand may need a wider `--band`.** The default follows only the assumed rates. So with 30 beads cut out of an otherwise undamaged strand, it's lost until you give, say, `--band 40`.
@@ -89,6 +91,8 @@ A read is expected to have a strand's beads × (1 − drop) × (1 + insert), to 
 - **A file can have at most 2^32 strands,** counting its spares, and has to fit in memory. The label has no protection, so it has to arrive intact.
 - **Keep different files' reads apart.** Only a CRC-32 tells them apart, so one pair of files in 2^32 take each other's strands, as "file 0080612" and "file 0186742" do, each with a newline. If their reads are mixed, `recover` can say that the checksum disagrees though every right strand is there.
 - **`-o` can't be a named pipe or `>(command)`.** They're refused with exit code 2, so pipe from `-o /dev/stdout`.
+- **A forced kill can leave a hidden file** beside the output, named like `.strands.….saving~` and as large as the result. SIGKILL, a power cut or a second Ctrl-C during the cleanup can do that. The output still never holds part of a result. You can delete the hidden file, and the next save to the same name does.
+- **A signal has to wait for the disk,** to finish a write and to free the hidden file. That took 1.6 seconds for a tube of 8 GB. It also waits for `damage` to finish a line, which takes seconds only if that's some hundred times the longest strand. After 30 seconds, it's a forced kill.
 - **Other devices take more memory.** For any other output in /dev or /sys, such as `/dev/null`, `/dev/stderr` or `/dev/fd/3`, `encode` and `damage` gather the whole tube first. That's about 21 times the file's size, with the default design. Files in /dev/shm are saved like any others.
 - **Long strands and hopeless reads are slow.** If the quick decoder is in doubt anywhere, the full one does the whole strand, even where a spare could replace it. 20 KB as one strand, with a parity of 400 and a noise of 0.1 to 0.15, takes up to 25 seconds.
 - **An insertion is always a stutter:** a second reading of the same bead, which may be misread like any other.
@@ -148,6 +152,7 @@ Also only tested:
 - The code, the pore and the full decoder match plain versions to the bit.
 - On longer reads that the assumed pore made, the quick decoder's likelihoods match the full one's to about three places. That's a matter of chance, and not a guarantee, so it might repair a strand that the full one would lose. That didn't happen in 2.3 million strands of seven designs, most of them at their code's limit.
 - Spares leave the file's own strands as they are, and more of them only add strands at the end. Without `--spares` and `--lose`, tubes, reads and charts match those from before they were added.
+- A signal ends each command in time, and leaves neither a hidden file nor part of a result.
 - `--lose` misses strands at its rate, and leaves the other reads as they would have been.
 - The pore's rates, the rest of the file format, the speed, and that files come back through noise, the same way for the same seed on one core or several.
 

@@ -1,12 +1,14 @@
 // The command line. This is the only module that touches files or the terminal.
-part decoding, file_lines, streams
+part decoding, file_lines, signals, streams
 
 import cli
 import cores
 import file_changes
 import io
 import sha256
+import sockets
 import system
+import tasks
 import ./beads { Bead }
 import ./chart { Count, Point, Style }
 import ./groups { Groups, Percent }
@@ -310,7 +312,7 @@ fn recover(reads: cli.File, out: Path, rates: Rates, decoder: Decoder) {
     :wrong_checksum => fail NotRecovered { cause: :wrong_checksum(rebuilt), set_aside }
   }
 
-  io.save(out, file)
+  save_file(out, file)
   var summary = "recovered {file.size.with_noun("byte", "bytes")}, and the checksum agrees"
   if rebuilt > 0 {
     summary.add("\nrebuilt {rebuilt.with_noun("strand", "strands")} from spares")

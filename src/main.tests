@@ -437,7 +437,7 @@ test "no strand is made for an output that can't be saved" {
   disk.denied = ["locked"]
   out: Path = each("absent/out", "folder", "folder/file/out", "locked")
   label = Label.of(poem, Design { strand_bytes: 16, parity: 100, watermark: 1 })
-  with Fs, Disk, FileInfo, FileControl = take disk {
+  with Fs, Disk, FileInfo, FileControl = take disk, Signals = sockets.FakeSignals.new() {
     numbers = Numbers { end: 5, per_batch: 1 }
     expect save_tube(out, Head { label, pore: none }, numbers, Numbers.next, _ => {
       panic("a batch was made")

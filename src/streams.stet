@@ -119,7 +119,7 @@ inline fn save_tube<From: Owned, Job: Owned, E: Copy>(
   }
 
   var unread: From? = source, contents = Contents {}
-  file_changes.save_by_writer(out, (edit writer) => {
+  save_until_signal(() => file_changes.save_by_writer(out, (edit writer) => {
     writer.add(tube_file.write_head(head))
     ((finished, counted), _) = cores.fold_stream(
       unread.take() else panic("a file is filled once"),
@@ -128,13 +128,13 @@ inline fn save_tube<From: Owned, Job: Owned, E: Copy>(
       (writer.take(), Contents {}),
       (take job) => make(job),
       (edit saving, take lot) => {
-        saving.0.add(tube_file.write_strands(lot.strands))
+        add_unless_stopped(edit saving.0, tube_file.write_strands(lot.strands))
         saving.1.count(lot)
       },
     )
 
     (writer, contents) = (finished, counted)
-  }) catch io.Error(error) {
+  })) catch io.Error(error) {
     var rest = unread.take() else fail error
     if error.reason is not :invalid {
       while next(edit rest) is not none {}  // A malformed line is reported first.
