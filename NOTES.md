@@ -1,7 +1,7 @@
 # Notes
 
 ## Open questions
-- Should `--length-slack` set aside an undamaged strand? Its ticket makes no exception, but then the strand could be named, against rule 2. With drop 0.1 and a slack of 5, a whole strand of 240 beads is 24 over. So an undamaged read of one of the file's own strands is kept, and isn't counted as set aside. That's so even if another read or a spare could replace it, or a wider slack could break rule 13. A spare is never named, so it's screened as the ticket says, even if it's undamaged.
+None.
 
 ## Rules that must always hold
 1. A file is reported as recovered, and written, only when its checksum agrees.
@@ -14,12 +14,15 @@
 8. If no group is missing more members than it has spares, the file comes back byte for byte, whichever are missing. Rule 1 comes first, if a wrong read passes its CRC.
 9. Spares leave the file's own strands as they are, bead for bead, and raising `--spares` only adds strands at the end.
 10. With the same seed, the strands that get through `--lose` have the same reads as without it.
-11. Without `--spares` and `--lose`, every tube, read and answer is as it was before they were added.
+11. Without `--spares` and `--lose`, every tube, read and answer is as it was before they were added, but for the exceptions in rule 14.
 12. A read within `--length-slack` of its expected length is decoded just as it would be without the option.
 13. A wider slack never sets aside a read that a narrower one keeps.
-14. Without `--length-slack`, every answer is as it was before that was added.
+14. Without `--length-slack`, every answer is as it was before that was added. The only exceptions are the hint about `--band`, the report that says `decoded or rebuilt`, reads of under a quarter of a strand, the part of a tube that's piped before a malformed line, and rule 16.
 15. A tube that's piped is byte for byte the one that would be saved, with no summary in it.
 16. An interrupted command never leaves part of a result under the output file's name. After SIGINT, SIGTERM or SIGHUP it leaves no hidden file either, and ends by that signal within two seconds.
+17. An undamaged read of one of the file's own strands is kept whatever the slack, and isn't counted as set aside. That's so even if another read or a spare could replace it. A spare is screened, even if it's undamaged.
+18. A file that an earlier version recovered is still recovered, byte for byte.
+19. `--band` applies with or without a slack, and has no cap.
 
 ## Other rules
 - The decoder takes a rate below 0.001 as 0.001, and one above 0.999 as 0.999. So strands that were edited by hand can be repaired, even if their label says `pore none`.
@@ -29,7 +32,7 @@
 - If every strand is decoded or rebuilt but the checksum disagrees, `recover` says so, names no strand and exits with 1. It says `decoded or rebuilt` if any was rebuilt, and otherwise `decoded`.
 - A character other than A to D in a read makes the whole file malformed, and isn't treated as a misreading.
 - `damage` refuses reads that have already been through a pore, since the decoder models a single pass.
-- A command refuses to overwrite its own input. It replaces any other output file, all at once.
+- A command refuses to overwrite its own input. It replaces any other output file, all at once. A file that's reached through a descriptor such as `/dev/fd/3` is emptied and written in place, even if it was opened to append.
 - A command that's ended by a signal prints no message. A signal that was ignored when it started, as under `nohup`, stays ignored.
 - If standard output can't take a result, the exit code is 2. `damage` still reads the rest of its input, and reports a malformed line first.
 - If standard output can't take a summary or a chart, the exit code is 101.

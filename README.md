@@ -53,7 +53,7 @@ A read with fewer than a quarter of a strand's beads decodes to nothing, in next
     rebuilt 5 strands from spares
     set aside 3 reads
 
-A read is expected to have a strand's beads × (1 − drop) × (1 + insert), to the nearest bead. The rates are the label's, or those given in their place, or a chart's at each level. A read that's further off than the slack is set aside, and decodes to nothing. The exception is an undamaged read of one of the file's own strands, which is always kept, so that it's never named.
+A read is expected to have a strand's beads × (1 − drop) × (1 + insert), to the nearest bead. The rates are the label's, or those given in their place, or a chart's at each level. A read that's further off than the slack is set aside, and decodes to nothing. The exception is an undamaged read of one of the file's own strands, which is always kept, so that it's never named. Spares are screened even if they're undamaged. **That exception flatters a tight screen's chart,** where short strands often arrive undamaged: they count as recovered, though a screen that only saw their length would lose them.
 
 `chart` damages and recovers a file several times at each level of noise, and counts a rebuilt strand as recovered. `--csv` prints a table instead, which with spares has a last column, `strands_rebuilt`.
 
@@ -87,6 +87,7 @@ Ctrl-C, SIGTERM or a hangup ends any command by that signal, within two seconds.
 ## Limits
 
 - **A strand that was cut by hand may need a wider `--band`.** The default follows only the assumed rates. So with 30 beads cut out of an otherwise undamaged strand, it's lost until you give, say, `--band 40`.
+- **`--band` has no cap.** The decoder's memory grows with it, and can run out, as with a band of millions on the longest strand.
 - **Spares only help their own group.** If one is missing more members than it has spares, none of its strands is rebuilt, however many the others have left. A larger file has more groups that could be unlucky, so set `--spares` well above the share that you expect to lose.
 - **A file can have at most 2^32 strands,** counting its spares, and has to fit in memory. The label has no protection, so it has to arrive intact.
 - **Keep different files' reads apart.** Only a CRC-32 tells them apart, so one pair of files in 2^32 take each other's strands, as "file 0080612" and "file 0186742" do, each with a newline. If their reads are mixed, `recover` can say that the checksum disagrees though every right strand is there.

@@ -38,3 +38,6 @@ No rule forbids these, so none is counted as a bug.
 1. **Piping takes 20 times the file's size in memory.** For 220 MB, `encode -o strands` takes 215 MB, and `encode -o /dev/stdout` into a pipe takes 4.5 GB. README.md says that strands aren't written in batches "to a device", but it also recommends piping, and its Limits only ask that the file fit in memory. Should a pipe be written in batches, or should Limits give the figure?
 2. **Ctrl-C leaves a hidden file, which can be huge.** Interrupting that `encode -o strands` after two seconds left 3.4 GB in `.strands.….saving~`, without a word. The next save to `strands` removed it, but a save to another name didn't. Should an interrupted command clean up?
 3. **Appending works only through the standard streams.** `-o /dev/stdout >> log` adds to the log, but `-o /dev/fd/3 3>> log` wipes what it held. NOTES.md does say that an output file is replaced.
+
+## Since then
+The owner has decided all seven of those cases, and README.md and NOTES.md give the rules.

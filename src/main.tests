@@ -858,3 +858,13 @@ test "a signal at any moment leaves only the old output or the whole new one" wi
     expect 10 < interrupted < 30
   })
 }
+
+test "the band applies with or without a slack" with scenarios {
+  with_strands(() => {
+    write_file("reads", text_of("strands")[..text_of("strands").size - 21])
+    for slack in ["", "--length-slack 20"] {
+      expect run_words("recover reads -o back {slack}").exit_code == 1
+      expect run_words("recover reads -o back --band 40 {slack}").exit_code == 0
+    }
+  })
+}
