@@ -144,6 +144,9 @@ fn main() -> u8 {
   // No command takes the quick decoder's word without the full one to fall back on.
   claim never uses Codec.quick_word except [Codec.decode]
 
+  // Nor does any run the full decoder on a read that `Codec.decode` would have skipped.
+  claim never uses Codec.decode_in_full except [Codec.decode]
+
   // A loss is always reported, with its own list of strands, and never looks like a success.
   claim if recover failed {
     result == if recover failed NotRecovered(_) { 1 } else { 2 }
