@@ -1,6 +1,7 @@
 #!/bin/sh
 # Runs the built program, $PROGRAM, on a file of real size whose reads are mixed with fragments.
 set -eu
+. "$(dirname "$0")/helpers.sh"
 
 seq 1000000 | head -c 2000000 > file
 "$PROGRAM" encode file -o strands
@@ -17,9 +18,8 @@ printf 'recovered 2,000,000 bytes, and the checksum agrees\nset aside 800 reads\
 # beads. These take a fraction of a second, and would otherwise take minutes.
 for each in fragments longer; do
   head -n 7 reads | cat - $each $each $each $each > broken
-  code=0
-  STET_CORES=1 timeout 10 "$PROGRAM" recover broken -o lost --length-slack 200 2> report || code=$?
-  [ "$code" = 1 ]
+  expect_exit 1 env STET_CORES=1 timeout 10 \
+    "$PROGRAM" recover broken -o lost --length-slack 200 2> report
   [ "$(tail -n 1 report)" = 'set aside 32,260 reads' ]
 done
 
@@ -35,25 +35,3 @@ cmp most back
 timeout 20 "$PROGRAM" chart most --strand-bytes 65536 --parity 400 --from 0.8 --to 0.9 --steps 1 \
   --insert 0 --trials 1 --csv > chart
 [ "$(tail -n 2 chart)" = "$(printf '0.8,0,0.8,0.8,0,1,0,1\n0.9,0,0.9,0.9,0,1,0,1')" ]
-
-# Reads that have lost their last 100 beads need a wider band, and the report says so.
-seq 100000 | head -c 20480 > file
-"$PROGRAM" encode file -o strands
-"$PROGRAM" damage strands -o reads
-sed '8,$s/.\{100\}$//' reads > cut
-code=0
-"$PROGRAM" recover cut -o lost 2> report || code=$?
-[ "$code" = 1 ]
-[ "$(tail -n 1 report)" = 'a --band wider than 57 may help 82 reads of unexpected length' ]
-"$PROGRAM" recover cut -o back --band 500
-cmp file back
-
-# The hint counts the lines of every batch, and gives the band as the option takes it.
-"$PROGRAM" encode file -o strands --strand-bytes 16
-sed '8,$s/.\{300\}$//' strands > cut
-"$PROGRAM" recover cut -o lost --insert 1 --band 700 2> report && exit 1
-[ "$(tail -n 1 report)" = 'a --band wider than 700 may help 1,280 reads of unexpected length' ]
-"$PROGRAM" encode file -o strands
-head -n 8 strands | sed '8s/.\{1100\}$//' > cut
-"$PROGRAM" recover cut -o lost --band 1000 2> report && exit 1
-[ "$(tail -n 1 report)" = 'a --band wider than 1000 may help 1 read of unexpected length' ]

@@ -1,6 +1,7 @@
 #!/bin/sh
 # Runs the built program, $PROGRAM, with outputs that the simulated machine doesn't have.
 set -eu
+. "$(dirname "$0")/helpers.sh"
 
 seq 1000 | head -c 1000 > file
 "$PROGRAM" encode file -o strands > summaries
@@ -66,13 +67,12 @@ for command in 'encode file' 'damage strands' 'damage strands --lose 0.5'; do
   { echo first; cat saved; echo last; } | cmp got -
 done
 
-# Runs a command that has to be refused with this message.
+# Runs a command that has to be refused with this message. A pipeline would hide its failure, so
+# that's recorded in the file `wrong`.
 refused() {
   message=$1
   shift
-  code=0
-  "$PROGRAM" "$@" 2> said || code=$?
-  [ "$code" = 2 ] && [ "$(cat said)" = "beadlab: $message" ] || touch wrong
+  expect_exit 2 "$PROGRAM" "$@" 2> said && [ "$(cat said)" = "beadlab: $message" ] || touch wrong
 }
 
 # Lost output is reported under the name that it was given, but a malformed line comes first.

@@ -1,6 +1,7 @@
 #!/bin/sh
 # Interrupts the built program, $PROGRAM, at each kind of work.
 set -eu
+. "$(dirname "$0")/helpers.sh"
 
 mkdir folder
 echo earlier > folder/out
@@ -13,14 +14,15 @@ start() {
 
 wait_until() { timeout 30 sh -c "until $1; do sleep 0.01; done"; }
 
+# The exit code that the shell reports for a command that this signal ended.
+code_after() { case $1 in HUP) echo 129 ;; INT) echo 130 ;; TERM) echo 143 ;; esac; }
+
 # The command has to end by the signal, in two seconds and without a word, and leave nothing behind.
 interrupt() {
   began=$(date +%s%3N)
   kill -s "$1" $pid
-  code=0
-  wait $pid || code=$?
+  expect_exit "$(code_after "$1")" wait $pid
   [ $(($(date +%s%3N) - began)) -lt 2000 ]
-  [ "$(kill -l $code)" = "$1" ]
   [ "$(ls -A folder)" = out ]
   [ "$(cat folder/out)" = earlier ]
   [ ! -s said ]

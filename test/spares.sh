@@ -1,6 +1,7 @@
 #!/bin/sh
 # Runs the built program, $PROGRAM, on files of real size that lose some of their strands.
 set -eu
+. "$(dirname "$0")/helpers.sh"
 
 # Two megabytes are encoded and recovered in a second or two. It usually takes under one.
 seq 1000000 | head -c 2097152 > large
@@ -21,9 +22,7 @@ sed '1009,1879d' strands > fewer
 "$PROGRAM" recover fewer -o back
 cmp large back
 sed '1009,1880d' strands > fewer
-code=0
-"$PROGRAM" recover fewer -o lost 2> report || code=$?
-[ "$code" = 1 ]
+expect_exit 1 "$PROGRAM" recover fewer -o lost 2> report
 [ "$(sed -n 's/^  strand \([0-9]*\) .*/\1/p' report)" = "$(seq 1000 67 1871)" ]
 
 # At this noise, a megabyte loses three strands, and with them the file, unless it has spares.

@@ -2,6 +2,7 @@
 # Runs the built program, $PROGRAM, on files of real size. It runs in an empty folder.
 # The checksums and tallies are those of the plain program, from before it was tuned.
 set -eu
+. "$(dirname "$0")/helpers.sh"
 
 seq 100000 | head -c 20480 > file
 
@@ -14,9 +15,7 @@ cmp file back
 
 # Hopeless reads are the slowest, since the outer decoder uses all of its rounds on each.
 "$PROGRAM" damage strands -o reads --noise 0.2
-code=0
-timeout 20 "$PROGRAM" recover reads -o lost 2> report || code=$?
-[ "$code" = 1 ]
+expect_exit 1 timeout 20 "$PROGRAM" recover reads -o lost 2> report
 [ ! -e lost ]
 cat > expected <<END
 beadlab: not recovered: 83 of 83 strands beyond repair
@@ -67,9 +66,7 @@ cmp large back
 
 # The proofs take it on trust that the cores lose no batch. Strand 5,000 takes the last one's place.
 sed -e '8d; 3008,3107d; 5008{h;d;}' -e '${x;}' reads > fewer
-code=0
-"$PROGRAM" recover fewer -o lost 2> report || code=$?
-[ "$code" = 1 ]
+expect_exit 1 "$PROGRAM" recover fewer -o lost 2> report
 [ ! -e lost ]
 cat > expected <<END
 beadlab: not recovered: 102 of 8,457 strands beyond repair
