@@ -404,6 +404,15 @@ fn levels_shown(sweep: Str) -> List<F64> {
 test "a fine sweep's rows say which noise they're for" with scenarios {
   with_strands(() => {
     expect levels_shown("--to 0.00008 --steps 2") == [0.0, 0.00004, 0.00008]
+
+    write_file("file", "polymer beads\n")
+    expect run_command("chart file --strand-bytes 4 --to 0.00008 --steps 2 --trials 2")
+      == printed("""
+           noise  strands recovered                                  files
+        0.000000  │████████████████████████████████████████│ 100.0%  2/2
+        0.000040  │████████████████████████████████████████│ 100.0%  2/2
+        0.000080  │████████████████████████████████████████│ 100.0%  2/2
+        """)
   })
 }
 

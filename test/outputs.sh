@@ -101,3 +101,10 @@ cmp reads got
 
 # /dev/null isn't taken for standard output, even if that leads there and can't be written.
 "$PROGRAM" encode file -o /dev/null 1< /dev/null
+
+# A standard output that's open only for reading is refused, and its file is left alone.
+echo first > got
+for command in 'encode file' 'damage strands'; do
+  expect_exit 2 "$PROGRAM" $command -o /dev/stdout 1< got
+  [ "$(cat got)" = first ]
+done
