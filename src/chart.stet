@@ -3,7 +3,7 @@ import parallel
 import ./beads { Bead }
 import ./groups
 import ./pore { Pore, Rate }
-import ./pores
+import ./pore_bank
 import ./recovery
 import ./strand { Assumptions, Codec, Piece }
 import ./tube { Label, Tube }
@@ -14,16 +14,18 @@ const eighths: [Str] = ["", "▏", "▎", "▍", "▌", "▋", "▊", "▉"]
 
 pub type Count = Int where it >= 1, "has to be at least 1"
 
-pub data Tally { recovered: Size, tried: Count } where recovered <= tried
+// How many came back, out of how many that were tried.
+pub data SuccessRate { recovered: Size, tried: Count } where recovered <= tried
 
-// Only the file's own strands are counted. Those that were `rebuilt` are among the recovered.
-pub data Results { strands: Tally, files: Tally, rebuilt: Size }
-pub data Point { noise: Rate, pore: Pore, results: Results }
+// All the trials at one level of noise. Only the file's own strands are counted, and those that
+// were `rebuilt` are among the recovered.
+pub data LevelResults { strands: SuccessRate, files: SuccessRate, rebuilt: Size }
+pub data Point { noise: Rate, pore: Pore, results: LevelResults }
 
-// What came back in some trials.
-data Score { strands: Int = 0, files: Int = 0, rebuilt: Int = 0 }
+// What came back in one trial, or in those that have been added up so far.
+data TrialCounts { strands: Int = 0, files: Int = 0, rebuilt: Int = 0 }
 
-fn Score.add(edit self, more: Score) {
+fn TrialCounts.add(edit self, more: TrialCounts) {
   @strands += more.strands
   @files += more.files
   @rebuilt += more.rebuilt
@@ -44,26 +46,35 @@ pub fn measure(
   lose: Rate,
   trials: Count,
   seed: u64,
-) -> Results {
+) -> LevelResults {
   require written.label.strand_count() > 0
 
   codec = Codec(written.label.design, written.label.checksum)
-  score = parallel.fold(
+  counts = parallel.fold(
     trials,
     min(trials, 256),
-    Score {},
+    TrialCounts {},
     (edit sum, trial) => sum.add(run_trial(written, codec, assumed, lose, seed +% u64(trial))),
     (edit sum, take part) => sum.add(part),
   )
 
-  Results {
-    strands: Tally { recovered: score.strands, tried: trials * written.label.strand_count() },
-    files: Tally { recovered: score.files, tried: trials },
-    rebuilt: score.rebuilt,
+  LevelResults {
+    strands: SuccessRate {
+      recovered: counts.strands,
+      tried: trials * written.label.strand_count(),
+    },
+    files: SuccessRate { recovered: counts.files, tried: trials },
+    rebuilt: counts.rebuilt,
   }
 }
 
-fn run_trial(written: Tube, codec: Codec, assumed: Assumptions, lose: Rate, seed: u64) -> Score {
+fn run_trial(
+  written: Tube,
+  codec: Codec,
+  assumed: Assumptions,
+  lose: Rate,
+  seed: u64,
+) -> TrialCounts {
   // A strand counts exactly when `recover` wouldn't name it, given what its decoder makes of the
   // reads.
   claim result.strands == range_list(0, written.label.strand_count()).count(
@@ -97,7 +108,7 @@ fn run_trial(written: Tube, codec: Codec, assumed: Assumptions, lose: Rate, seed
       each => comes_back(each, written, codec, assumed, lose, seed),
     ),
   )
-  tally(written.label, pieces)
+  count_recovered(written.label, pieces)
 }
 
 spec fn comes_back(
@@ -118,11 +129,12 @@ spec fn comes_back(
   }
 }
 
-fn batch_count(written: Tube) -> Size { written.strands.size.ceil_div(pores.count) }
+fn batch_count(written: Tube) -> Size { written.strands.size.ceil_div(pore_bank.count) }
 
 fn read_batch(written: Tube, batch: Size, pore: Pore, lose: Rate, seed: u64) -> List<List<Bead>> {
-  first = batch * pores.count
-  pores.read_losing(pore, lose, written.strands[first..].first_items(pores.count), first, seed)
+  first = batch * pore_bank.count
+  strands = written.strands[first..].first_items(pore_bank.count)
+  pore_bank.read_losing(pore, lose, strands, first, seed)
 }
 
 fn decode_batch(
@@ -146,7 +158,7 @@ fn decode_batch(
   parallel.map(reads, read => codec.decode(read, assumed)).filter_map(piece => piece)
 }
 
-fn tally(label: Label, take pieces: List<Piece>) -> Score {
+fn count_recovered(label: Label, take pieces: List<Piece>) -> TrialCounts {
   claim result.strands == range_list(0, label.strand_count())
     .count(number => { not recovery.is_lost(old pieces, label.groups(), number) })
 
@@ -156,9 +168,13 @@ fn tally(label: Label, take pieces: List<Piece>) -> Score {
   count = label.strand_count()
   (outcome, rebuilt) = recovery.restore(label, pieces)
   match outcome {
-    :recovered(_) => Score { strands: count, files: 1, rebuilt }
-    :beyond_repair(runs) => Score { strands: count - recovery.strands_in(runs), files: 0, rebuilt }
-    :wrong_checksum => Score { strands: count, files: 0, rebuilt }
+    :recovered(_) => TrialCounts { strands: count, files: 1, rebuilt }
+    :beyond_repair(runs) => TrialCounts {
+      strands: count - recovery.strands_in(runs),
+      files: 0,
+      rebuilt,
+    }
+    :wrong_checksum => TrialCounts { strands: count, files: 0, rebuilt }
   }
 }
 
@@ -192,27 +208,27 @@ pub fn Style.heading(self) -> Text {
 
 pub fn Style.row(self, point: Point) -> Text {
   Point { noise, pore, results } = point
-  Results { strands, files, rebuilt } = results
+  LevelResults { strands, files, rebuilt } = results
   match self {
     :bars(places) => {
       label = noise.to_fixed(places)
       "{label}  │{bar(strands)}│ {percent(strands)}  {files.recovered}/{files.tried}"
     }
     :csv(has_spares) => {
-      tallies = "{strands.recovered},{strands.tried},{files.recovered},{files.tried}"
-      columns = "{noise},{pore.insert},{pore.drop},{pore.misread},{tallies}"
+      counts = "{strands.recovered},{strands.tried},{files.recovered},{files.tried}"
+      columns = "{noise},{pore.insert},{pore.drop},{pore.misread},{counts}"
       if has_spares { "{columns},{rebuilt}" } else { columns }
     }
   }
 }
 
 // This and `percent` round down, so that only a perfect score looks like one.
-fn bar(tally: Tally) -> Text {
-  length = 8 * bar_width * tally.recovered / tally.tried
+fn bar(success: SuccessRate) -> Text {
+  length = 8 * bar_width * success.recovered / success.tried
   "█".repeat(length / 8) + eighths[length % 8] + " ".repeat(bar_width - length.ceil_div(8))
 }
 
-fn percent(tally: Tally) -> Text {
-  tenths = 1000 * tally.recovered / tally.tried
+fn percent(success: SuccessRate) -> Text {
+  tenths = 1000 * success.recovered / success.tried
   "{tenths / 10}.{tenths % 10}%".pad_start(6)
 }

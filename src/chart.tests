@@ -11,9 +11,9 @@ test "a row, in each style" {
   point = Point {
     noise: 0.07,
     pore: Pore { insert: 0.07, drop: 0.01, misread: 0.0 },
-    results: Results {
-      strands: Tally { recovered: 21, tried: 80 },
-      files: Tally { recovered: 1, tried: 5 },
+    results: LevelResults {
+      strands: SuccessRate { recovered: 21, tried: 80 },
+      files: SuccessRate { recovered: 1, tried: 5 },
       rebuilt: 3,
     },
   }
@@ -31,14 +31,14 @@ test "a row, in each style" {
 
 test "a bar keeps its width, and only a perfect score looks like one" {
   for recovered in 0..=3000 {
-    tally = Tally { recovered, tried: 3000 }
-    expect bar(tally).char_count() == 40
-    expect (bar(tally) == "█".repeat(40)) == (recovered == 3000)
-    expect (percent(tally) == "100.0%") == (recovered == 3000)
+    success = SuccessRate { recovered, tried: 3000 }
+    expect bar(success).char_count() == 40
+    expect (bar(success) == "█".repeat(40)) == (recovered == 3000)
+    expect (percent(success) == "100.0%") == (recovered == 3000)
   }
 }
 
-test "the tallies add up the strands that each trial's reads decode to" {
+test "a level's results add up the strands that each trial's reads decode to" {
   written = tube.encode("Beads on a string, in a row.", Design {
     strand_bytes: 8,
     parity: 100,
@@ -49,16 +49,16 @@ test "the tallies add up the strands that each trial's reads decode to" {
   assumed = Assumptions { pore: Pore.uniform(0.06) }
   var strands = 0, files = 0
   for seed in 5..15 {
-    reads = pores.read(assumed.pore, written.strands, 0, u64(seed))
+    reads = pore_bank.read(assumed.pore, written.strands, 0, u64(seed))
     decoded = reads.count(read => codec.decode(read, assumed) is not none)
     strands += decoded
     files += Int(decoded == 4)
   }
 
   expect 0 < files < 10
-  expect measure(written, assumed, 0.0, 10, 5) == Results {
-    strands: Tally { recovered: strands, tried: 40 },
-    files: Tally { recovered: files, tried: 10 },
+  expect measure(written, assumed, 0.0, 10, 5) == LevelResults {
+    strands: SuccessRate { recovered: strands, tried: 40 },
+    files: SuccessRate { recovered: files, tried: 10 },
     rebuilt: 0,
   }
 }
@@ -67,13 +67,13 @@ test "the tallies add up the strands that each trial's reads decode to" {
 test "a rebuilt strand counts even if the file is lost, and a spare never does" {
   design = Design { strand_bytes: 1, parity: 100, watermark: 1, spares: 10 }
   written = tube.encode(List.filled_by(130, i => u8(i)), design)
-  var expected = Score {}, half_lost = 0
+  var expected = TrialCounts {}, half_lost = 0
   for seed in 0..10 {
     missed = List.filled_by(144, i => i).filter(i => pore.misses(0.1, i, u64(seed)))
     is_whole = [0, 1].map(group => missed.count(i => i % 2 == group) <= 7)
     own = missed.filter(i => i < 130)
     rebuilt = own.count(i => is_whole[i % 2])
-    expected.add(Score {
+    expected.add(TrialCounts {
       strands: 130 - own.size + rebuilt,
       files: Int(rebuilt == own.size),
       rebuilt,
@@ -83,9 +83,9 @@ test "a rebuilt strand counts even if the file is lost, and a spare never does" 
   }
 
   expect half_lost > 0 and expected.files > 0
-  expect measure(written, Assumptions { pore: Pore.uniform(0.0) }, 0.1, 10, 0) == Results {
-    strands: Tally { recovered: expected.strands, tried: 1_300 },
-    files: Tally { recovered: expected.files, tried: 10 },
+  expect measure(written, Assumptions { pore: Pore.uniform(0.0) }, 0.1, 10, 0) == LevelResults {
+    strands: SuccessRate { recovered: expected.strands, tried: 1_300 },
+    files: SuccessRate { recovered: expected.files, tried: 10 },
     rebuilt: expected.rebuilt,
   }
 }

@@ -130,8 +130,8 @@ spec fn has_line_for(number: Int, lines: [[u8]], codec: Codec, assumed: Assumpti
   }
 }
 
-// So `recover` never names a strand that's in the file undamaged, since `Decoder.assume` exempts
-// all of the file's own.
+// So `recover` never names a strand that's in the file undamaged, since `DecoderOptions.assume`
+// exempts all of the file's own.
 pub proof fn an_undamaged_strand_counts(
   line: [u8],
   strand: List<Bead>,

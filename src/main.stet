@@ -14,7 +14,7 @@ import ./chart { Count, Point, Style }
 import ./groups { Groups, Percent }
 import ./losses
 import ./pore { Pore, Rate }
-import ./pores
+import ./pore_bank
 import ./recovery { Run }
 import ./strand { Assumptions, Codec, Design, Parity, Piece, Screen, StrandBytes }
 import ./tube { Head, Label }
@@ -23,10 +23,14 @@ import ./tube_file
 // Writes files onto simulated polymer strands, reads them through a pore that stutters and skips,
 // and recovers them by inferring the drift.
 type Command =
-  | encode(file: cli.File, Output, DesignOptions)  // write a file onto strands
-  | damage(strands: cli.File, Output, Noise, Rates, Lose)  // read the strands through a noisy pore
-  | recover(reads: cli.File, Output, Rates, Decoder)  // decode, by default with the label's rates
-  | chart(file: cli.File, Sweep, Rates, Lose, DesignOptions, Decoder)  // plot success against noise
+  // write a file onto strands
+  | encode(file: cli.File, Output, DesignOptions)
+  // read the strands through a noisy pore
+  | damage(strands: cli.File, Output, Noise, Rates, Lose)
+  // decode, by default with the label's rates
+  | recover(reads: cli.File, Output, Rates, DecoderOptions)
+  // plot success against noise
+  | chart(file: cli.File, Sweep, Rates, Lose, DesignOptions, DecoderOptions)
 
 data Output {
   out: cli.File,  // where to save the result
@@ -54,7 +58,7 @@ data Lose {
   lose: Rate = 0.0,  // the chance that the pore misses a whole strand
 }
 
-data Decoder {
+data DecoderOptions {
   band: Size?,          // how many beads of drift to allow either way, if not as the rates suggest
   length_slack: Size?,  // set aside reads that are further than this from their expected length
 }
@@ -79,7 +83,7 @@ Noise is cli.Cli { noise as "--noise RATE" }
 
 Lose is cli.Cli { lose as "--lose RATE" }
 
-Decoder is cli.Cli { length_slack as "--length-slack BEADS" }
+DecoderOptions is cli.Cli { length_slack as "--length-slack BEADS" }
 
 Sweep is cli.Cli { from as "--from RATE", to as "--to RATE" }
 
@@ -100,7 +104,7 @@ fn Rates.over(self, pore: Pore) -> Pore {
   }
 }
 
-fn Decoder.assume(self, pore: Pore, label: Label) -> Assumptions {
+fn DecoderOptions.assume(self, pore: Pore, label: Label) -> Assumptions {
   claim result.screen?.slack == @length_slack
 
   // No option can cost the file an undamaged strand of its own.
@@ -118,7 +122,7 @@ fn Decoder.assume(self, pore: Pore, label: Label) -> Assumptions {
 }
 
 // What `recover` tells the decoder of a tube's reads.
-fn Rates.assume(self, head: Head, decoder: Decoder) -> Assumptions {
+fn Rates.assume(self, head: Head, decoder: DecoderOptions) -> Assumptions {
   claim result.screen?.slack == decoder.length_slack
   claim every number: Size {
     result.exempts(number) == (decoder.length_slack is none or head.label.has_strand(number))
@@ -204,13 +208,14 @@ fn encode(file: cli.File, out: Path, design: Design) {
   label = Label.of(payload, design)
   codec = Codec(design, label.checksum)
   spares = label.spares(payload)
-  numbers = Numbers {
+  numbers = StrandsToEncode {
     end: label.groups().member_count(),
     per_batch: batch_beads.ceil_div(codec.strand_size()),
   }
 
-  contents = save_tube(out, Head { label, pore: none }, numbers, Numbers.next, ((first, count)) => {
-    Lot {
+  head = Head { label, pore: none }
+  written = save_tube(out, head, numbers, StrandsToEncode.next, ((first, count)) => {
+    StrandsToWrite {
       strands: List.filled_by(
         count,
         i => codec.encode(label.piece_or_spare(payload, spares, first + i)),
@@ -223,35 +228,32 @@ fn encode(file: cli.File, out: Path, design: Design) {
     strands.add(" and {spares.size.with_noun("spare", "spares")}")
   }
 
-  summarize(
-    out,
-    "wrote {label.size.with_noun("byte", "bytes")} onto {strands} ({contents.beads()})",
-  )
+  summarize(out, "wrote {label.size.with_noun("byte", "bytes")} onto {strands} ({written.beads()})")
 }
 
 fn damage(strands: cli.File, out: Path, pore: Pore, lose: Rate, seed: u64) {
   refuse_to_overwrite(strands, out)
-  var (head, source) = open_tube(strands, group_size: pores.count)
+  var (head, source) = open_tube(strands, group_size: pore_bank.count)
   if head.pore is not none {
     while source.next() is not none {}  // A malformed line is reported first.
     fail Refusal { message: "{strands.text()} has already been through a pore" }
   }
 
-  contents = save_tube(out, Head { label: head.label, pore }, source, Source.next, batch => {
-    reads = pores.read_losing(pore, lose, batch.strands, batch.first_index, seed)
-    Lot { lost_count: batch.strands.size - reads.size, strands: reads }
+  written = save_tube(out, Head { label: head.label, pore }, source, Source.next, batch => {
+    reads = pore_bank.read_losing(pore, lose, batch.strands, batch.first_index, seed)
+    StrandsToWrite { lost_count: batch.strands.size - reads.size, strands: reads }
   })
 
-  strands_read = contents.strand_count.with_noun("strand", "strands")
-  var summary = "read {strands_read} ({contents.beads()}), with {pore}"
+  strands_read = written.strand_count.with_noun("strand", "strands")
+  var summary = "read {strands_read} ({written.beads()}), with {pore}"
   if lose > 0.0 {
-    summary.add("\nlost {contents.lost_count.with_noun("strand", "strands")}")
+    summary.add("\nlost {written.lost_count.with_noun("strand", "strands")}")
   }
 
   summarize(out, summary)
 }
 
-fn recover(reads: cli.File, out: Path, rates: Rates, decoder: Decoder) {
+fn recover(reads: cli.File, out: Path, rates: Rates, decoder: DecoderOptions) {
   // What's saved has the SHA-256 that's on the third line of the reads file.
   claim before io.save(path, bytes, _) {
     path == out and every contents: List<u8> {
@@ -359,7 +361,7 @@ fn draw_chart(
   rates: Rates,
   lose: Rate,
   design: Design,
-  decoder: Decoder,
+  decoder: DecoderOptions,
 ) {
   if rates.insert is not none and rates.drop is not none and rates.misread is not none {
     fail Refusal { message: "every rate is fixed, so leave one out for the chart to vary" }

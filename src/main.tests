@@ -259,7 +259,7 @@ test "a tube of several batches is encoded, damaged and recovered as if it were 
     written = tube.encode(file, Design { strand_bytes: 16, parity: 100, watermark: 1 }).strands
     expect strand_lines("tube") == tube_file.write_strands(written).trim_end()
 
-    reads = pores.read(Pore.uniform(0.01), written, 0, 9)
+    reads = pore_bank.read(Pore.uniform(0.01), written, 0, 9)
     count = reads.sum(read => read.size).with_commas()
     expect run_command("damage tube -o reads --noise 0.01 --seed 9")
       == printed("read 125 strands ({count} beads), with insert 0.01, drop 0.01 and misread 0.01")
@@ -447,8 +447,8 @@ test "no strand is made for an output that can't be saved" {
   out: Path = each("absent/out", "folder", "folder/file/out", "locked")
   label = Label.of(poem, Design { strand_bytes: 16, parity: 100, watermark: 1 })
   with Fs, Disk, FileInfo, FileControl = take disk, Signals = sockets.FakeSignals.new() {
-    numbers = Numbers { end: 5, per_batch: 1 }
-    expect save_tube(out, Head { label, pore: none }, numbers, Numbers.next, _ => {
+    numbers = StrandsToEncode { end: 5, per_batch: 1 }
+    expect save_tube(out, Head { label, pore: none }, numbers, StrandsToEncode.next, _ => {
       panic("a batch was made")
     }) fails io.Error { .. }
   }

@@ -5,11 +5,11 @@ part of main
 // About how many beads make a batch.
 const batch_beads = 32 * 1024
 
-// Hands out the numbers of a file's strands.
-type Numbers { start: Size = 0, end: Size, per_batch: Size }
+// Hands out the numbers of a file's strands and spares, a batch at a time.
+type StrandsToEncode { start: Size = 0, end: Size, per_batch: Size }
 
 // Returns the first number of the next batch, and how many it has.
-fn Numbers.next(edit self) -> (Size, Size)? {
+fn StrandsToEncode.next(edit self) -> (Size, Size)? {
   if @start == @end { return none }
   (first, count) = (@start, min(@per_batch, @end - @start))
   @start += count
@@ -90,16 +90,17 @@ fn refusal_of(name: Str, mistake: tube_file.Malformed) -> Refusal {
 }
 
 // The strands to write for one batch, and how many others the pore missed.
-data Lot { strands: List<List<Bead>>, lost_count: Size = 0 }
+data StrandsToWrite { strands: List<List<Bead>>, lost_count: Size = 0 }
 
-data Contents { strand_count: Size = 0, bead_count: Size = 0, lost_count: Size = 0 }
+// What a command's summary says of the tube that it wrote.
+data WrittenCounts { strand_count: Size = 0, bead_count: Size = 0, lost_count: Size = 0 }
 
-fn Contents.beads(self) -> Text { @bead_count.with_noun("bead", "beads") }
+fn WrittenCounts.beads(self) -> Text { @bead_count.with_noun("bead", "beads") }
 
-fn Contents.count(edit self, lot: Lot) {
-  @strand_count += lot.strands.size
-  @bead_count += lot.strands.sum(strand => strand.size)
-  @lost_count += lot.lost_count
+fn WrittenCounts.count(edit self, made: StrandsToWrite) {
+  @strand_count += made.strands.size
+  @bead_count += made.strands.sum(strand => strand.size)
+  @lost_count += made.lost_count
 }
 
 // Saves a tube, with the strands that `make` gives for each of the source's batches. A file is
@@ -109,8 +110,8 @@ inline fn save_tube<From: Owned, Job: Owned, E: Copy>(
   head: Head,
   take source: From,
   next: concurrent fn(edit From) -> Job? fails E,
-  make: concurrent fn(take Job) -> Lot,
-) -> Contents {
+  make: concurrent fn(take Job) -> StrandsToWrite,
+) -> WrittenCounts {
   // A tube for standard output is never gathered in memory.
   claim if out.display() is "/dev/stdout" | "/dev/fd/1" { io.save never called }
 
@@ -118,22 +119,22 @@ inline fn save_tube<From: Owned, Job: Owned, E: Copy>(
     return print_tube(out, head, source, next, make)
   }
 
-  var unread: From? = source, contents = Contents {}
+  var unread: From? = source, written = WrittenCounts {}
   save_until_signal(() => file_changes.save_by_writer(out, (edit writer) => {
     writer.add(tube_file.write_head(head))
     ((finished, counted), _) = cores.fold_stream(
       unread.take() else panic("a file is filled once"),
       next,
       :in_order,
-      (writer.take(), Contents {}),
+      (writer.take(), WrittenCounts {}),
       (take job) => make(job),
-      (edit saving, take lot) => {
-        add_unless_stopped(edit saving.0, tube_file.write_strands(lot.strands))
-        saving.1.count(lot)
+      (edit saving, take made) => {
+        add_unless_stopped(edit saving.0, tube_file.write_strands(made.strands))
+        saving.1.count(made)
       },
     )
 
-    (writer, contents) = (finished, counted)
+    (writer, written) = (finished, counted)
   })) catch io.Error(error) {
     var rest = unread.take() else fail error
     if error.reason is not :invalid {
@@ -144,15 +145,15 @@ inline fn save_tube<From: Owned, Job: Owned, E: Copy>(
     // A device can't be replaced by a file, so `save` has to write it.
     var text = tube_file.write_head(head).into_bytes()
     while next(edit rest) is some(job) {
-      lot = make(job)
-      text.append(tube_file.write_strands(lot.strands))
-      contents.count(lot)
+      made = make(job)
+      text.append(tube_file.write_strands(made.strands))
+      written.count(made)
     }
 
     io.save(out, text)
   }
 
-  contents
+  written
 }
 
 // Writes a tube to standard output as it's made. `out` is the name that the user gave that.
@@ -161,24 +162,24 @@ inline fn print_tube<From: Owned, Job: Owned, E: Copy>(
   head: Head,
   take source: From,
   next: concurrent fn(edit From) -> Job? fails E,
-  make: concurrent fn(take Job) -> Lot,
-) -> Contents {
+  make: concurrent fn(take Job) -> StrandsToWrite,
+) -> WrittenCounts {
   var printer = Printer {}
   printer.add(tube_file.write_head(head))
-  ((finished, contents), _) = cores.fold_stream(
+  ((finished, written), _) = cores.fold_stream(
     source,
     next,
     :in_order,
-    (printer, Contents {}),
+    (printer, WrittenCounts {}),
     (take job) => make(job),
-    (edit printing, take lot) => {
-      printing.0.add(tube_file.write_strands(lot.strands))
-      printing.1.count(lot)
+    (edit printing, take made) => {
+      printing.0.add(tube_file.write_strands(made.strands))
+      printing.1.count(made)
     },
   )
 
   if finished.failure is some(reason) { fail io.error(out, reason) }
-  contents
+  written
 }
 
 // Keeps a failure to write for later, so that a malformed line is reported first.
