@@ -30,7 +30,7 @@ const floor = [F32(1e-16); 16]
 const most_faults = 0.42
 
 // The backward window needs this much of the band to each side of its middle.
-const least_reach = 9
+const least_band = 9
 
 // A window may hang over either end of the read by this much. No whole path goes there.
 const overhang = 64
@@ -40,16 +40,16 @@ const overhang = 64
 //
 // A burst of faults that the pore all but rules out can jump clear of the window unseen, and spoil
 // the symbols near it. So the answer is only a guess, unless this pore really made the read.
-pub fn infer(watermark: [Bead], read: [Bead], pore: Pore, reach: Size, data_size: Size) -> Board? {
+pub fn infer(watermark: [Bead], read: [Bead], pore: Pore, band: Size, data_size: Size) -> Board? {
   require watermark.size > 0, watermark.size % per_symbol == 0
 
   if pore.drop + pore.insert + pore.misread > most_faults { return none }
-  if reach < least_reach or read.size > 2 * watermark.size { return none }
+  if band < least_band or read.size > 2 * watermark.size { return none }
   beam = Beam(watermark, read, pore)
   count = watermark.size / per_symbol
   var board = Board(data_size, count), stops = List.filled(count + 1, Stop { first: 0, scale: 0.0 })
   if not beam.forward(edit board, edit stops) { return none }
-  if beam.backward(reach, edit board, stops) { board } else { none }
+  if beam.backward(band, edit board, stops) { board } else { none }
 }
 
 type Beam {
@@ -229,7 +229,7 @@ simd fn Beam.forward(self, edit board: Board, edit stops: [Stop]) -> Bool {
 //
 // It uses the forward sweep's scales, so the two windows' product is the chance that the path is at
 // each cell, and the likelihoods add up to 1 by themselves.
-simd fn Beam.backward(self, reach: Size, edit board: Board, stops: [Stop]) -> Bool {
+simd fn Beam.backward(self, band: Size, edit board: Board, stops: [Stop]) -> Bool {
   count = stops.size - 1
   var evidence = no_evidence, origin = @padded.size, first = overhang + @read_size - 8
   var later = [F32(0); 16], live: u32 = 1 << 8
@@ -237,7 +237,7 @@ simd fn Beam.backward(self, reach: Size, edit board: Board, stops: [Stop]) -> Bo
 
   // How far the window's middle may be from the band's, since both move within a symbol.
   slope = F64(@read_size) / F64(count)
-  leeway = F64(reach - least_reach) - (slope - F64(per_symbol)).abs()
+  leeway = F64(band - least_band) - (slope - F64(per_symbol)).abs()
   var band_middle = F64(overhang + @read_size)
   for symbol in reverse 0..count {
     stop = stops[symbol]

@@ -3,9 +3,9 @@ import ./field { Likelihoods }
 import ./models { Sample, in_logarithms, sample, share_right, sum_over_alignments }
 
 // The beam's likelihoods, or none if it gives no answer.
-fn inferred(drawn: Sample, pore: Pore, reach: Size) -> List<Likelihoods>? {
+fn inferred(drawn: Sample, pore: Pore, band: Size) -> List<Likelihoods>? {
   count = drawn.symbols.size
-  board = try infer(drawn.watermark, drawn.read, pore, reach, count / 3)
+  board = try infer(drawn.watermark, drawn.read, pore, band, count / 3)
   List.filled_by(count, position => {
     var likelihoods = [0.0; 16]
     for symbol, weight in board.belief(position) { likelihoods[symbol] = F64(weight) }
@@ -26,10 +26,10 @@ fn worst_error(found: [Likelihoods], exact: [Likelihoods]) -> F64 {
 }
 
 // How far the beam is from the lattice, or none if it gives no answer.
-fn error_of(drawn: Sample, pore: Pore, reach: Size) -> F64? {
-  found = try inferred(drawn, pore, reach)
+fn error_of(drawn: Sample, pore: Pore, band: Size) -> F64? {
+  found = try inferred(drawn, pore, band)
   exact =
-    lattice.infer(drawn.watermark, drawn.read, pore, reach) else panic("the beam took this read")
+    lattice.infer(drawn.watermark, drawn.read, pore, band) else panic("the beam took this read")
   worst_error(found, exact)
 }
 
@@ -149,8 +149,8 @@ test "along 200,000 beads, symbols are right as often as the likelihoods say" {
   pore =
     each(Pore.uniform(0.02), Pore.uniform(0.09), Pore { drop: 0.001, insert: 0.3, misread: 0.001 })
   drawn = sample(40_000, pore, 3)
-  reach = lattice.plausible_reach(drawn.watermark.size, pore)
-  found = inferred(drawn, pore, reach) else panic("this is an ordinary read")
+  band = lattice.plausible_band(drawn.watermark.size, pore)
+  found = inferred(drawn, pore, band) else panic("this is an ordinary read")
   expect found.all(each => each.all(p => p > 0.0) and each.sum().is_near(1.0, 0.005))
   for first in 0..40_000 by 10_000 {
     part = found[first..][..10_000]

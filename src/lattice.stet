@@ -3,7 +3,7 @@
 // Row t of the lattice stands for the moment when t of the strand's beads have passed the pore,
 // and each of its cells for a number of readings that they may have given. The read's length fixes
 // both ends of the path, so the band follows the straight line between them: row t has the counts
-// that are within `reach` of t * readings / beads, rounded down.
+// that are within `band` of t * readings / beads, rounded down.
 //
 // The inference is exact for symbols, and doesn't treat their beads as independent. Since a symbol
 // marks at most one bead, two rows are enough to carry all 16 symbols across its five beads: one
@@ -36,12 +36,12 @@ const cells_per_block = 1 << 18
 
 // Returns the likelihoods of each symbol, given the whole read. Returns none if the read is too
 // long to have come from a strand of this length.
-pub fn infer(watermark: [Bead], read: [Bead], pore: Pore, reach: Size) -> List<Likelihoods>? {
+pub fn infer(watermark: [Bead], read: [Bead], pore: Pore, band: Size) -> List<Likelihoods>? {
   require watermark.size > 0, watermark.size % per_symbol == 0
   claim (result is none) == (read.size > 2 * watermark.size)
 
   if read.size > 2 * watermark.size { return none }
-  lattice = Lattice(watermark, read, pore, reach)
+  lattice = Lattice(watermark, read, pore, band)
 
   // Blocks smaller than the square root would take more memory for their starts than they save.
   within_budget = cells_per_block / lattice.width()
@@ -50,7 +50,7 @@ pub fn infer(watermark: [Bead], read: [Bead], pore: Pore, reach: Size) -> List<L
 
 // The drift is a random walk that's pinned at both ends. This is six of its standard deviations at
 // the middle, which fewer than one path in a million leaves, and a little more for rare faults.
-pub fn plausible_reach(bead_count: Size, pore: Pore) -> Size {
+pub fn plausible_band(bead_count: Size, pore: Pore) -> Size {
   fates = Fates(pore)
   variance = fates.dropped + fates.twice - (fates.twice - fates.dropped).powi(2)
   deviation = (F64(bead_count) * variance).sqrt() / 2.0
@@ -86,7 +86,7 @@ fn Fates.fitted(self, bead_count: Size, read_size: Size) -> Fates {
 type Lattice {
   watermark: [Bead],
   read_size: Size,
-  reach: Size,
+  band: Size,
   fates: Fates,
 
   // For each kind of bead, its chance of giving each of the readings, times that reading's
@@ -94,22 +94,22 @@ type Lattice {
   evidence: List<List<F64>>,
 }
 
-fn Lattice.new(watermark: [Bead], read: [Bead], pore: Pore, wanted_reach: Size) -> Lattice {
-  reach = min(wanted_reach, read.size)  // That's enough for every alignment.
+fn Lattice.new(watermark: [Bead], read: [Bead], pore: Pore, wanted_band: Size) -> Lattice {
+  band = min(wanted_band, read.size)  // That's enough for every alignment.
   misread = hedged(pore.misread)
   (right, wrong) = (1.0 - misread, misread / F64(beads.kinds - 1))
   fates = Fates(pore).fitted(watermark.size, read.size)
   surprise = surprises(read, fates.twice / (fates.once + fates.twice), right, wrong)
   evidence = List.filled_by(beads.kinds, kind => {
-    var chances = List.filled(read.size + 2 * (reach + margin) + lanes, 0.0)
+    var chances = List.filled(read.size + 2 * (band + margin) + lanes, 0.0)
     for i, seen in read {
-      chances[reach + margin + i] = surprise[i] * if seen == kind { right } else { wrong }
+      chances[band + margin + i] = surprise[i] * if seen == kind { right } else { wrong }
     }
 
     chances
   })
 
-  Lattice { watermark, read_size: read.size, reach, fates, evidence }
+  Lattice { watermark, read_size: read.size, band, fates, evidence }
 }
 
 // Returns 1 over the chance of each reading, given the earlier ones, if the strand were unknown.
@@ -134,7 +134,7 @@ fn surprises(read: [Bead], insert: F64, right: F64, wrong: F64) -> List<F64> {
   factors
 }
 
-fn Lattice.width(self) -> Size { 2 * @reach + 1 }
+fn Lattice.width(self) -> Size { 2 * @band + 1 }
 fn Lattice.middle(self, row: Size) -> Size { row * @read_size / @watermark.size }
 
 // The backward sweep needs the forward one's row from before each symbol, and a long strand has

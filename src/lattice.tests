@@ -13,12 +13,12 @@ fn random_beads(count: Size, edit rng: random.Rng) -> List<Bead> {
   List.filled_by(count, _ => u8(rng.below(4)))
 }
 
-fn expect_exact(symbol_count: Size, read_size: Size, pore: Pore, reach: Size, seed: Int) {
+fn expect_exact(symbol_count: Size, read_size: Size, pore: Pore, band: Size, seed: Int) {
   var rng = random.new(seed)
   watermark = random_beads(5 * symbol_count, edit rng)
   read = random_beads(read_size, edit rng)
-  inferred = infer(watermark, read, pore, reach) else panic("the read isn't too long")
-  expected = sum_over_alignments(watermark, read, pore, reach)
+  inferred = infer(watermark, read, pore, band) else panic("the read isn't too long")
+  expected = sum_over_alignments(watermark, read, pore, band)
   expect inferred.size == symbol_count
   for i in 0..symbol_count {
     for symbol in 0..16 {
@@ -36,22 +36,22 @@ test "two symbols' likelihoods match a sum over every alignment" {
   for read_size in 0..=20 { expect_exact(2, read_size, pore, 20, read_size) }
 }
 
-type TinyReach = Int where 0 <= it <= 2
+type TinyBand = Int where 0 <= it <= 2
 type TinyRead = Int where 0 <= it <= 20
 
 test "a narrow band allows just the alignments that stay inside it" (
   rates: Rates,
-  reach: TinyReach,
+  band: TinyBand,
   read_size: TinyRead,
   seed: u16,
 ) {
-  expect_exact(2, read_size, rates.pore(), reach, seed)
+  expect_exact(2, read_size, rates.pore(), band, seed)
 }
 
 test "a symbol between two others matches too" {
   pore = Pore { drop: 0.02, insert: 0.1, misread: 0.2 }
-  for (read_size, reach) in [(3, 30), (27, 30), (5, 1), (24, 1), (14, 0)] {
-    expect_exact(3, read_size, pore, reach, read_size)
+  for (read_size, band) in [(3, 30), (27, 30), (5, 1), (24, 1), (14, 0)] {
+    expect_exact(3, read_size, pore, band, read_size)
   }
 }
 
@@ -85,12 +85,12 @@ test "the band holds the paths that the pore takes" {
     Pore.uniform(0.1),
     Pore { drop: 0.3, insert: 0.0, misread: 0.0 },
   ] {
-    reach = plausible_reach(1000, pore)
-    expect reach < 50
+    band = plausible_band(1000, pore)
+    expect band < 50
     for _ in 0..100 {
       var counts: List<Int> = [0]
       for at in 0..1000 { counts.push(counts[at] + pore.read([0], edit rng).size) }
-      for at, count in counts { expect (count - at * counts[1000] / 1000).abs() <= reach }
+      for at, count in counts { expect (count - at * counts[1000] / 1000).abs() <= band }
     }
   }
 }
@@ -109,10 +109,10 @@ test "the size of a block doesn't change the answer" {
 }
 
 test "a strand whose probability is too small for a float matches a version in logarithms" {
-  (symbol_count, reach, pore) = (250, 6, Pore.uniform(0.05))
+  (symbol_count, band, pore) = (250, 6, Pore.uniform(0.05))
   drawn = sample(symbol_count, pore, 2)
-  inferred = infer(drawn.watermark, drawn.read, pore, reach) else panic("the pore made this read")
-  expected = in_logarithms(drawn, pore, reach)
+  inferred = infer(drawn.watermark, drawn.read, pore, band) else panic("the pore made this read")
+  expected = in_logarithms(drawn, pore, band)
   for i in 0..symbol_count {
     for symbol in 0..16 {
       expect (inferred[i][symbol] / expected[i][symbol] - 1.0).abs() < 1e-9
@@ -123,8 +123,8 @@ test "a strand whose probability is too small for a float matches a version in l
 test "along 50,000 beads, symbols are right as often as the likelihoods say" {
   pore = Pore.uniform(0.02)
   drawn = sample(10_000, pore, 3)
-  reach = plausible_reach(drawn.watermark.size, pore)
-  inferred = infer(drawn.watermark, drawn.read, pore, reach) else panic("the pore made this read")
+  band = plausible_band(drawn.watermark.size, pore)
+  inferred = infer(drawn.watermark, drawn.read, pore, band) else panic("the pore made this read")
   expect are_probabilities(inferred)
   for first in 0..10_000 by 2_500 {
     part = inferred[first..][..2_500]
@@ -151,8 +151,8 @@ test "any read gives probabilities, even from the most extreme pores" {
   pore = Pore { drop: each(0.0, 1.0), insert: each(0.0, 1.0), misread: each(0.0, 1.0) }
   for read_size in [0, 1, 500, 999, 1000] {
     for read in [random_beads(read_size, edit rng), List.filled(read_size, Bead(0))] {
-      for reach in [0, 300] {
-        expect infer(watermark, read, pore, reach) is some(inferred) and are_probabilities(inferred)
+      for band in [0, 300] {
+        expect infer(watermark, read, pore, band) is some(inferred) and are_probabilities(inferred)
       }
     }
   }
@@ -217,7 +217,7 @@ fn Lattice.plain_symbol(self, edit row: List<F64>, steps: [Step]) -> List<List<F
 }
 
 fn Lattice.plain_likelihoods(self) -> List<Likelihoods> {
-  middle = List.filled_by(@width(), cell => if cell == @reach { 1.0 } else { 0.0 })
+  middle = List.filled_by(@width(), cell => if cell == @band { 1.0 } else { 0.0 })
   var row = copy middle, before = List<List<List<F64>>>(), answers = List<Likelihoods>()
   for first in 0..@watermark.size by 5 {
     before.push(@plain_symbol(edit row, List.filled_by(5, i => @forward_step(first + i))))
@@ -242,10 +242,10 @@ fn Lattice.plain_likelihoods(self) -> List<Likelihoods> {
   answers.reversed()
 }
 
-type Reach = Int where 0 <= it <= 40
+type Band = Int where 0 <= it <= 40
 
-test "the likelihoods match the plain version to the bit" (rates: Rates, reach: Reach, seed: u16) {
+test "the likelihoods match the plain version to the bit" (rates: Rates, band: Band, seed: u16) {
   drawn = sample(12, rates.pore(), seed)
-  lattice = Lattice(drawn.watermark, drawn.read, rates.pore(), reach)
+  lattice = Lattice(drawn.watermark, drawn.read, rates.pore(), band)
   expect lattice.likelihoods(5) == lattice.plain_likelihoods()
 }

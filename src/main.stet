@@ -305,7 +305,7 @@ fn recover(reads: cli.File, out: Path, rates: Rates, decoder: DecoderOptions) {
   codec = Codec(head.label.design, head.label.checksum)
   assumed = rates.assume(head, decoder)
   decoded = decode_rest(source, codec, assumed)
-  hint = BandHint { band: codec.reach(assumed), read_count: decoded.out_of_band }
+  hint = BandHint { band: codec.band(assumed), read_count: decoded.out_of_band }
   set_aside = decoder.length_slack.map(_ => decoded.set_aside)
   (outcome, rebuilt) = recovery.restore(head.label, take decoded.pieces)
   file = match outcome {

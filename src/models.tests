@@ -37,14 +37,14 @@ fn chance_of(bead: Bead, readings: [Bead], pore: Pore) -> F64 {
 
 // An alignment lists how many readings had been made before each bead, and after the last. This
 // returns all of those that stay in the band.
-fn alignments(bead_count: Size, read_size: Size, reach: Size) -> List<List<Int>> {
+fn alignments(bead_count: Size, read_size: Size, band: Size) -> List<List<Int>> {
   var paths: List<List<Int>> = [[0]]
   for passed in 1..=bead_count {
     var longer = List<List<Int>>()
     for path in paths {
       for count in path[passed - 1]..=min(path[passed - 1] + 2, read_size) {
         can_finish = read_size - count <= 2 * (bead_count - passed)
-        in_band = (count - passed * read_size / bead_count).abs() <= reach
+        in_band = (count - passed * read_size / bead_count).abs() <= band
         if can_finish and in_band { longer.push(path + [count]) }
       }
     }
@@ -60,11 +60,11 @@ pub fn sum_over_alignments(
   watermark: [Bead],
   read: [Bead],
   pore: Pore,
-  reach: Size,
+  band: Size,
 ) -> List<Likelihoods> {
   symbol_count = watermark.size / 5
   var sums = List.filled(symbol_count, [0.0; 16]), total = 0.0
-  for path in alignments(watermark.size, read.size, reach) {
+  for path in alignments(watermark.size, read.size, band) {
     var chances = List.filled(symbol_count, [1.0; 16]), weight = 1.0
     for at, bead in watermark {
       for symbol in 0..16 {
@@ -102,7 +102,7 @@ fn log_cross(
   row: LogRow,
   drawn: Sample,
   pore: Pore,
-  reach: Size,
+  band: Size,
   index: Int,
   value: Symbol,
   direction: Int,
@@ -116,7 +116,7 @@ fn log_cross(
     for count, weight in current {
       for readings in 0..=2 {
         to = count + direction * readings
-        if to < 0 or to > drawn.read.size or (to - middle).abs() > reach { continue }
+        if to < 0 or to > drawn.read.size or (to - middle).abs() > band { continue }
         chance = chance_of(bead, drawn.read[min(count, to)..max(count, to)], pore)
         add_weight(edit next, to, weight + chance.ln())
       }
@@ -129,13 +129,13 @@ fn log_cross(
 }
 
 // It's for a read whose probability is too small for a float, and expects that.
-pub fn in_logarithms(drawn: Sample, pore: Pore, reach: Size) -> List<Likelihoods> {
+pub fn in_logarithms(drawn: Sample, pore: Pore, band: Size) -> List<Likelihoods> {
   symbol_count = drawn.symbols.size
   var forward: List<LogRow> = [Map.of_pairs([(0, 0.0)])]
   for index in 0..symbol_count {
     var next = Map<Int, F64>()
     for value in 0..16 {
-      for count, weight in log_cross(forward[index], drawn, pore, reach, index, u8(value), 1) {
+      for count, weight in log_cross(forward[index], drawn, pore, band, index, u8(value), 1) {
         add_weight(edit next, count, weight - 16.0.ln())
       }
     }
@@ -152,7 +152,7 @@ pub fn in_logarithms(drawn: Sample, pore: Pore, reach: Size) -> List<Likelihoods
     var next = Map<Int, F64>()
     for value in 0..16 {
       var expected = 0.0
-      for count, weight in log_cross(backward, drawn, pore, reach, index, u8(value), -1) {
+      for count, weight in log_cross(backward, drawn, pore, band, index, u8(value), -1) {
         add_weight(edit next, count, weight - 16.0.ln())
         if forward[index].get(count) is some(before) {
           expected += (before + weight - 16.0.ln() - total).exp()

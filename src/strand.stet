@@ -206,9 +206,9 @@ pub proof fn a_wider_slack_keeps_as_much(
   }
 }
 
-// The band in use.
-pub fn Codec.reach(self, assumed: Assumptions) -> Size {
-  assumed.band else lattice.plausible_reach(@watermark.size, assumed.pore)
+// How many beads of drift the decoders allow either way.
+pub fn Codec.band(self, assumed: Assumptions) -> Size {
+  assumed.band else lattice.plausible_band(@watermark.size, assumed.pore)
 }
 
 // Whether this is a read that the decoder tries, whose length is off by more than the band.
@@ -216,21 +216,21 @@ pub fn Codec.is_out_of_band(self, read: [Bead], assumed: Assumptions) -> Bool {
   claim result
     == (not @sets_aside(read, assumed)
       and @strand_size() <= 4 * read.size <= 8 * @strand_size()
-      and not @is_within(@reach(assumed), read, assumed.pore))
+      and not @is_within(@band(assumed), read, assumed.pore))
 
   if @is_too_short(read) or read.size > 2 * @strand_size() { return false }
-  @length_error(read, assumed.pore) > @reach(assumed) and not @sets_aside(read, assumed)
+  @length_error(read, assumed.pore) > @band(assumed) and not @sets_aside(read, assumed)
 }
 
 fn Codec.quick_word(self, read: [Bead], assumed: Assumptions) -> List<Symbol>? {
-  board = try beam.infer(@watermark, read, assumed.pore, @reach(assumed), @code.data_size)
+  board = try beam.infer(@watermark, read, assumed.pore, @band(assumed), @code.data_size)
   @plan.decode(@code, board)
 }
 
 fn Codec.decode_in_full(self, read: [Bead], assumed: Assumptions) -> Piece? {
   // It looks at any read that a pore could have made, and believes a word just if its CRC agrees.
   claim if read.size <= 2 * @strand_size() {
-    lattice.infer(@watermark, read, assumed.pore, @reach(assumed)) is some(likelihoods)
+    lattice.infer(@watermark, read, assumed.pore, @band(assumed)) is some(likelihoods)
       and every piece: Piece {
         (result == piece) == @carries(belief.decode(@code, likelihoods), piece)
       }
@@ -238,7 +238,7 @@ fn Codec.decode_in_full(self, read: [Bead], assumed: Assumptions) -> Piece? {
 
   claim if read.size > 2 * @strand_size() { result is none }
 
-  likelihoods = try lattice.infer(@watermark, read, assumed.pore, @reach(assumed))
+  likelihoods = try lattice.infer(@watermark, read, assumed.pore, @band(assumed))
   @unframe(belief.decode(@code, likelihoods))
 }
 
