@@ -1,5 +1,5 @@
 // The command line. This is the only module that touches files or the terminal.
-part decoding, file_lines, signals, streams
+part batches, decoding, file_lines, saving
 
 import cli
 import cores
@@ -131,8 +131,6 @@ fn Rates.assume(self, head: Head, decoder: DecoderOptions) -> Assumptions {
   decoder.assume(@over(head.pore else Pore.uniform(0.0)), head.label)
 }
 
-const standard_output: Path = "/dev/stdout"
-
 // Input that the command can't work with.
 data Refusal { message: Text }
 
@@ -181,7 +179,7 @@ fn report(exit_code: u8, message: Str) -> u8 {
 
 fn run(command: Command) {
   // Nothing is printed into a result that was sent to standard output.
-  claim never uses Stdout except [Console.print, draw_chart, print_tube]
+  claim never uses Stdout except [Console.print, draw_chart, Sink.add]
   claim before Console.print(_) {
     if command is :encode(_, output, _) | :damage(_, output, _, _, _) | :recover(_, output, _, _) {
       any io.is_same_file(path, other) returned false {
@@ -384,12 +382,6 @@ fn draw_chart(
     Console.print(style.row(Point { noise, pore, results }))
     _ = Stdout.flush()  // The runtime reports lost output as the program exits.
   }
-}
-
-// Says what a command did. That goes to standard error if the result may be on standard output.
-fn summarize(out: Path, summary: Str) {
-  may_mix = io.is_same_file(out, standard_output) catch _ { true }
-  if may_mix { io.print_error(summary) } else { Console.print(summary) }
 }
 
 fn refuse_to_overwrite(input: cli.File, out: Path) {

@@ -1,191 +1,0 @@
-// Reads and writes a tube's file in batches of strands, so that it's never all in memory, and the
-// cores can work on some batches while others are read and written.
-part of main
-
-// About how many beads make a batch.
-const batch_beads = 32 * 1024
-
-// Hands out the numbers of a file's strands and spares, a batch at a time.
-type StrandsToEncode { start: Size = 0, end: Size, per_batch: Size }
-
-// Returns the first number of the next batch, and how many it has.
-fn StrandsToEncode.next(edit self) -> (Size, Size)? {
-  if @start == @end { return none }
-  (first, count) = (@start, min(@per_batch, @end - @start))
-  @start += count
-  (first, count)
-}
-
-type Batch {
-  first_index: Size,
-  strands: List<List<Bead>> = [],
-  lines: ProofOnly<List<List<u8>>> = proof_only([]),  // The ones that the strands came from.
-}
-  claim @lines.size == @strands.size
-    and every i, strand in @strands { tube_file.spells_strand(@lines[i], strand) }
-
-type Source {
-  name: Text,
-  lines: FileLines,
-  head_lines: Size,
-  group_size: Size,      // Every batch but the last has a multiple of this many strands.
-  least_size: Size = 1,  // A shorter line counts as this many beads.
-  strand_count: Size = 0,
-}
-
-fn open_tube(file: cli.File, group_size: Size) -> (Head, Source) {
-  claim if succeeds {
-    (head, source) = result
-    source.lines.reader.name == file.path().display()
-      and source.lines.given.size == tube_file.label_lines(head.label)
-      and tube_file.spells_label(source.lines.given, head.label)
-  }
-
-  claim every contents: List<u8> {
-    if succeeds and io.holds(file.path().display(), contents) { result.1.lines.follows(contents) }
-  }
-
-  var lines = FileLines { reader: io.reader(file.path()) }, first_lines = List<List<u8>>()
-  while lines.next() is some(line) {
-    // This shows that none of the reads is taken for part of the label.
-    invariant lines.given == first_lines
-      and (first_lines.is_empty() or first_lines.size < tube_file.head_lines(first_lines[0]))
-
-    first_lines.push(line)
-    if first_lines.size == tube_file.head_lines(first_lines[0]) { break }
-  }
-
-  head = tube_file.parse_head(first_lines) catch e { fail refusal_of(file.text(), e) }
-  (head, Source { name: file.text(), lines, head_lines: first_lines.size, group_size })
-}
-
-fn Source.next(edit self) -> Batch? {
-  claim @lines.reader.name == old @lines.reader.name
-  claim every contents: List<u8> {
-    if succeeds and io.holds(@lines.reader.name, contents) and (old @lines).follows(contents) {
-      @lines.follows(contents) and if result is none { @lines.given == lines_of(contents) }
-    }
-  }
-
-  claim if succeeds {
-    @lines.given == old @lines.given + if result is some(batch) { batch.lines } else { [] }
-  }
-
-  var batch = Batch { first_index: @strand_count }, size = 0
-  while size < batch_beads or batch.strands.size % @group_size != 0 {
-    line = @lines.next() else break
-    line_number = @head_lines + @strand_count + 1
-    strand = tube_file.parse_strand(line, line_number) catch e { fail refusal_of(@name, e) }
-    batch.strands.push(strand)
-    batch.lines = proof_only(batch.lines + [line])
-    @strand_count += 1
-    size += max(line.size, @least_size)
-  }
-
-  if batch.strands.is_empty() { none } else { batch }
-}
-
-fn refusal_of(name: Str, mistake: tube_file.Malformed) -> Refusal {
-  Refusal { message: "{name}, line {mistake.line_number}: expected {mistake.expected}" }
-}
-
-// The strands to write for one batch, and how many others the pore missed.
-data StrandsToWrite { strands: List<List<Bead>>, lost_count: Size = 0 }
-
-// What a command's summary says of the tube that it wrote.
-data WrittenCounts { strand_count: Size = 0, bead_count: Size = 0, lost_count: Size = 0 }
-
-fn WrittenCounts.beads(self) -> Text { @bead_count.with_noun("bead", "beads") }
-
-fn WrittenCounts.count(edit self, made: StrandsToWrite) {
-  @strand_count += made.strands.size
-  @bead_count += made.strands.sum(strand => strand.size)
-  @lost_count += made.lost_count
-}
-
-// Saves a tube, with the strands that `make` gives for each of the source's batches. A file is
-// replaced all at once.
-inline fn save_tube<From: Owned, Job: Owned, E: Copy>(
-  out: Path,
-  head: Head,
-  take source: From,
-  next: concurrent fn(edit From) -> Job? fails E,
-  make: concurrent fn(take Job) -> StrandsToWrite,
-) -> WrittenCounts {
-  // A tube for standard output is never gathered in memory.
-  claim if out.display() is "/dev/stdout" | "/dev/fd/1" { io.save never called }
-
-  if out.display() is "/dev/stdout" | "/dev/fd/1" {
-    return print_tube(out, head, source, next, make)
-  }
-
-  var unread: From? = source, written = WrittenCounts {}
-  save_until_signal(() => file_changes.save_by_writer(out, (edit writer) => {
-    writer.add(tube_file.write_head(head))
-    ((finished, counted), _) = cores.fold_stream(
-      unread.take() else panic("a file is filled once"),
-      next,
-      :in_order,
-      (writer.take(), WrittenCounts {}),
-      (take job) => make(job),
-      (edit saving, take made) => {
-        add_unless_stopped(edit saving.0, tube_file.write_strands(made.strands))
-        saving.1.count(made)
-      },
-    )
-
-    (writer, written) = (finished, counted)
-  })) catch io.Error(error) {
-    var rest = unread.take() else fail error
-    if error.reason is not :invalid {
-      while next(edit rest) is not none {}  // A malformed line is reported first.
-      fail error
-    }
-
-    // A device can't be replaced by a file, so `save` has to write it.
-    var text = tube_file.write_head(head).into_bytes()
-    while next(edit rest) is some(job) {
-      made = make(job)
-      text.append(tube_file.write_strands(made.strands))
-      written.count(made)
-    }
-
-    io.save(out, text)
-  }
-
-  written
-}
-
-// Writes a tube to standard output as it's made. `out` is the name that the user gave that.
-inline fn print_tube<From: Owned, Job: Owned, E: Copy>(
-  out: Path,
-  head: Head,
-  take source: From,
-  next: concurrent fn(edit From) -> Job? fails E,
-  make: concurrent fn(take Job) -> StrandsToWrite,
-) -> WrittenCounts {
-  var printer = Printer {}
-  printer.add(tube_file.write_head(head))
-  ((finished, written), _) = cores.fold_stream(
-    source,
-    next,
-    :in_order,
-    (printer, WrittenCounts {}),
-    (take job) => make(job),
-    (edit printing, take made) => {
-      printing.0.add(tube_file.write_strands(made.strands))
-      printing.1.count(made)
-    },
-  )
-
-  if finished.failure is some(reason) { fail io.error(out, reason) }
-  written
-}
-
-// Keeps a failure to write for later, so that a malformed line is reported first.
-data Printer { failure: system.FsError? = none }
-
-fn Printer.add(edit self, text: [u8]) {
-  if @failure is not none { return }
-  io.write_stdout(text) catch error { @failure = error.reason }
-}
