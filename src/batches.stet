@@ -24,16 +24,10 @@ type Batch {
   claim @lines.size == @strands.size
     and every i, strand in @strands { tube_file.spells_strand(@lines[i], strand) }
 
-type Source {
-  name: Text,
-  lines: FileLines,
-  head_lines: Size,
-  group_size: Size,      // Every batch but the last has a multiple of this many strands.
-  least_size: Size = 1,  // A shorter line counts as this many beads.
-  strand_count: Size = 0,
-}
+// The strands or reads of a tube's file, once its label has been read.
+type Source { name: Text, lines: FileLines, head_lines: Size, strand_count: Size = 0 }
 
-fn open_tube(file: cli.File, group_size: Size) -> (Head, Source) {
+fn open_tube(file: cli.File) -> (Head, Source) {
   claim if succeeds {
     (head, source) = result
     source.lines.reader.name == file.path().display()
@@ -56,10 +50,21 @@ fn open_tube(file: cli.File, group_size: Size) -> (Head, Source) {
   }
 
   head = tube_file.parse_head(first_lines) catch e { fail refusal_of(file.text(), e) }
-  (head, Source { name: file.text(), lines, head_lines: first_lines.size, group_size })
+  (head, Source { name: file.text(), lines, head_lines: first_lines.size })
 }
 
-fn Source.next(edit self) -> Batch? {
+// The bank of pores is quickest when all of its lanes are in use.
+fn Source.next_to_damage(edit self) -> Batch? { @next(multiple: pore_bank.count, least_beads: 1) }
+
+// Inference goes over the whole strand, however short the read is. Reads that are too short for it,
+// or are set aside, cost far less, but counting them alike only makes their batches smaller.
+fn Source.next_to_decode(edit self, strand_size: Size) -> Batch? {
+  @next(multiple: 1, least_beads: strand_size)
+}
+
+// Every batch but the last has a multiple of `multiple` strands, and a line counts as at least
+// `least_beads` toward its size.
+fn Source.next(edit self, multiple: Size, least_beads: Size) -> Batch? {
   claim @lines.reader.name == old @lines.reader.name
   claim every contents: List<u8> {
     if succeeds and io.holds(@lines.reader.name, contents) and (old @lines).follows(contents) {
@@ -72,14 +77,14 @@ fn Source.next(edit self) -> Batch? {
   }
 
   var batch = Batch { first_index: @strand_count }, size = 0
-  while size < batch_beads or batch.strands.size % @group_size != 0 {
+  while size < batch_beads or batch.strands.size % multiple != 0 {
     line = @lines.next() else break
     line_number = @head_lines + @strand_count + 1
     strand = tube_file.parse_strand(line, line_number) catch e { fail refusal_of(@name, e) }
     batch.strands.push(strand)
     batch.lines = proof_only(batch.lines + [line])
     @strand_count += 1
-    size += max(line.size, @least_size)
+    size += max(line.size, least_beads)
   }
 
   if batch.strands.is_empty() { none } else { batch }

@@ -11,7 +11,7 @@ import ./beads { Bead, per_symbol }
 import ./board { Board }
 import ./lanes { added, from_above, from_below, larger, load, mul_add, multiplied }
 import ./lattice { Fates }
-import ./pore { Pore }
+import ./pore { Pore, longest_read }
 import ./weights { least_likelihood, ones }
 
 type Window = [F32; 16]
@@ -44,7 +44,7 @@ pub fn infer(watermark: [Bead], read: [Bead], pore: Pore, band: Size, data_size:
   require watermark.size > 0, watermark.size % per_symbol == 0
 
   if pore.drop + pore.insert + pore.misread > most_faults { return none }
-  if band < least_band or read.size > 2 * watermark.size { return none }
+  if band < least_band or read.size > longest_read(watermark.size) { return none }
   beam = Beam(watermark, read, pore)
   count = watermark.size / per_symbol
   var board = Board(data_size, count), stops = List.filled(count + 1, Stop { first: 0, scale: 0.0 })

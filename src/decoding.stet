@@ -18,12 +18,11 @@ fn decode_rest(take source: Source, codec: Codec, assumed: Assumptions) -> Decod
   }
 
   spec start = source.lines
-  source.least_size = codec.strand_size()  // A short read is as much work as a whole one.
   (found, _finished) = cores.fold_stream(
     source,
-    Source.next,
+    (edit rest) => rest.next_to_decode(codec.strand_size()),
     :in_order,
-    Decoded {},
+    DecodedLines {},
     batch => batch.decode(codec, assumed),
     (edit found, take more) => found.add(more),
   )
@@ -38,11 +37,12 @@ fn decode_rest(take source: Source, codec: Codec, assumed: Assumptions) -> Decod
 
   // There's a piece for just the members that have a line, so both leave the same ones missing.
   prove every number: Int {
-    recovery.has_piece(found.pieces, number) == has_line_for(number, found.lines, codec, assumed)
+    recovery.has_piece(found.decoded.pieces, number)
+      == has_line_for(number, found.lines, codec, assumed)
   }
 
-  proof the_same_strands_are_lost(found.pieces, found.lines, codec, assumed)
-  found
+  proof the_same_strands_are_lost(found.decoded.pieces, found.lines, codec, assumed)
+  found.decoded
 }
 
 // Whether a strand is beyond repair, given these lines of reads.
@@ -81,40 +81,27 @@ proof fn the_same_strands_are_lost(
   }
 }
 
-// The pieces that some lines decode to, and counts of the lines that gave none.
-data Decoded {
-  pieces: List<Piece> = [],
-  set_aside: Size = 0,
-  out_of_band: Size = 0,
+// What some lines decode to, beside the lines themselves for the proof.
+data DecodedLines {
+  decoded: Decoded = Decoded {},
   lines: ProofOnly<List<List<u8>>> = proof_only([]),
 }
 
-fn Decoded.add(edit self, take more: Decoded) {
+fn DecodedLines.add(edit self, take more: DecodedLines) {
   claim @lines == old @lines + (old more).lines
-  claim every number: Int {
-    recovery.has_piece(@pieces, number)
-      == (recovery.has_piece(old @pieces, number) or recovery.has_piece((old more).pieces, number))
-  }
 
   @lines = proof_only(@lines + more.lines)
-  @set_aside += more.set_aside
-  @out_of_band += more.out_of_band
-  @pieces.append(more.pieces)
+  @decoded.add(more.decoded)
 }
 
-fn Batch.decode(self, codec: Codec, assumed: Assumptions) -> Decoded {
+fn Batch.decode(self, codec: Codec, assumed: Assumptions) -> DecodedLines {
   claim result.lines == @lines
   claim every number: Int {
-    recovery.has_piece(result.pieces, number) == has_line_for(number, @lines, codec, assumed)
+    recovery.has_piece(result.decoded.pieces, number)
+      == has_line_for(number, @lines, codec, assumed)
   }
 
-  (pieces, out_of_band) = recovery.decode_all(codec, @strands, assumed)
-  Decoded {
-    pieces,
-    out_of_band,
-    set_aside: @strands.count(read => codec.sets_aside(read, assumed)),
-    lines: @lines,
-  }
+  DecodedLines { decoded: recovery.decode_all(codec, @strands, assumed), lines: @lines }
 }
 
 // Whether one of these lines is a read that decodes to this strand.

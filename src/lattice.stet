@@ -11,7 +11,7 @@
 import math
 import ./beads { Bead, per_symbol }
 import ./field { Likelihoods }
-import ./pore { Pore, Rate }
+import ./pore { Pore, Rate, longest_read }
 
 // The decoder never rules out a fault, or takes one for certain, whatever it's told of the pore.
 // So the path down the middle of the band is always possible, and weighs over 1e-66 for a symbol.
@@ -40,7 +40,7 @@ pub fn infer(watermark: [Bead], read: [Bead], pore: Pore, band: Size) -> List<Li
   require watermark.size > 0, watermark.size % per_symbol == 0
   claim (result is none) == (read.size > 2 * watermark.size)
 
-  if read.size > 2 * watermark.size { return none }
+  if read.size > longest_read(watermark.size) { return none }
   lattice = Lattice(watermark, read, pore, band)
 
   // Blocks smaller than the square root would take more memory for their starts than they save.

@@ -15,7 +15,7 @@ import ./groups { Groups, Percent }
 import ./losses
 import ./pore { Pore, Rate }
 import ./pore_bank
-import ./recovery { Run }
+import ./recovery { Decoded, Run }
 import ./strand { Assumptions, Codec, Design, Parity, Piece, Screen, StrandBytes }
 import ./tube { Head, Label }
 import ./tube_file
@@ -144,10 +144,10 @@ data BandHint { band: Size, read_count: Size }
 
 fn main() -> u8 {
   // No command takes the quick decoder's word without the full one to fall back on.
-  claim never uses Codec.quick_word except [Codec.decode]
+  claim never uses Codec.quick_word except [Codec.judge]
 
-  // Nor does any run the full decoder on a read that `Codec.decode` would have skipped.
-  claim never uses Codec.decode_in_full except [Codec.decode]
+  // Nor does any run the full decoder on a read that `Codec.judge` would have skipped.
+  claim never uses Codec.decode_in_full except [Codec.judge]
 
   // A loss is always reported, with its own list of strands, and never looks like a success.
   claim if recover failed {
@@ -231,13 +231,14 @@ fn encode(file: cli.File, out: Path, design: Design) {
 
 fn damage(strands: cli.File, out: Path, pore: Pore, lose: Rate, seed: u64) {
   refuse_to_overwrite(strands, out)
-  var (head, source) = open_tube(strands, group_size: pore_bank.count)
+  var (head, source) = open_tube(strands)
   if head.pore is not none {
-    while source.next() is not none {}  // A malformed line is reported first.
+    while source.next_to_damage() is not none {}  // A malformed line is reported first.
     fail Refusal { message: "{strands.text()} has already been through a pore" }
   }
 
-  written = save_tube(out, Head { label: head.label, pore }, source, Source.next, batch => {
+  reads_head = Head { label: head.label, pore }
+  written = save_tube(out, reads_head, source, Source.next_to_damage, batch => {
     reads = pore_bank.read_losing(pore, lose, batch.strands, batch.first_index, seed)
     StrandsToWrite { lost_count: batch.strands.size - reads.size, strands: reads }
   })
@@ -274,7 +275,7 @@ fn recover(reads: cli.File, out: Path, rates: Rates, decoder: DecoderOptions) {
   // is missing too many. That's unless the command is refused, or a file can't be read or written.
   claim every contents: List<u8> {
     if io.holds(reads.path().display(), contents) and (succeeds or fails NotRecovered(_)) {
-      any open_tube(_, _) returned (head, _) {
+      any open_tube(_) returned (head, _) {
         label = head.label
         lines = lines_of(contents)
         codec = Codec(label.design, label.checksum)
@@ -299,7 +300,7 @@ fn recover(reads: cli.File, out: Path, rates: Rates, decoder: DecoderOptions) {
   }
 
   refuse_to_overwrite(reads, out)
-  (head, source) = open_tube(reads, group_size: 1)
+  (head, source) = open_tube(reads)
   codec = Codec(head.label.design, head.label.checksum)
   assumed = rates.assume(head, decoder)
   decoded = decode_rest(source, codec, assumed)

@@ -24,6 +24,9 @@ pub fn Pore.read(self, strand: [Bead], edit rng: random.Rng) -> List<Bead> {
   seen
 }
 
+// No pore gives more than two readings of a bead.
+pub fn longest_read(strand_size: Size) -> Int { 2 * strand_size }
+
 // The mean length of a strand's reads, to the nearest bead.
 pub fn Pore.expected_length(self, strand_size: Size) -> Int {
   claim never panics

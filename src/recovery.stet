@@ -58,26 +58,40 @@ pub type Outcome =
   | beyond_repair(List<Run>)
   | wrong_checksum  // Every strand passed its own CRC, but together they aren't the label's file.
 
-// Returns the pieces that these reads decode to, and how many of the other reads are out of band.
-pub fn decode_all(codec: Codec, reads: [List<Bead>], assumed: Assumptions) -> (List<Piece>, Size) {
+// The pieces that some reads decode to, and how many had each of the verdicts that are reported.
+pub data Decoded { pieces: List<Piece> = [], set_aside: Size = 0, out_of_band: Size = 0 }
+
+pub fn Decoded.add(edit self, take more: Decoded) {
   claim every number: Int {
-    has_piece(result.0, number) == has_read_of(number, reads, codec, assumed)
+    has_piece(@pieces, number)
+      == (has_piece(old @pieces, number) or has_piece((old more).pieces, number))
   }
 
-  claim every piece in result.0 {
+  @set_aside += more.set_aside
+  @out_of_band += more.out_of_band
+  @pieces.append(more.pieces)
+}
+
+pub fn decode_all(codec: Codec, reads: [List<Bead>], assumed: Assumptions) -> Decoded {
+  claim every number: Int {
+    has_piece(result.pieces, number) == has_read_of(number, reads, codec, assumed)
+  }
+
+  claim every piece in result.pieces {
     any read in reads { codec.decode(read, assumed) == piece }
   }
 
-  var pieces = List<Piece>(), out_of_band = 0
+  var found = Decoded {}
   for read in reads {
-    if codec.decode(read, assumed) is some(piece) {
-      pieces.push(piece)
-    } else if codec.is_out_of_band(read, assumed) {
-      out_of_band += 1
+    match codec.judge(read, assumed) {
+      :decoded(piece) => found.pieces.push(piece)
+      :set_aside => found.set_aside += 1
+      :out_of_band => found.out_of_band += 1
+      :lost => {}
     }
   }
 
-  (pieces, out_of_band)
+  found
 }
 
 // The pieces may come in any order, and more than once.
@@ -132,11 +146,11 @@ pub proof fn undamaged_strands_give_their_file(
     }
   }
 
-  claim if decode_all(codec, reads, assumed) returns (pieces, _) {
+  claim if decode_all(codec, reads, assumed) returns Decoded { pieces, .. } {
     assemble(label, pieces) == :recovered(file)
   }
 
-  if decode_all(codec, reads, assumed) returns (pieces, _) {
+  if decode_all(codec, reads, assumed) returns Decoded { pieces, .. } {
     prove every number in 0..label.strand_count() { has_piece(pieces, number) }
     if assemble(label, pieces) returns :beyond_repair(runs) { prove covers(runs, runs[0].first) }
   }

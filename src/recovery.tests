@@ -9,7 +9,7 @@ const poem = "Beads on a string, in a row."  // Seven strands.
 
 fn recover(reads: Tube, assumed: Assumptions) -> Outcome {
   codec = Codec(reads.label.design, reads.label.checksum)
-  assemble(reads.label, decode_all(codec, reads.strands, assumed).0)
+  assemble(reads.label, decode_all(codec, reads.strands, assumed).pieces)
 }
 
 test "an undamaged tube gives its file back" (file: List<u8>) {

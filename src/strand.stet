@@ -21,7 +21,7 @@ import ./field { Symbol }
 import ./groups { Percent }
 import ./lattice
 import ./ldpc
-import ./pore { Pore }
+import ./pore { Pore, longest_read }
 import ./quick_belief { Plan }
 
 const number_size = 4

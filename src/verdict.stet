@@ -14,7 +14,68 @@ pub spec fn Assumptions.exempts(self, number: Int) -> Bool {
   if @screen is some(screen) { number < screen.own_strands } else { true }
 }
 
-pub fn Codec.sets_aside(self, read: [Bead], assumed: Assumptions) -> Bool {
+pub type Verdict =
+  | decoded(Piece)
+  | set_aside    // The screen kept it from the decoders.
+  | out_of_band  // They failed on it, and its length is off by more than the band.
+  | lost         // They failed on it otherwise, or it's too short or too long for them to try.
+
+pub fn Codec.judge(self, read: [Bead], assumed: Assumptions) -> Verdict {
+  claim (result is :set_aside) == @sets_aside(read, assumed)
+  claim (result is :out_of_band)
+    == (result is not :decoded(_)
+      and not @sets_aside(read, assumed)
+      and @strand_size() <= 4 * read.size <= 8 * @strand_size()
+      and not @is_within(@band(assumed), read, assumed.pore))
+
+  // No time goes into a read that's set aside, or that has under a quarter of a strand's beads.
+  claim if @sets_aside(read, assumed) or 4 * read.size < @strand_size() {
+    result is not :decoded(_) and beam.infer never called and lattice.infer never called
+  }
+
+  claim if result is not :decoded(_) and 4 * read.size >= @strand_size() {
+    @sets_aside(read, assumed) or @decode_in_full(read, assumed) is none
+  }
+
+  // An undamaged strand always gives its own piece, whatever the decoder is told, unless it's a
+  // spare that's set aside.
+  claim every piece: Piece {
+    if @is_strand_of(read, piece) {
+      result == :decoded(piece)
+        or (not assumed.exempts(piece.number) and @sets_aside(read, assumed))
+    }
+  }
+
+  // The quick decoder's piece is only taken from a word whose CRC agrees.
+  claim if result is :decoded(piece) {
+    @is_strand_of(read, piece)
+      or (@quick_word(read, assumed) is some(word) and @carries(word, piece))
+      or @decode_in_full(read, assumed) == piece
+  }
+
+  if @sets_aside(read, assumed) { return :set_aside }
+  if @is_too_short(read) or read.size > longest_read(@strand_size()) { return :lost }
+
+  // Inference can lose even an undamaged strand, if it expects a very noisy pore.
+  if @decode_intact(read) is some(piece) { return :decoded(piece) }
+  if @quick_word(read, assumed) is some(word) and @unframe(word) is some(piece) {
+    return :decoded(piece)
+  }
+
+  if @decode_in_full(read, assumed) is some(piece) { return :decoded(piece) }
+  if @length_error(read, assumed.pore) > @band(assumed) { :out_of_band } else { :lost }
+}
+
+// The piece that a read gives, for a caller that needn't know why there's none.
+pub fn Codec.decode(self, read: [Bead], assumed: Assumptions) -> Piece? {
+  claim every piece: Piece {
+    (result == piece) == (@judge(read, assumed) == :decoded(piece))
+  }
+
+  if @judge(read, assumed) is :decoded(piece) { piece } else { none }
+}
+
+fn Codec.sets_aside(self, read: [Bead], assumed: Assumptions) -> Bool {
   claim result
     == (assumed.screen is some(screen)
       and not @is_within(screen.slack, read, assumed.pore)
@@ -37,52 +98,9 @@ pub spec fn Codec.is_within(self, slack: Int, read: [Bead], pore: Pore) -> Bool 
 // Whether a read has too few beads to hold a strand.
 fn Codec.is_too_short(self, read: [Bead]) -> Bool { 4 * read.size < @strand_size() }
 
-// Returns none if the read is too short or is set aside, or else if the full decoder fails on it.
-pub fn Codec.decode(self, read: [Bead], assumed: Assumptions) -> Piece? {
-  // No time goes into a read that's set aside, or that has under a quarter of a strand's beads.
-  claim if @sets_aside(read, assumed) or 4 * read.size < @strand_size() {
-    result is none and beam.infer never called and lattice.infer never called
-  }
-
-  claim if result is none and 4 * read.size >= @strand_size() {
-    @sets_aside(read, assumed) or @decode_in_full(read, assumed) is none
-  }
-
-  // An undamaged strand always gives its own piece, whatever the decoder is told, unless it's a
-  // spare that's set aside.
-  claim every piece: Piece {
-    if @is_strand_of(read, piece) {
-      result == piece or (not assumed.exempts(piece.number) and @sets_aside(read, assumed))
-    }
-  }
-
-  // The quick decoder's piece is only taken from a word whose CRC agrees.
-  claim if result is some(piece) {
-    @is_strand_of(read, piece)
-      or (@quick_word(read, assumed) is some(word) and @carries(word, piece))
-      or @decode_in_full(read, assumed) == piece
-  }
-
-  if @is_too_short(read) or @sets_aside(read, assumed) { return none }
-  if @decode_intact(read) is some(piece) { return piece }
-  if @quick_word(read, assumed) is some(word) and @unframe(word) is some(piece) { return piece }
-  @decode_in_full(read, assumed)
-}
-
 // How many beads of drift the decoders allow either way.
 pub fn Codec.band(self, assumed: Assumptions) -> Size {
   assumed.band else lattice.plausible_band(@watermark.size, assumed.pore)
-}
-
-// Whether this is a read that the decoder tries, whose length is off by more than the band.
-pub fn Codec.is_out_of_band(self, read: [Bead], assumed: Assumptions) -> Bool {
-  claim result
-    == (not @sets_aside(read, assumed)
-      and @strand_size() <= 4 * read.size <= 8 * @strand_size()
-      and not @is_within(@band(assumed), read, assumed.pore))
-
-  if @is_too_short(read) or read.size > 2 * @strand_size() { return false }
-  @length_error(read, assumed.pore) > @band(assumed) and not @sets_aside(read, assumed)
 }
 
 fn Codec.quick_word(self, read: [Bead], assumed: Assumptions) -> List<Symbol>? {
