@@ -4,7 +4,7 @@ import ./beads { Bead }
 import ./groups
 import ./pore { Pore, Rate }
 import ./pore_bank
-import ./recovery
+import ./recovery { Restored }
 import ./strand { Assumptions, Codec, Piece }
 import ./tube { Label, Tube }
 
@@ -162,11 +162,11 @@ fn count_recovered(label: Label, take pieces: List<Piece>) -> TrialCounts {
   claim result.strands == range_list(0, label.strand_count())
     .count(number => { not recovery.is_lost(old pieces, label.groups(), number) })
 
-  claim result.files == Int(recovery.restore(label, old pieces).0 is :recovered(_))
+  claim result.files == Int(recovery.restore(label, old pieces).outcome is :recovered(_))
   claim if result.files != 0 { result.strands == label.strand_count() and result.files == 1 }
 
   count = label.strand_count()
-  (outcome, rebuilt) = recovery.restore(label, pieces)
+  Restored { outcome, rebuilt } = recovery.restore(label, pieces)
   match outcome {
     :recovered(_) => TrialCounts { strands: count, files: 1, rebuilt }
     :beyond_repair(runs) => TrialCounts {

@@ -12,10 +12,10 @@ import tasks
 import ./beads { Bead }
 import ./chart { Count, Point, Style }
 import ./groups { Groups, Percent }
-import ./losses
 import ./pore { Pore, Rate }
 import ./pore_bank
-import ./recovery { Decoded, Run }
+import ./recovery { Decoded, Restored }
+import ./report { BandHint, Report }
 import ./strand { Assumptions, Codec, Design, Parity, Piece, Screen, StrandBytes }
 import ./tube { Head, Label }
 import ./tube_file
@@ -134,13 +134,9 @@ fn Rates.assume(self, head: Head, decoder: DecoderOptions) -> Assumptions {
 // Input that the command can't work with.
 data Refusal { message: Text }
 
-// The reads didn't give the file. `set_aside` is none if they weren't screened.
-data NotRecovered { cause: Cause, set_aside: Size? }
-
-type Cause = beyond_repair(Label, List<Run>, BandHint) | wrong_checksum(rebuilt: Size)
-
-// The band in use, and how many reads a wider one may help.
-data BandHint { band: Size, read_count: Size }
+// The reads didn't give the file.
+type NotRecovered { report: Report }
+  claim @report.outcome is not :recovered(_)
 
 fn main() -> u8 {
   // No command takes the quick decoder's word without the full one to fall back on.
@@ -155,27 +151,25 @@ fn main() -> u8 {
   }
 
   claim after recover failed NotRecovered(loss) {
-    any io.print_error(text) returned _ { text == "beadlab: not recovered: " + loss.report() }
+    any io.print_error(text) returned _ { text == "beadlab: not recovered: " + loss.report.text() }
   }
 
   command = cli.read<Command>("beadlab") catch e { return cli.report(e) }
   run(command) catch failure {
     return match failure {
       NotRecovered(loss) => {
-        io.print_error("beadlab: not recovered: {loss.report()}")
+        io.print_error("beadlab: not recovered: {loss.report.text()}")
         1
       }
-      Refusal(refusal) => report(2, refusal.message)
-      io.Error(error) => report(2, "{error.unquoted()}")
+      Refusal(refusal) => refuse(refusal.message)
+      io.Error(error) => refuse("{error.unquoted()}")
     }
   }
 
   0
 }
 
-fn report(exit_code: u8, message: Str) -> u8 {
-  io.report(exit_code, "beadlab: {system.unquoted_line(message)}")
-}
+fn refuse(message: Str) -> u8 { io.report(2, "beadlab: {system.unquoted_line(message)}") }
 
 fn run(command: Command) {
   // Nothing is printed into a result that was sent to standard output.
@@ -280,12 +274,12 @@ fn recover(reads: cli.File, out: Path, rates: Rates, decoder: DecoderOptions) {
         lines = lines_of(contents)
         codec = Codec(label.design, label.checksum)
         tube_file.spells_label(lines, label)
-          and (if fails NotRecovered(loss) and loss.cause is :beyond_repair(shown, runs, _) {
-            shown == label and recovery.are_in_order(runs, label.strand_count())
+          and (if fails NotRecovered(loss) and loss.report.outcome is :beyond_repair(runs) {
+            loss.report.label == label and recovery.are_in_order(runs, label.strand_count())
           })
           and every number: Int {
             (fails NotRecovered(loss)
-                and loss.cause is :beyond_repair(_, runs, _)
+                and loss.report.outcome is :beyond_repair(runs)
                 and recovery.covers(runs, number))
               == is_lost_from(
                 lines[tube_file.label_lines(label)..],
@@ -304,54 +298,18 @@ fn recover(reads: cli.File, out: Path, rates: Rates, decoder: DecoderOptions) {
   codec = Codec(head.label.design, head.label.checksum)
   assumed = rates.assume(head, decoder)
   decoded = decode_rest(source, codec, assumed)
-  hint = BandHint { band: codec.band(assumed), read_count: decoded.out_of_band }
-  set_aside = decoder.length_slack.map(_ => decoded.set_aside)
-  (outcome, rebuilt) = recovery.restore(head.label, take decoded.pieces)
-  file = match outcome {
-    :recovered(file) => file
-    :beyond_repair(runs) => fail NotRecovered {
-      cause: :beyond_repair(head.label, runs, hint),
-      set_aside,
-    }
-    :wrong_checksum => fail NotRecovered { cause: :wrong_checksum(rebuilt), set_aside }
+  Restored { outcome, rebuilt } = recovery.restore(head.label, take decoded.pieces)
+  report = Report {
+    label: head.label,
+    outcome,
+    rebuilt,
+    hint: BandHint { band: codec.band(assumed), read_count: decoded.out_of_band },
+    set_aside: decoder.length_slack.map(_ => decoded.set_aside),
   }
 
+  :recovered(file) = report.outcome else fail NotRecovered { report }
   save_file(out, file)
-  var summary = "recovered {file.size.with_noun("byte", "bytes")}, and the checksum agrees"
-  if rebuilt > 0 {
-    summary.add("\nrebuilt {rebuilt.with_noun("strand", "strands")} from spares")
-  }
-
-  summarize(out, summary + set_aside_line(set_aside))
-}
-
-fn NotRecovered.report(self) -> Text {
-  claim if @cause is :beyond_repair(label, runs, hint) {
-    result == losses.describe(label, runs) + hint.line() + set_aside_line(@set_aside)
-  }
-
-  cause: Text = match @cause {
-    :beyond_repair(label, runs, hint) => losses.describe(label, runs) + hint.line()
-    :wrong_checksum(0) => "every strand was decoded, but the file's checksum disagrees"
-    :wrong_checksum(_) => "every strand was decoded or rebuilt, but the file's checksum disagrees"
-  }
-
-  cause + set_aside_line(@set_aside)
-}
-
-fn BandHint.line(self) -> Text {
-  claim if @read_count == 0 { result == "" }
-
-  if @read_count == 0 { return "" }
-  reads = @read_count.with_noun("read", "reads")
-  "\na --band wider than {@band} may help {reads} of unexpected length"
-}
-
-fn set_aside_line(set_aside: Size?) -> Text {
-  claim if set_aside is none { result == "" }
-
-  count = set_aside else return ""
-  "\nset aside {count.with_noun("read", "reads")}"
+  summarize(out, report.text())
 }
 
 fn draw_chart(

@@ -827,9 +827,6 @@ test "the hint's limits are exact" with scenarios {
   })
 }
 
-expect BandHint { band: 1_000, read_count: 1_200 }.line()
-  == "\na --band wider than 1000 may help 1,200 reads of unexpected length"
-
 test "there's no hint unless strands are named" with scenarios {
   with_strands(() => {
     write_file("reads", text_of("strands") + "ACBD".repeat(50))

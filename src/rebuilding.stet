@@ -1,21 +1,24 @@
 // Rebuilds a file's missing strands from the other members of their groups.
 part of recovery
 
-// Assembles the file, with whatever its spares can rebuild. Also returns how many strands that was.
-pub fn restore(label: Label, take pieces: List<Piece>) -> (Outcome, Size) {
-  claim if result.0 is :recovered(file) { sha256.sha256(file) == label.checksum }
-  claim if result.0 is :beyond_repair(runs) {
+// `rebuilt` counts the file's own strands that came from spares, whatever the outcome.
+pub data Restored { outcome: Outcome, rebuilt: Size }
+
+// Assembles the file, with whatever its spares can rebuild.
+pub fn restore(label: Label, take pieces: List<Piece>) -> Restored {
+  claim if result.outcome is :recovered(file) { sha256.sha256(file) == label.checksum }
+  claim if result.outcome is :beyond_repair(runs) {
     runs.size > 0 and are_in_order(runs, label.strand_count())
   }
 
   claim every number: Int {
-    (result.0 is :beyond_repair(runs) and covers(runs, number))
+    (result.outcome is :beyond_repair(runs) and covers(runs, number))
       == is_lost(old pieces, label.groups(), number)
   }
 
   // Spares change nothing when all of the file's own strands are here.
   claim if every number in 0..label.strand_count() { has_piece(old pieces, number) } {
-    result == (assemble(label, old pieces), 0)
+    result.outcome == assemble(label, old pieces) and result.rebuilt == 0
   }
 
   // A file is only refused for want of pieces, if those that are here are right.
@@ -25,7 +28,7 @@ pub fn restore(label: Label, take pieces: List<Piece>) -> (Outcome, Size) {
           and label.cuts(original, members)
           and tube.are_coded(members, label.groups(), label.design.strand_bytes)
           and are_among(old pieces, members) {
-        result.0 is :beyond_repair(_) or result.0 == :recovered(original)
+        result.outcome is :beyond_repair(_) or result.outcome == :recovered(original)
       }
     }
   }
@@ -34,7 +37,7 @@ pub fn restore(label: Label, take pieces: List<Piece>) -> (Outcome, Size) {
   prove if rebuilt.size > 0 { has_piece(rebuilt, rebuilt[0].number) }
   count = rebuilt.size
   pieces.append(rebuilt)
-  (assemble(label, pieces), count)
+  Restored { outcome: assemble(label, pieces), rebuilt: count }
 }
 
 // If no group is missing more members than it has spares, the file comes back byte for byte. The
@@ -53,12 +56,12 @@ pub proof fn enough_members_give_their_file(
       <= label.groups().spares_each
   }
 
-  claim if restore(label, pieces) returns (outcome, _) { outcome == :recovered(file) }
+  claim if restore(label, pieces) returns restored { restored.outcome == :recovered(file) }
 
   prove tube.are_coded(members, label.groups(), label.design.strand_bytes)
   prove are_among(pieces, members)
 
-  if restore(label, pieces) returns (:beyond_repair(runs), _) {
+  if restore(label, pieces) returns Restored { outcome: :beyond_repair(runs), .. } {
     // A report would have to name some strand, but none is lost.
     prove covers(runs, runs[0].first)
     prove not is_lost(pieces, label.groups(), runs[0].first)

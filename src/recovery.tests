@@ -9,7 +9,7 @@ const poem = "Beads on a string, in a row."  // Seven strands.
 
 fn recover(reads: Tube, assumed: Assumptions) -> Outcome {
   codec = Codec(reads.label.design, reads.label.checksum)
-  assemble(reads.label, decode_all(codec, reads.strands, assumed).pieces)
+  restore(reads.label, decode_all(codec, reads.strands, assumed).pieces).outcome
 }
 
 test "an undamaged tube gives its file back" (file: List<u8>) {
@@ -69,7 +69,8 @@ fn numbers_in(runs: [Run]) -> List<Int> {
   runs.flat_map(run => List.filled_by(run.last - run.first + 1, i => run.first + i))
 }
 
-// The ticket's rule, in its own words. Returns the strands to name, and how many are rebuilt.
+// A strand is named if it's missing, and its group is missing more members than it has spares. This
+// works that out without `Groups`. Returns the strands to name, and how many are rebuilt.
 fn plain_verdict(strand_count: Size, percent: Int, missing: [Int]) -> (List<Int>, Int) {
   group_count = (strand_count + 127) / 128
   own = missing.filter(number => number < strand_count)
@@ -86,7 +87,8 @@ fn plain_verdict(strand_count: Size, percent: Int, missing: [Int]) -> (List<Int>
 
 fn expect_plain_verdict(file: [u8], label: Label, pieces: [Piece], missing: [Int]) {
   (named, rebuilt) = plain_verdict(label.strand_count(), label.design.spares, missing)
-  (outcome, count) = restore(label, pieces.filter(piece => not missing.has(piece.number)))
+  Restored { outcome, rebuilt: count } =
+    restore(label, pieces.filter(piece => not missing.has(piece.number)))
   expect count == rebuilt
   if named.is_empty() {
     expect outcome == :recovered(file)
@@ -122,26 +124,28 @@ test "groups are rebuilt or named by the rule, with pieces in any order and repe
 
 test "the largest group comes back from its spares alone, but not from one fewer" {
   (file, label, pieces) = spared(128, 100)
-  expect restore(label, pieces[128..]) == (:recovered(file), 128)
+  expect restore(label, pieces[128..]) == Restored { outcome: :recovered(file), rebuilt: 128 }
   expect restore(label, pieces[129..] + pieces[129..])
-    == (:beyond_repair([Run { first: 0, last: 127 }]), 0)
+    == Restored { outcome: :beyond_repair([Run { first: 0, last: 127 }]), rebuilt: 0 }
 }
 
 test "a spare that the label doesn't count is no member of a group" {
   (_, _, pieces) = spared(10, 100)
   (_, label, _) = spared(10, each(0, 10))
-  expect restore(label, pieces[2..]) == (:beyond_repair([Run { first: 0, last: 1 }]), 0)
+  expect restore(label, pieces[2..])
+    == Restored { outcome: :beyond_repair([Run { first: 0, last: 1 }]), rebuilt: 0 }
 }
 
 test "a wrong spare never gives a wrong file, and does no harm unless it's needed" {
   var (file, label, pieces) = spared(10, 20)
   pieces[11].bytes[0] ^= 1
-  expect restore(label, pieces[1..]) == (:recovered(file), 1)
-  expect restore(label, pieces[2..]) == (:wrong_checksum, 2)
+  expect restore(label, pieces[1..]) == Restored { outcome: :recovered(file), rebuilt: 1 }
+  expect restore(label, pieces[2..]) == Restored { outcome: :wrong_checksum, rebuilt: 2 }
 }
 
 test "a label that promises millions of groups costs nothing" {
   label = Label { size: 4 << 31, checksum: [0; 32], design: Design { ..design, spares: 100 } }
   pieces = [0, 1 << 31, (1 << 32) - 1].map(number => Piece { number: u32(number), bytes: "abcd" })
-  expect restore(label, pieces) == (:beyond_repair([Run { first: 1, last: (1 << 31) - 1 }]), 0)
+  expect restore(label, pieces)
+    == Restored { outcome: :beyond_repair([Run { first: 1, last: (1 << 31) - 1 }]), rebuilt: 0 }
 }

@@ -1,12 +1,64 @@
-// Words the list of strands that are beyond repair.
+// Words what `recover` says, whether or not the file came back.
 //
 //   4 of 83 strands beyond repair
 //     strand 2 (bytes 496-743)
 //     strands 12-14 (bytes 2976-3719)
-import ./recovery { Run }
+//   a --band wider than 72 may help 3 reads of unexpected length
+//   set aside 1 read
+import ./recovery { Outcome, Run }
 import ./tube { Label }
 
-pub fn describe(label: Label, runs: [Run]) -> Text {
+pub data Report {
+  label: Label,
+  outcome: Outcome,
+  rebuilt: Size,
+  hint: BandHint,
+  set_aside: Size?,  // This is none if the reads weren't screened.
+}
+
+// The band in use, and how many reads a wider one may help.
+pub data BandHint { band: Size, read_count: Size }
+
+pub fn Report.text(self) -> Text {
+  claim if @outcome is :beyond_repair(runs) {
+    result == list_losses(@label, runs) + @hint.line() + set_aside_line(@set_aside)
+  }
+
+  body: Text = match @outcome {
+    :recovered(file) => {
+      size = file.size.with_noun("byte", "bytes")
+      "recovered {size}, and the checksum agrees" + rebuilt_line(@rebuilt)
+    }
+    :beyond_repair(runs) => list_losses(@label, runs) + @hint.line()
+    :wrong_checksum if @rebuilt == 0 =>
+      "every strand was decoded, but the file's checksum disagrees"
+    :wrong_checksum => "every strand was decoded or rebuilt, but the file's checksum disagrees"
+  }
+
+  body + set_aside_line(@set_aside)
+}
+
+fn rebuilt_line(rebuilt: Size) -> Text {
+  if rebuilt == 0 { return "" }
+  "\nrebuilt {rebuilt.with_noun("strand", "strands")} from spares"
+}
+
+fn BandHint.line(self) -> Text {
+  claim if @read_count == 0 { result == "" }
+
+  if @read_count == 0 { return "" }
+  reads = @read_count.with_noun("read", "reads")
+  "\na --band wider than {@band} may help {reads} of unexpected length"
+}
+
+fn set_aside_line(set_aside: Size?) -> Text {
+  claim if set_aside is none { result == "" }
+
+  count = set_aside else return ""
+  "\nset aside {count.with_noun("read", "reads")}"
+}
+
+fn list_losses(label: Label, runs: [Run]) -> Text {
   claim if recovery.are_in_order(runs, label.strand_count()) {
     result == heading_for(label, runs) + runs.flat_map(run => line_for(label, run))
   }
