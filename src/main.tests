@@ -5,32 +5,21 @@ import server/scenarios {
   write_file,
 }
 import unix
-import ./sample_reads { more_noisy, noisy, shortened }
-
-const poem = "Beads on a string, in a row, in a row, and a pore that reads them slow.\n"
-
-// Runs a scene on a machine that has the poem, and its five strands in the file `strands`.
-fn with_strands(scene: fn()) {
-  scenarios.run(main, autostart: false, files: [("poem", poem)], () => {
-    expect run_command("encode poem -o strands --strand-bytes 16")
-      == printed("wrote 72 bytes onto 5 strands (2,400 beads)")
-    scene()
-  })
+import ./commands/helpers {
+  TubeText, all_decoded, encode_sample, not_recovered, numbered_lines, poem, poem_recovered,
+  printed, refused, run_words, sample, sample_recovered, strands_lost, text_of, tube_in,
+  with_spares, with_strands,
 }
+import ./sample_reads { noisy, noisy_spare, shortened, strand_2_again }
 
-fn printed(line: Str) -> CommandResult { CommandResult { stdout: "{line}\n" } }
-
-fn refused(message: Str) -> CommandResult {
-  CommandResult { exit_code: 2, stderr: "beadlab: {message}\n" }
-}
-
-fn text_of(name: Str) -> Text { read_file(name) else panic("{name} wasn't written") }
+// Runs a scene on an empty machine, whose commands are the real main.
+pub fn on_machine(scene: fn()) { scenarios.run(main, autostart: false, () => scene()) }
 
 test "encode follows its options, and records them in the label" with scenarios {
   with_strands(() => {
     expect run_command("encode poem -o other --strand-bytes 92 --parity 25 --watermark 9")
       == printed("wrote 72 bytes onto 1 strand (1,250 beads)")
-    expect text_of("other").lines()[3..7]
+    expect tube_in("other").label[3..]
       == ["strand-bytes 92", "parity 25", "watermark 9", "pore none"]
   })
 }
@@ -76,12 +65,6 @@ test "input that can't be used is refused, and nothing is written" with scenario
   })
 }
 
-const poem_recovered = "recovered 72 bytes, and the checksum agrees"
-
-fn not_recovered(report: Str) -> CommandResult {
-  CommandResult { exit_code: 1, stderr: "beadlab: not recovered: {report}\n" }
-}
-
 test "a file comes back through the pore" with scenarios {
   with_strands(() => {
     expect run_command("damage strands -o reads --noise 0.02").exit_code == 0
@@ -103,22 +86,21 @@ test "an empty file has no strands, and comes back" with scenarios {
 
 test "strands that were edited by hand are repaired" with scenarios {
   with_strands(() => {
-    var lines = text_of("strands").lines().map(line => "{line}")
-    lines[7] = "{lines[7][..100]}{lines[7][102..]}"
-    lines[8] = "C{lines[8]}"
-    lines.swap(7, 11)
-    write_file("edited", lines.join("\n"))
+    var edited = tube_in("strands")
+    edited.strands[0] = "{edited.strands[0][..100]}{edited.strands[0][102..]}"
+    edited.strands[1] = "C{edited.strands[1]}"
+    edited.strands.swap(0, 4)
+    write_file("edited", edited.text().trim_end())
     expect run_command("recover edited -o back") == printed(poem_recovered)
   })
 }
 
 test "strands beyond repair are named, and the output is left alone" with scenarios {
   with_strands(() => {
-    var lines = text_of("strands").lines().map(line => "{line}")
-    lines[8] = lines[8].replace("A", "B").replace("C", "D")
-    write_file("reads", lines[..10].join("\n"))
+    var reads = tube_in("strands").only([0, 1, 2])
+    reads.strands[1] = reads.strands[1].replace("A", "B").replace("C", "D")
     write_file("back", "earlier")
-    expect run_command("recover reads -o back") == not_recovered(
+    expect reads.recover() == not_recovered(
       "3 of 5 strands beyond repair\n  strand 1 (bytes 16-31)\n  strands 3-4 (bytes 48-71)"
     )
     expect text_of("back") == "earlier"
@@ -128,8 +110,7 @@ test "strands beyond repair are named, and the output is left alone" with scenar
 test "an undamaged strand is never named, however noisy the pore is said to be" with scenarios {
   with_strands(() => {
     expect run_command("damage strands -o reads --noise 0.4").exit_code == 0
-    write_file("mixed", text_of("reads") + text_of("strands").lines()[7..11].join("\n"))
-    expect run_command("recover mixed -o back")
+    expect tube_in("reads").plus(tube_in("strands").strands[..4]).recover()
       == not_recovered("1 of 5 strands beyond repair\n  strand 4 (bytes 64-71)")
     expect run_command("recover strands -o back --misread 0.9") == printed(poem_recovered)
   })
@@ -137,9 +118,7 @@ test "an undamaged strand is never named, however noisy the pore is said to be" 
 
 test "a file whose checksum disagrees isn't written" with scenarios {
   with_strands(() => {
-    write_file("reads", text_of("strands").replace("size 72", "size 71"))
-    expect run_command("recover reads -o back")
-      == not_recovered("every strand was decoded, but the file's checksum disagrees")
+    expect tube_in("strands").relabeled("size", "71").recover() == not_recovered(all_decoded)
     expect read_file("back") is none
   })
 }
@@ -148,7 +127,7 @@ test "recover follows the rates and the band that it's given" with scenarios {
   with_strands(() => {
     all_lost = "5 of 5 strands beyond repair\n  strands 0-4 (bytes 0-71)"
     expect run_command("damage strands -o reads --noise 0.03 --misread 0").exit_code == 0
-    expect text_of("reads").lines()[7..].count(read => read.size != 480) == 4
+    expect tube_in("reads").strands.count(read => read.size != 480) == 4
     expect run_command("recover reads -o back --band 0")
       == not_recovered("{all_lost}\na --band wider than 0 may help 4 reads of unexpected length")
     expect run_command("recover reads -o back --misread 0.9") == not_recovered(all_lost)
@@ -250,7 +229,7 @@ fn with_long_tube(scene: fn(List<u8>)) {
   })
 }
 
-fn strand_lines(name: Str) -> List<u8> { copy text_of(name).lines()[7..].join("\n").bytes }
+fn strand_lines(name: Str) -> List<u8> { copy tube_in(name).strands.join("\n").bytes }
 
 test "a tube of several batches is encoded, damaged and recovered as if it were whole"
     with scenarios {
@@ -275,16 +254,16 @@ test "a lost strand leaves no line, and the label and the other reads are unchan
     with scenarios {
   with_long_tube(_ => {
     expect run_command("damage tube -o all --seed 9").exit_code == 0
-    all = text_of("all")
+    all = tube_in("all")
     through = List.filled_by(125, i => i).filter(i => not pore.misses(0.2, i, 9))
-    reads = through.map(i => all.lines()[7 + i])
+    reads = all.only(through).strands
     count = reads.sum(read => read.size).with_commas()
     expect 0 < reads.size < 124
     expect run_command("damage tube -o fewer --seed 9 --lose 0.2") == printed("""
       read {reads.size} strands ({count} beads), with insert 0.03, drop 0.03 and misread 0.03
       lost {125 - reads.size} strands
       """)
-    expect text_of("fewer").lines() == all.lines()[..7] + reads
+    expect tube_in("fewer") == all.only(through)
   })
 }
 
@@ -304,13 +283,12 @@ test "damage says how many strands it lost, if it could have lost any" with scen
 test "a strand is named only if no batch has a read of it" with scenarios {
   with_long_tube(_ => {
     expect run_command("damage tube -o reads --noise 0.01").exit_code == 0
-    var lines = text_of("reads").lines().map(line => "{line}")
+    var reads = tube_in("reads")
 
     // Strand 3's only good read comes last, and the first batch ends among strands 67 to 70.
-    lines.push(lines[7 + 3])
-    for number in [0, 3, 67, 68, 69, 70, 124] { lines[7 + number] = "ABCD" }
-    write_file("reads", lines.join("\n"))
-    expect run_command("recover reads -o back") == not_recovered("""
+    reads.strands.push(reads.strands[3])
+    for number in [0, 3, 67, 68, 69, 70, 124] { reads.strands[number] = "ABCD" }
+    expect reads.recover() == not_recovered("""
       6 of 125 strands beyond repair
         strand 0 (bytes 0-15)
         strands 67-70 (bytes 1072-1135)
@@ -321,8 +299,9 @@ test "a strand is named only if no batch has a read of it" with scenarios {
 
 test "a mistake in the last batch is reported first, and leaves the output alone" with scenarios {
   with_long_tube(_ => {
-    write_file("bad", "{text_of("tube")}AXA\n")
-    write_file("bad_reads", text_of("bad").replace("pore none", "pore insert 0 drop 0 misread 0"))
+    bad = tube_in("tube").plus(["AXA"])
+    write_file("bad", bad.text())
+    write_file("bad_reads", bad.relabeled("pore", "insert 0 drop 0 misread 0").text())
     write_file("out", "earlier")
     for (verb, name, out) in [
       ("damage", "bad", "out"),
@@ -356,13 +335,6 @@ test "lines are read whole, wherever the reader's chunks end" {
   }
 }
 
-fn run_words(command: Str) -> CommandResult { run_command(command.words().list().join(" ")) }
-
-fn strands_lost(outcome: CommandResult) -> Int {
-  report = outcome.stderr.strip_prefix("beadlab: not recovered: ") else return 0
-  report.cut(' ').0.to_int() else panic("the report starts with a count")
-}
-
 // Each noise is about the most that its design or its slack can bear, so that some strands are
 // lost.
 test "a chart's trials are what damage and recover do" with scenarios {
@@ -377,7 +349,7 @@ test "a chart's trials are what damage and recover do" with scenarios {
 
   with_strands(() => {
     expect run_words("encode poem -o tube {design}").exit_code == 0
-    count = text_of("tube").lines().size - 7
+    count = tube_in("tube").strands.size
     var strands = 0, files = 0
     for seed in 5..8 {
       expect run_words("damage tube -o reads --noise {noise} --seed {seed} {rates}").exit_code == 0
@@ -405,7 +377,7 @@ test "a fine sweep's rows say which noise they're for" with scenarios {
   with_strands(() => {
     expect levels_shown("--to 0.00008 --steps 2") == [0.0, 0.00004, 0.00008]
 
-    write_file("file", "polymer beads\n")
+    write_file("file", sample)
     expect run_command("chart file --strand-bytes 4 --to 0.00008 --steps 2 --trials 2")
       == printed("""
            noise  strands recovered                                  files
@@ -454,25 +426,6 @@ test "no strand is made for an output that can't be saved" {
   }
 }
 
-// 1,030 bytes on strands of 4 make 258 strands. At 10% they're three groups with nine spares each.
-fn with_spares(scene: fn()) {
-  with_strands(() => {
-    write_file("file", List.filled_by(103, i => "bead {i.zero_pad(4)}\n").join(""))
-    expect run_command("encode file -o tube --strand-bytes 4 --spares 10")
-      == printed("wrote 1,030 bytes onto 258 strands and 27 spares (68,400 beads)")
-    scene()
-  })
-}
-
-// Recovers the tube without the strands and spares that `is_missing` picks.
-fn recover_without(is_missing: fn(Int) -> Bool) -> CommandResult {
-  text = text_of("tube")
-  lines = text.lines()
-  kept = List.filled_by(lines.size, i => i).filter(i => i < 8 or not is_missing(i - 8))
-  write_file("reads", kept.map(i => lines[i]).join("\n"))
-  run_command("recover reads -o back")
-}
-
 test "spares are recorded in the label, and follow the strands that format 1 has" with scenarios {
   with_spares(() => {
     expect run_command("encode file -o plain --strand-bytes 4 --spares 0")
@@ -507,21 +460,24 @@ test "an empty file has no spares, and comes back" with scenarios {
 
 test "recover says how many of the file's own strands it rebuilt" with scenarios {
   with_spares(() => {
+    whole = tube_in("tube")
     recovered = "recovered 1,030 bytes, and the checksum agrees"
-    expect recover_without(n => n >= 258) == printed(recovered)
-    expect recover_without(n => n == 257 or n > 260)
+    expect whole.without(n => n >= 258).recover() == printed(recovered)
+    expect whole.without(n => n == 257 or n > 260).recover()
       == printed("{recovered}\nrebuilt 1 strand from spares")
-    expect recover_without(n => n <= 26) == printed("{recovered}\nrebuilt 27 strands from spares")
+    expect whole.without(n => n <= 26).recover()
+      == printed("{recovered}\nrebuilt 27 strands from spares")
     expect text_of("back") == text_of("file")
   })
 }
 
 test "only the own strands of a group that's missing too many are named" with scenarios {
   with_spares(() => {
+    whole = tube_in("tube")
     named = List.filled_by(10, i => "\n  strand {3 * i} (bytes {12 * i}-{12 * i + 3})")
-    expect recover_without(n => n <= 27)
+    expect whole.without(n => n <= 27).recover()
       == not_recovered("10 of 258 strands beyond repair{named.join("")}")
-    expect recover_without(n => n <= 26 or n == 258)
+    expect whole.without(n => n <= 26 or n == 258).recover()
       == not_recovered("9 of 258 strands beyond repair{named[..9].join("")}")
     expect read_file("back") is none
   })
@@ -540,33 +496,24 @@ test "damage counts spares as strands, and recover doesn't" with scenarios {
 
 test "a tube of format 2 needs none of its spares, and a repeated read counts once" with scenarios {
   with_strands(() => {
-    write_file("file", "polymer beads\n")
-    expect run_command("encode file -o tube --strand-bytes 4 --spares 50").exit_code == 0
-    text = text_of("tube")
-    lines = text.lines()
-    write_file("reads", (lines[..8] + [3, 2, 1, 0].map(n => lines[8 + n])).join("\n"))
-    expect run_command("recover reads -o back")
-      == printed("recovered 14 bytes, and the checksum agrees")
-    write_file("reads", (lines[..8] + [0, 2, 2, 2, 3, 0].map(n => lines[8 + n])).join("\n"))
-    expect run_command("recover reads -o back")
+    whole = encode_sample("--spares 50")
+    expect whole.only([3, 2, 1, 0]).recover() == printed(sample_recovered)
+    expect whole.only([0, 2, 2, 2, 3, 0]).recover()
       == not_recovered("1 of 4 strands beyond repair\n  strand 1 (bytes 4-7)")
 
-    write_file("bad", "{text}AXA\n")
+    write_file("bad", whole.plus(["AXA"]).text())
     expect run_command("recover bad -o back")
       == refused("bad, line 15: expected only the beads A, B, C and D")
   })
 }
 
-const all_decoded = "every strand was decoded, but the file's checksum disagrees"
 const some_rebuilt = "every strand was decoded or rebuilt, but the file's checksum disagrees"
 
 test "a strand that was rebuilt isn't said to have been decoded" with scenarios {
   with_strands(() => {
-    write_file("file", "polymer beads\n")
-    expect run_command("encode file -o tube --strand-bytes 4 --spares 50").exit_code == 0
-    write_file("tube", text_of("tube").replace("size 14", "size 13"))
-    expect recover_without(n => n == 1) == not_recovered(some_rebuilt)
-    expect recover_without(n => n == 5) == not_recovered(all_decoded)
+    whole = encode_sample("--spares 50").relabeled("size", "13")
+    expect whole.without(n => n == 1).recover() == not_recovered(some_rebuilt)
+    expect whole.without(n => n == 5).recover() == not_recovered(all_decoded)
   })
 }
 
@@ -574,13 +521,11 @@ test "a strand that was rebuilt isn't said to have been decoded" with scenarios 
 test "whichever members are missing, every report is true of what was rebuilt" with scenarios {
   size = each(13, 14)
   with_strands(() => {
-    write_file("file", "polymer beads\n")
-    expect run_command("encode file -o tube --strand-bytes 4 --spares 50").exit_code == 0
-    write_file("tube", text_of("tube").replace("size 14", "size {size}"))
+    whole = encode_sample("--spares 50").relabeled("size", "{size}")
     for missing in 0..64 {
       members = [0, 1, 2, 3, 4, 5].filter(n => (missing >> n) & 1 == 1)
       own = members.count(n => n < 4)
-      outcome = recover_without(n => members.has(n))
+      outcome = whole.without(n => members.has(n)).recover()
       if members.size > 2 {
         expect strands_lost(outcome) == own and not outcome.stderr.contains("rebuilt")
       } else if size == 13 {
@@ -637,53 +582,45 @@ test "a chart's trials with spares are what damage and recover do" with scenario
 }
 
 const noisy_pore = "insert 0.03 drop 0.03 misread 0.01"
-const sample_recovered = "recovered 14 bytes, and the checksum agrees"
-
-// Saves these as the file `reads`, under the label of the file that the samples came from.
-fn write_samples(reads: [Text], pore: Str, spares: Int = 0) {
-  write_file("file", "polymer beads\n")
-  expect run_command("encode file -o tube --strand-bytes 4 --spares {spares}").exit_code == 0
-  write_file("reads", "{text_of("tube").cut_text("none").0}{pore}\n{reads.join("\n")}\n")
-}
-
-fn recover_with_slack(slack: Int, options: Str = "") -> CommandResult {
-  run_words("recover reads -o back {options} --length-slack {slack}")
-}
 
 test "recover counts the lines that are further from their length than the slack" with scenarios {
   with_strands(() => {
     fragment: Text = noisy[0][..100]
-    write_samples(noisy + [fragment, fragment, "", noisy[3] + fragment[..60]], noisy_pore)
-    expect recover_with_slack(2) == not_recovered(
+    strays: List<Text> = [fragment, fragment, "", noisy[3] + fragment[..60]]
+    reads = encode_sample().relabeled("pore", noisy_pore).holding(noisy + strays)
+    expect reads.recover("--length-slack 2") == not_recovered(
       "2 of 4 strands beyond repair\n  strands 1-2 (bytes 4-11)\nset aside 6 reads"
     )
     expect read_file("back") is none
-    expect recover_with_slack(3) == printed("{sample_recovered}\nset aside 4 reads")
+    expect reads.recover("--length-slack 3") == printed("{sample_recovered}\nset aside 4 reads")
     expect text_of("back") == text_of("file")
-    expect recover_with_slack(239) == printed("{sample_recovered}\nset aside 1 read")
-    expect recover_with_slack(240) == printed("{sample_recovered}\nset aside 0 reads")
-    expect recover_with_slack(1 << 56) == printed("{sample_recovered}\nset aside 0 reads")
-    expect run_command("recover reads -o back") == printed(sample_recovered)
+    expect reads.recover("--length-slack 239") == printed("{sample_recovered}\nset aside 1 read")
+    expect reads.recover("--length-slack 240") == printed("{sample_recovered}\nset aside 0 reads")
+    expect reads.recover("--length-slack {1 << 56}")
+      == printed("{sample_recovered}\nset aside 0 reads")
+    expect reads.recover() == printed(sample_recovered)
 
-    write_file("reads", text_of("reads").replace("\n", "\r\n"))
-    expect recover_with_slack(3) == printed("{sample_recovered}\nset aside 4 reads")
+    write_file("reads", reads.text().replace("\n", "\r\n"))
+    expect run_command("recover reads -o back --length-slack 3")
+      == printed("{sample_recovered}\nset aside 4 reads")
   })
 }
 
 test "a spare makes up for a read that's set aside" with scenarios {
   with_strands(() => {
-    reads = [noisy[0], noisy[1], more_noisy[0], noisy[3], more_noisy[1]]
-    write_samples(reads, noisy_pore, spares: 50)
-    expect recover_with_slack(2)
+    reads = encode_sample("--spares 50")
+      .relabeled("pore", noisy_pore)
+      .holding([noisy[0], noisy[1], strand_2_again, noisy[3], noisy_spare])
+    expect reads.recover("--length-slack 2")
       == printed("{sample_recovered}\nrebuilt 1 strand from spares\nset aside 1 read")
   })
 }
 
 test "the expected length follows the label's rates, or those given instead" with scenarios {
   with_strands(() => {
-    write_samples(shortened, "insert 0 drop 0.1 misread 0")
-    expect recover_with_slack(5) == printed("{sample_recovered}\nset aside 2 reads")
-    expect recover_with_slack(5, "--drop 0.11")
+    reads = encode_sample().relabeled("pore", "insert 0 drop 0.1 misread 0").holding(shortened)
+    expect reads.recover("--length-slack 5") == printed("{sample_recovered}\nset aside 2 reads")
+    expect reads.recover("--drop 0.11 --length-slack 5")
       == not_recovered("1 of 4 strands beyond repair\n  strand 1 (bytes 4-7)\nset aside 2 reads")
   })
 }
@@ -692,41 +629,43 @@ test "the expected length follows the label's rates, or those given instead" wit
 test "the screen takes a rate of 0, or no pore, as 0" with scenarios {
   with_strands(() => {
     expect run_command("encode poem -o tube").exit_code == 0
-    tube = text_of("tube")
-    write_file("reads", tube[..tube.size - 6])
-    expect recover_with_slack(0, "--drop 0.001") == printed("{poem_recovered}\nset aside 0 reads")
-    write_file("reads", "{tube.trim_end()}AAAAA")
-    expect recover_with_slack(0, "--insert 0.001") == printed("{poem_recovered}\nset aside 0 reads")
+    whole = tube_in("tube")
+    strand = whole.strands[0]
+    kept = printed("{poem_recovered}\nset aside 0 reads")
+    expect whole.holding(["{strand[..strand.size - 5]}"]).recover("--drop 0.001 --length-slack 0")
+      == kept
+    expect whole.holding(["{strand}AAAAA"]).recover("--insert 0.001 --length-slack 0") == kept
   })
 }
 
 test "an undamaged strand is never named, whatever the slack, but spares are screened"
     with scenarios {
   with_spares(() => {
-    write_file("reads", text_of("tube"))
-    expect recover_with_slack(5, "--drop 0.1")
+    var reads = tube_in("tube")
+    expect reads.recover("--drop 0.1 --length-slack 5")
       == printed("recovered 1,030 bytes, and the checksum agrees\nset aside 27 reads")
 
     // Strand 0 gains a bead. It isn't in the spares' batch.
-    write_file("reads", text_of("tube").replace("none\n", "insert 0 drop 0.1 misread 0\nA"))
-    expect recover_with_slack(5)
+    reads = reads.relabeled("pore", "insert 0 drop 0.1 misread 0")
+    reads.strands[0] = "A{reads.strands[0]}"
+    expect reads.recover("--length-slack 5")
       == not_recovered("1 of 258 strands beyond repair\n  strand 0 (bytes 0-3)\nset aside 28 reads")
   })
 }
 
 test "the count follows the report that the checksum disagrees" with scenarios {
   with_strands(() => {
-    write_file("reads", text_of("strands").replace("size 72", "size 71") + "\n".repeat(1_000))
-    expect recover_with_slack(0) == not_recovered(
-      "every strand was decoded, but the file's checksum disagrees\nset aside 1,000 reads"
-    )
+    reads = tube_in("strands").relabeled("size", "71").plus(List.filled_by(1_000, _ => ""))
+    expect reads.recover("--length-slack 0")
+      == not_recovered("{all_decoded}\nset aside 1,000 reads")
   })
 }
 
 test "a malformed line is refused whatever its length, and so is a bad slack" with scenarios {
   with_strands(() => {
-    write_samples(noisy + ["ABXD"], noisy_pore)
-    expect recover_with_slack(3) == refused("reads, line 12: expected only the beads A, B, C and D")
+    reads = encode_sample().relabeled("pore", noisy_pore).holding(noisy).plus(["ABXD"])
+    expect reads.recover("--length-slack 3")
+      == refused("reads, line 12: expected only the beads A, B, C and D")
     for command in ["recover strands -o back", "chart poem"] {
       for value in ["-1", "1.5", "wide", "99999999999999999999"] {
         message = run_command("{command} --band {value}").stderr.replace("--band", "--length-slack")
@@ -739,7 +678,7 @@ test "a malformed line is refused whatever its length, and so is a bad slack" wi
 
 test "a chart shows what a tight screen costs" with scenarios {
   with_strands(() => {
-    write_file("file", List.filled_by(8, i => "bead {i.zero_pad(4)}\n").join(""))
+    write_file("file", numbered_lines(8))
     sweep = "--to 0.04 --steps 2 --trials 2 --csv"
     expect run_command("chart file --strand-bytes 4 {sweep} --length-slack 3") == printed("""
       noise,insert,drop,misread,strands_recovered,strands,files_recovered,files
@@ -753,40 +692,36 @@ test "a chart shows what a tight screen costs" with scenarios {
 test "a read that's too short is only counted if the slack sets it aside" with scenarios {
   with_strands(() => {
     expect run_command("encode poem -o tube --strand-bytes 200 --parity 400").exit_code == 0
-    write_file("reads", text_of("tube").cut_text("none").0 + "none\n" + "ABCD".repeat(500))
+    reads = tube_in("tube").holding(["ABCD".repeat(500)])
     lost = "1 of 1 strand beyond repair\n  strand 0 (bytes 0-71)"
-    expect run_command("recover reads -o back") == not_recovered(lost)
-    expect recover_with_slack(8_400) == not_recovered("{lost}\nset aside 0 reads")
-    expect recover_with_slack(8_399) == not_recovered("{lost}\nset aside 1 read")
+    expect reads.recover() == not_recovered(lost)
+    expect reads.recover("--length-slack 8400") == not_recovered("{lost}\nset aside 0 reads")
+    expect reads.recover("--length-slack 8399") == not_recovered("{lost}\nset aside 1 read")
   })
 }
 
 test "reads that a wider band would repair get a hint" with scenarios {
   with_strands(() => {
-    write_file("file", "polymer beads\n")
-    expect run_command("encode file -o tube --strand-bytes 4 --parity 400").exit_code == 0
-    var lines = text_of("tube").lines().map(line => "{line}")
-    lines[8] = "{lines[8][..41]}{lines[8][71..]}"
-    lines[9] = lines[9][..560]
-    write_file("reads", lines.join("\n"))
+    var reads = encode_sample("--parity 400")
+    reads.strands[1] = "{reads.strands[1][..41]}{reads.strands[1][71..]}"
+    reads.strands[2] = reads.strands[2][..560]
 
     lost = "2 of 4 strands beyond repair\n  strands 1-2 (bytes 4-11)"
-    expect run_command("recover reads -o back")
+    expect reads.recover()
       == not_recovered("{lost}\na --band wider than 8 may help 2 reads of unexpected length")
-    expect recover_with_slack(30) == not_recovered(
+    expect reads.recover("--length-slack 30") == not_recovered(
       "{lost}\na --band wider than 8 may help 1 read of unexpected length\nset aside 1 read"
     )
-    expect recover_with_slack(40, "--band 60") == printed("{sample_recovered}\nset aside 0 reads")
+    expect reads.recover("--band 60 --length-slack 40")
+      == printed("{sample_recovered}\nset aside 0 reads")
   })
 }
 
-// Recovers strands 0, 2 and 3, undamaged, among reads of these sizes that decode to nothing. A
-// strand has 240 beads, and is expected as 216.
-fn recover_among(sizes: [Int], options: Str) -> CommandResult {
-  write_samples(sizes.map(size => "{"ACBD".repeat(size)[..size]}"), "insert 0 drop 0.1 misread 0")
-  tube = text_of("tube")
-  write_file("reads", text_of("reads") + [0, 2, 3].map(n => tube.lines()[7 + n]).join("\n"))
-  run_words("recover reads -o back {options}")
+// Strands 0, 2 and 3, undamaged, after reads of these sizes that decode to nothing. A strand has
+// 240 beads, and is expected as 216.
+fn among_strays(sizes: [Int]) -> TubeText {
+  own = encode_sample().relabeled("pore", "insert 0 drop 0.1 misread 0").only([0, 2, 3])
+  own.holding(sizes.map(size => "{"ACBD".repeat(size)[..size]}") + own.strands)
 }
 
 const second_lost = "1 of 4 strands beyond repair\n  strand 1 (bytes 4-7)"
@@ -811,7 +746,7 @@ test "the hint counts just the lines that the band may have lost" with scenarios
         report.add("\nset aside {(sizes.size - kept.size).with_noun("read", "reads")}")
       }
 
-      expect recover_among(sizes, options) == not_recovered(report)
+      expect among_strays(sizes).recover(options) == not_recovered(report)
     }
   })
 }
@@ -820,19 +755,18 @@ test "the hint's limits are exact" with scenarios {
   with_strands(() => {
     sizes = [59, 60, 205, 206, 226, 227, 480, 481]
     hint = "a --band wider than 10 may help 4 reads of unexpected length"
-    expect recover_among(sizes, "--band 10 --length-slack 300")
+    expect among_strays(sizes).recover("--band 10 --length-slack 300")
       == not_recovered("{second_lost}\n{hint}\nset aside 0 reads")
-    expect recover_among(sizes, "--band 264 --length-slack 300")
+    expect among_strays(sizes).recover("--band 264 --length-slack 300")
       == not_recovered("{second_lost}\nset aside 0 reads")
   })
 }
 
 test "there's no hint unless strands are named" with scenarios {
   with_strands(() => {
-    write_file("reads", text_of("strands") + "ACBD".repeat(50))
-    expect run_command("recover reads -o back") == printed(poem_recovered)
-    write_file("reads", text_of("reads").replace("size 72", "size 71"))
-    expect run_command("recover reads -o back") == not_recovered(all_decoded)
+    reads = tube_in("strands").plus(["ACBD".repeat(50)])
+    expect reads.recover() == printed(poem_recovered)
+    expect reads.relabeled("size", "71").recover() == not_recovered(all_decoded)
   })
 }
 
@@ -867,10 +801,11 @@ test "a signal at any moment leaves only the old output or the whole new one" wi
 
 test "the band applies with or without a slack" with scenarios {
   with_strands(() => {
-    write_file("reads", text_of("strands")[..text_of("strands").size - 21])
+    var reads = tube_in("strands")
+    reads.strands[4].truncate(480 - 20)
     for slack in ["", "--length-slack 20"] {
-      expect run_words("recover reads -o back {slack}").exit_code == 1
-      expect run_words("recover reads -o back --band 40 {slack}").exit_code == 0
+      expect reads.recover(slack).exit_code == 1
+      expect reads.recover("--band 40 {slack}").exit_code == 0
     }
   })
 }

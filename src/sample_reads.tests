@@ -16,15 +16,17 @@ pub const noisy: List<Text> = [
     + "ABDCDBDAACBBCDCBDDDDDBBBDBCCDDAABBCCBCDDDCDADDAACDDDCDADBDBACBAABDBCDCDAABAAD",
 ]
 
-// Strand 2 as 242 beads, and a spare as 238.
-pub const more_noisy: List<Text> = [
+// Another read of strand 2, as 242 beads.
+pub const strand_2_again: Text =
   "DABCDCCCBDBCDDCDBDADAABAABCDCDCCDDDDCAACCACCDBAACDDADCBABBBADDCCACBDACADABBCDBCBDB"
     + "DADAADCDDAABBCCBACBBDACCCACADCCBCCDBBCDADDDCCBBBABBBABBACAADDDDDACAABBCBABDBDCDBDA"
-    + "DBABDDDAAAACCCBDCBCDDDDBBBABCADAACBDCBBADCBABAADAACBCCBADADAADCACADBCDDDBDDAAD",
+    + "DBABDDDAAAACCCBDCBCDDDDBBBABCADAACBDCBBADCBABAADAACBCCBADADAADCACADBCDDDBDDAAD"
+
+// A spare, as 238 beads.
+pub const noisy_spare: Text =
   "DABCDCCCBDBCDDCDBDADAABAABCDCDCCDDDDCACDCDCCDBADCAAADBBABBCADDBCADBDACABBBCDDDDBDB"
     + "DDDCCADCBBADBBACBBCDBCBCCABABCCBCCDBBCCBDDCCABAAABBABABBACCACDBDADABBBCDABDACADBDD"
-    + "DDBDDAAADCBBBCCBDDCDDBBBBCCBDCBCBCCDCABCAABADAACDADADBDBACBACBBBCDADADDAAD",
-]
+    + "DDBDDAAADCBBBCCBDDCDDBBBBCCBDCBCBCCDCABCAABADAACDADADBDBACBACBBBCDADADDAAD"
 
 // These have 211, 221, 216, 222, 215 and 210 beads.
 pub const shortened: List<Text> = [
