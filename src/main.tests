@@ -335,33 +335,47 @@ test "lines are read whole, wherever the reader's chunks end" {
   }
 }
 
+fn strands_rebuilt(outcome: CommandResult) -> Int {
+  rest = outcome.stdout.cut_text("rebuilt ").1 else return 0
+  rest.cut(' ').0.to_int() else panic("a count follows")
+}
+
 // Each noise is about the most that its design or its slack can bear, so that some strands are
-// lost.
+// lost. The design with spares has one group, so a trial that loses the file rebuilds nothing.
 test "a chart's trials are what damage and recover do" with scenarios {
-  (design, noise, rates, decoder) = each(
-    ("--strand-bytes 4", "0.05", "--lose 0.1", ""),
-    ("--strand-bytes 4", "0.08", "", ""),
-    ("--strand-bytes 6 --parity 50 --watermark 7", "0.07", "--misread 0.01", ""),
-    ("--strand-bytes 6", "0.06", "--insert 0.03", "--band 3"),
-    ("--strand-bytes 4", "0.03", "--insert 0.01 --lose 0.1", "--length-slack 3"),
-    ("--strand-bytes 4", "0.005", "--insert 0 --misread 0", "--length-slack 0"),
+  (strand_bytes, design, noise, rates, decoder, trials) = each(
+    (4, "", "0.05", "--lose 0.1", "", 3),
+    (4, "", "0.08", "", "", 3),
+    (6, "--parity 50 --watermark 7", "0.07", "--misread 0.01", "", 3),
+    (6, "", "0.06", "--insert 0.03", "--band 3", 3),
+    (4, "", "0.03", "--insert 0.01 --lose 0.1", "--length-slack 3", 3),
+    (4, "", "0.005", "--insert 0 --misread 0", "--length-slack 0", 3),
+    (4, "--spares 20", "0.05", "--lose 0.2", "", 6),
   )
 
   with_strands(() => {
-    expect run_words("encode poem -o tube {design}").exit_code == 0
-    count = tube_in("tube").strands.size
-    var strands = 0, files = 0
-    for seed in 5..8 {
+    encoding = "--strand-bytes {strand_bytes} {design}"
+    expect run_words("encode poem -o tube {encoding}").exit_code == 0
+    tried = trials * poem.size / strand_bytes
+    var strands = tried, files = 0, rebuilt = 0
+    for seed in 5..5 + trials {
       expect run_words("damage tube -o reads --noise {noise} --seed {seed} {rates}").exit_code == 0
       outcome = run_words("recover reads -o back {decoder}")
-      strands += count - strands_lost(outcome)
+      strands -= strands_lost(outcome)
       files += Int(outcome.exit_code == 0)
+      rebuilt += strands_rebuilt(outcome)
     }
 
-    expect 0 < strands < 3 * count
-    sweep = "--from {noise} --to 0 --steps 1 --trials 3 --seed 5 --csv"
-    rows = run_words("chart poem {design} {sweep} {rates} {decoder}").stdout
-    expect rows.lines()[1].ends_with(",{strands},{3 * count},{files},3")
+    expect 0 < strands < tried
+    var counts = ",{strands},{tried},{files},{trials}"
+    if design.contains("--spares") {
+      expect 0 < files < trials and rebuilt > 0
+      counts.add(",{rebuilt}")
+    }
+
+    sweep = "--from {noise} --to 0 --steps 1 --trials {trials} --seed 5 --csv"
+    rows = run_words("chart poem {encoding} {sweep} {rates} {decoder}").stdout
+    expect rows.lines()[1].ends_with(counts)
   })
 }
 
@@ -553,31 +567,6 @@ test "a chart with spares counts only the file's own strands" with scenarios {
       0,0,0,0,516,516,2,2,0
       1,0,1,0,0,516,0,2,0
       """)
-  })
-}
-
-// With one group, a trial that loses the file rebuilds nothing.
-test "a chart's trials with spares are what damage and recover do" with scenarios {
-  with_strands(() => {
-    design = "--strand-bytes 4 --spares 20"
-    expect run_command("encode poem -o tube {design}").exit_code == 0
-    var strands = 0, files = 0, rebuilt = 0
-    for seed in 5..11 {
-      expect run_command("damage tube -o reads --noise 0.05 --lose 0.2 --seed {seed}").exit_code
-        == 0
-      outcome = run_command("recover reads -o back")
-      strands += 18 - strands_lost(outcome)
-      files += Int(outcome.exit_code == 0)
-      if outcome.stdout.cut_text("rebuilt ").1 is some(rest) {
-        rebuilt += rest.cut(' ').0.to_int() else panic("a count follows")
-      }
-    }
-
-    expect 0 < files < 6 and rebuilt > 0
-    sweep = "--from 0.05 --to 0 --steps 1 --trials 6 --seed 5 --lose 0.2 --csv"
-    expect run_command("chart poem {design} {sweep}").stdout
-      .lines()[1]
-      .ends_with(",{strands},108,{files},6,{rebuilt}")
   })
 }
 
