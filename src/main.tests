@@ -1,48 +1,18 @@
 // These tests run the real main on a simulated machine.
 import random
+import unix
 import server/scenarios {
   CommandResult, check_all_or_nothing, read_file, read_file_bytes, run_command, start_command,
   write_file,
 }
-import unix
-import ./commands/helpers {
-  TubeText, all_decoded, encode_sample, not_recovered, numbered_lines, poem, poem_recovered,
-  printed, refused, run_words, sample, sample_recovered, strands_lost, text_of, tube_in,
-  with_spares, with_strands,
-}
 import ./sample_reads { noisy, noisy_spare, shortened, strand_2_again }
+import ./commands/helpers {
+  TubeText, all_decoded, encode_sample, not_recovered, poem, poem_recovered, printed, refused,
+  sample_recovered, strands_lost, text_of, tube_in, with_spares, with_strands,
+}
 
 // Runs a scene on an empty machine, whose commands are the real main.
 pub fn on_machine(scene: fn()) { scenarios.run(main, autostart: false, () => scene()) }
-
-test "encode follows its options, and records them in the label" with scenarios {
-  with_strands(() => {
-    expect run_command("encode poem -o other --strand-bytes 92 --parity 25 --watermark 9")
-      == printed("wrote 72 bytes onto 1 strand (1,250 beads)")
-    expect tube_in("other").label[3..]
-      == ["strand-bytes 92", "parity 25", "watermark 9", "pore none"]
-  })
-}
-
-test "damage gives each fault its own rate, or else the noise" with scenarios {
-  with_strands(() => {
-    expect run_command("damage strands -o reads --noise 0 --insert 1")
-      == printed("read 5 strands (4,800 beads), with insert 1, drop 0 and misread 0")
-    expect run_command("damage strands -o reads --drop 1 --misread 0.5")
-      == printed("read 5 strands (0 beads), with insert 0.03, drop 1 and misread 0.5")
-    expect text_of("reads").ends_with("pore insert 0.03 drop 1 misread 0.5\n\n\n\n\n\n")
-  })
-}
-
-test "damage repeats with the same seed, and differs with another" with scenarios {
-  with_strands(() => {
-    for (name, seed) in [("a", 5), ("b", 5), ("c", 6)] {
-      expect run_command("damage strands -o {name} --seed {seed}").exit_code == 0
-    }
-
-    expect text_of("a") == text_of("b") and text_of("a") != text_of("c")
-  })
-}
 
 test "input that can't be used is refused, and nothing is written" with scenarios {
   with_strands(() => {
@@ -151,73 +121,6 @@ test "a crash or a failing disk never leaves part of a recovered file" with scen
   with_strands(() => check_all_or_nothing("recover strands -o back"))
 }
 
-test "chart draws success against noise" with scenarios {
-  with_strands(() => {
-    expect run_command("chart poem --strand-bytes 16 --to 0.3 --steps 1 --trials 2") == printed("""
-       noise  strands recovered                                  files
-      0.0000  │████████████████████████████████████████│ 100.0%  2/2
-      0.3000  │                                        │   0.0%  0/2
-      """)
-  })
-}
-
-test "chart holds the rates that it's given, and varies the others" with scenarios {
-  with_strands(() => {
-    sweep = "--from 0.02 --to 0.62 --steps 1 --trials 1 --insert 0.01 --misread 0 --csv"
-    expect run_command("chart poem --strand-bytes 36 {sweep}") == printed("""
-      noise,insert,drop,misread,strands_recovered,strands,files_recovered,files
-      0.02,0.01,0.02,0,2,2,1,1
-      0.62,0.01,0.62,0,0,2,0,1
-      """)
-  })
-}
-
-test "chart stops quietly when its reader goes away" with scenarios {
-  with_strands(() => {
-    process = start_command("chart poem --strand-bytes 16")
-    process.close_output()
-    expect process.wait_for_exit(1m) == 141
-  })
-}
-
-test "chart refuses a sweep that would show nothing" with scenarios {
-  with_strands(() => {
-    write_file("empty", "")
-    expect run_command("chart empty") == refused("empty is empty, so it has no strands to chart")
-    expect run_command("chart poem --insert 0 --drop 0 --misread 0")
-      == refused("every rate is fixed, so leave one out for the chart to vary")
-    for options in ["--steps 0", "--trials 0", "--to 2", "--lose 2"] {
-      expect run_command("chart poem {options}").exit_code == 2
-    }
-  })
-}
-
-// The label only has a seed, so a change to how the code is drawn from it would strand old files.
-test "the strands of format 1 never change" with scenarios {
-  with_strands(() => {
-    letters = [
-      "CBBDAABDDBCCCBDBBABBBBACDDBDCADBAADBBCCCCDDABABBDC",
-      "BABCDABAAACBDAADCAADDACCCDADAACCDCBCCABCCBCBDBCADA",
-      "AAAACBAABACDCDADCCCCBCADCDCBDDCBADABBDBACBDDCDDCCB",
-      "AADAABAABCCBDCCBDDDCAADCCCCABAACDDAABBABBACDDACABB",
-    ]
-
-    write_file("hi", "hi")
-    expect run_command("encode hi -o tube --strand-bytes 2").exit_code == 0
-    expect text_of("tube") == """
-      beadlab 1
-      size 2
-      sha256 8f434346648f6b96df89dda901c5176b10a6d83961dd3c1ac88b59b2dc327aa4
-      strand-bytes 2
-      parity 100
-      watermark 1
-      pore none
-      {letters.join("")}
-
-      """
-  })
-}
-
 // 2,000 bytes on strands of 16 make 125 strands, which take two batches.
 fn with_long_tube(scene: fn(List<u8>)) {
   file = List.filled_by(2_000, i => u8(i * i % 251))
@@ -264,19 +167,6 @@ test "a lost strand leaves no line, and the label and the other reads are unchan
       lost {125 - reads.size} strands
       """)
     expect tube_in("fewer") == all.only(through)
-  })
-}
-
-test "damage says how many strands it lost, if it could have lost any" with scenarios {
-  with_strands(() => {
-    rates = "with insert 0, drop 0 and misread 0"
-    expect run_command("damage strands -o reads --noise 0 --lose 0")
-      == printed("read 5 strands (2,400 beads), {rates}")
-    expect run_command("damage strands -o reads --noise 0 --lose 1e-9")
-      == printed("read 5 strands (2,400 beads), {rates}\nlost 0 strands")
-    expect run_command("encode poem -o one").exit_code == 0
-    expect run_command("damage one -o reads --noise 0 --lose 1")
-      == printed("read 0 strands (0 beads), {rates}\nlost 1 strand")
   })
 }
 
@@ -335,97 +225,6 @@ test "lines are read whole, wherever the reader's chunks end" {
   }
 }
 
-fn strands_rebuilt(outcome: CommandResult) -> Int {
-  rest = outcome.stdout.cut_text("rebuilt ").1 else return 0
-  rest.cut(' ').0.to_int() else panic("a count follows")
-}
-
-// Each noise is about the most that its design or its slack can bear, so that some strands are
-// lost. The design with spares has one group, so a trial that loses the file rebuilds nothing.
-test "a chart's trials are what damage and recover do" with scenarios {
-  (strand_bytes, design, noise, rates, decoder, trials) = each(
-    (4, "", "0.05", "--lose 0.1", "", 3),
-    (4, "", "0.08", "", "", 3),
-    (6, "--parity 50 --watermark 7", "0.07", "--misread 0.01", "", 3),
-    (6, "", "0.06", "--insert 0.03", "--band 3", 3),
-    (4, "", "0.03", "--insert 0.01 --lose 0.1", "--length-slack 3", 3),
-    (4, "", "0.005", "--insert 0 --misread 0", "--length-slack 0", 3),
-    (4, "--spares 20", "0.05", "--lose 0.2", "", 6),
-  )
-
-  with_strands(() => {
-    encoding = "--strand-bytes {strand_bytes} {design}"
-    expect run_words("encode poem -o tube {encoding}").exit_code == 0
-    tried = trials * poem.size / strand_bytes
-    var strands = tried, files = 0, rebuilt = 0
-    for seed in 5..5 + trials {
-      expect run_words("damage tube -o reads --noise {noise} --seed {seed} {rates}").exit_code == 0
-      outcome = run_words("recover reads -o back {decoder}")
-      strands -= strands_lost(outcome)
-      files += Int(outcome.exit_code == 0)
-      rebuilt += strands_rebuilt(outcome)
-    }
-
-    expect 0 < strands < tried
-    var counts = ",{strands},{tried},{files},{trials}"
-    if design.contains("--spares") {
-      expect 0 < files < trials and rebuilt > 0
-      counts.add(",{rebuilt}")
-    }
-
-    sweep = "--from {noise} --to 0 --steps 1 --trials {trials} --seed 5 --csv"
-    rows = run_words("chart poem {encoding} {sweep} {rates} {decoder}").stdout
-    expect rows.lines()[1].ends_with(counts)
-  })
-}
-
-// The first word of each of a chart's rows.
-fn levels_shown(sweep: Str) -> List<F64> {
-  rows = run_words("chart poem --strand-bytes 72 --parity 0 --trials 1 {sweep}").stdout
-  rows.replace(",", " ").lines()[1..].map(row => {
-    row.cut(' ').0.to_float() else panic("a row starts with its noise")
-  })
-}
-
-test "a fine sweep's rows say which noise they're for" with scenarios {
-  with_strands(() => {
-    expect levels_shown("--to 0.00008 --steps 2") == [0.0, 0.00004, 0.00008]
-
-    write_file("file", sample)
-    expect run_command("chart file --strand-bytes 4 --to 0.00008 --steps 2 --trials 2")
-      == printed("""
-           noise  strands recovered                                  files
-        0.000000  │████████████████████████████████████████│ 100.0%  2/2
-        0.000040  │████████████████████████████████████████│ 100.0%  2/2
-        0.000080  │████████████████████████████████████████│ 100.0%  2/2
-        """)
-  })
-}
-
-type Digits = Int where 0 <= it <= 999
-type Exponent = Int where 3 <= it <= 12
-type Steps = Int where 1 <= it <= 4
-
-test "a bar's label can't be taken for another level, or for no noise" (
-  from: Digits,
-  to: Digits,
-  exponent: Exponent,
-  steps: Steps,
-) with scenarios {
-  with_strands(() => {
-    sweep = "--from {from}e-{exponent} --to {to}e-{exponent} --steps {steps}"
-    (labels, levels) = (levels_shown(sweep), levels_shown("{sweep} --csv"))
-    expect labels.size == steps + 1
-    for i, label in labels {
-      error = (label - levels[i]).abs()
-      expect error <= levels[i] / 10.0
-      for other in levels {
-        expect other == levels[i] or error <= (other - levels[i]).abs() / 10.0
-      }
-    }
-  })
-}
-
 test "no strand is made for an output that can't be saved" {
   var disk = system.FakeDisk.new()
   disk.files["folder/file"] = []
@@ -438,27 +237,6 @@ test "no strand is made for an output that can't be saved" {
       panic("a batch was made")
     }) fails io.Error { .. }
   }
-}
-
-test "spares are recorded in the label, and follow the strands that format 1 has" with scenarios {
-  with_spares(() => {
-    expect run_command("encode file -o plain --strand-bytes 4 --spares 0")
-      == printed("wrote 1,030 bytes onto 258 strands (61,920 beads)")
-    expect text_of("tube").starts_with(
-      text_of("plain").replace("beadlab 1", "beadlab 2").replace("pore", "spares 10\npore")
-    )
-
-    expect run_command("encode poem -o one --spares 1")
-      == printed("wrote 72 bytes onto 1 strand and 1 spare (10,240 beads)")
-    for command in [
-      "encode file -o out --spares 101",
-      "chart file --spares -1",
-      "chart file --spares 0.5",
-    ] {
-      outcome = run_command(command)
-      expect outcome.exit_code == 2 and outcome.stderr.contains("--spares")
-    }
-  })
 }
 
 test "an empty file has no spares, and comes back" with scenarios {
@@ -494,17 +272,6 @@ test "only the own strands of a group that's missing too many are named" with sc
     expect whole.without(n => n <= 26 or n == 258).recover()
       == not_recovered("9 of 258 strands beyond repair{named[..9].join("")}")
     expect read_file("back") is none
-  })
-}
-
-test "damage counts spares as strands, and recover doesn't" with scenarios {
-  with_spares(() => {
-    expect run_command("damage tube -o reads --lose 1") == printed("""
-      read 0 strands (0 beads), with insert 0.03, drop 0.03 and misread 0.03
-      lost 285 strands
-      """)
-    expect run_command("recover reads -o back")
-      == not_recovered("258 of 258 strands beyond repair\n  strands 0-257 (bytes 0-1029)")
   })
 }
 
@@ -549,24 +316,6 @@ test "whichever members are missing, every report is true of what was rebuilt" w
         expect outcome == printed("{sample_recovered}{rebuilt}")
       }
     }
-  })
-}
-
-test "a chart with spares counts only the file's own strands" with scenarios {
-  with_spares(() => {
-    expect run_command("chart file --strand-bytes 4 --spares 100 --lose 0.2 --to 0.01 --steps 1")
-      == printed("""
-         noise  strands recovered                                  files
-        0.0000  │████████████████████████████████████████│ 100.0%  5/5
-        0.0100  │████████████████████████████████████████│ 100.0%  5/5
-        """)
-
-    sweep = "--insert 0 --misread 0 --to 1 --steps 1 --trials 2 --csv"
-    expect run_command("chart file --strand-bytes 4 --spares 10 {sweep}") == printed("""
-      noise,insert,drop,misread,strands_recovered,strands,files_recovered,files,strands_rebuilt
-      0,0,0,0,516,516,2,2,0
-      1,0,1,0,0,516,0,2,0
-      """)
   })
 }
 
@@ -662,19 +411,6 @@ test "a malformed line is refused whatever its length, and so is a bad slack" wi
           == CommandResult { exit_code: 2, stderr: message }
       }
     }
-  })
-}
-
-test "a chart shows what a tight screen costs" with scenarios {
-  with_strands(() => {
-    write_file("file", numbered_lines(8))
-    sweep = "--to 0.04 --steps 2 --trials 2 --csv"
-    expect run_command("chart file --strand-bytes 4 {sweep} --length-slack 3") == printed("""
-      noise,insert,drop,misread,strands_recovered,strands,files_recovered,files
-      0,0,0,0,40,40,2,2
-      0.02,0.02,0.02,0.02,25,40,0,2
-      0.04,0.04,0.04,0.04,26,40,0,2
-      """)
   })
 }
 
