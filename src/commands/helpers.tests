@@ -14,8 +14,7 @@ pub const all_decoded = "every strand was decoded, but the file's checksum disag
 
 // Runs a scene on a machine that has the poem, and its five strands in the file `strands`.
 pub fn with_strands(scene: fn()) {
-  on_machine(() => {
-    write_file("poem", poem)
+  on_machine([("poem", poem)], () => {
     expect run_command("encode poem -o strands --strand-bytes 16")
       == printed("wrote 72 bytes onto 5 strands (2,400 beads)")
     scene()
