@@ -19,22 +19,32 @@ None.
 13. Old tubes and reads are still recovered, byte for byte. So the strands that formats 1 and 2 give for a file and a label never change, and a change to how the code is drawn from its seed, or how spares are made, needs a new format number.
 
 ## Other rules
-- The decoder takes a rate below 0.001 as 0.001, and one above 0.999 as 0.999. So strands that were edited by hand can be repaired, even if their label says `pore none`.
-- Strands and bytes are numbered from 0.
-- A read may be missing or repeated, and a read of another file's strand is ignored, unless its CRC agrees by chance.
-- If every strand is decoded or rebuilt but the checksum disagrees, `recover` says so, names no strand and exits with 1. It says `decoded or rebuilt` if any was rebuilt, and otherwise `decoded`.
+### Tubes and spares
+- Strands and bytes are numbered from 0. An empty file has no strands, and can be recovered but not charted.
 - A character other than A to D in a read makes the whole file malformed, and isn't treated as a misreading.
-- `damage` refuses reads that have already been through a pore, since the decoder models a single pass.
-- A command refuses to overwrite its own input. It replaces any other output file, all at once. A file that's reached through a descriptor such as `/dev/fd/3` is emptied and written in place, even if it was opened to append.
-- A command that's ended by a signal prints no message. A signal that was ignored when it started, as under `nohup`, stays ignored.
-- If standard output can't take a result, as when it's open only for reading, the exit code is 2. `damage` still reads the rest of its input, and reports a malformed line first.
+- A tube with spares is in format 2, and its label has `spares` from 1 to 100. With `spares 0` it's malformed, since that tube is written in format 1. A first line that's neither format's gets `expected 'beadlab 1'`.
+- A file's N strands make G groups, where G is N/128 rounded up, and strand i is in group i mod G. Every group gets `--spares` percent of the largest one's size, rounded up. The spares follow the file's own strands, and number N+j is in group j mod G.
+- `damage` counts spares as strands, but `recover` and `chart` count only the file's own.
+- `damage` refuses reads that have already been through a pore, since the decoder models a single pass. It loses no strand without `--lose`, whatever the noise.
+
+### Recovering
+- The decoder takes a rate below 0.001 as 0.001, and one above 0.999 as 0.999. So strands that were edited by hand can be repaired, even if their label says `pore none`.
+- The default band is about six standard deviations of the drift to each side of the straight line from a read's start to its end.
+- A read of another file's strand is ignored, unless its CRC agrees by chance. So is a read of a spare that the label doesn't count, as from a tube with a higher `--spares`.
+- If every strand is decoded or rebuilt but the checksum disagrees, `recover` says so, names no strand and exits with 1. It says `decoded or rebuilt` if any was rebuilt, and otherwise `decoded`.
+- A read's expected length is a strand's beads × (1 − drop) × (1 + insert), to the nearest bead. The rates are the label's, or those given in their place, or a chart's at each level.
+- The hint about `--band` counts the reads that decoded to nothing, weren't set aside, have from a quarter to twice a strand's beads, and are further from the expected length than the band. It only follows a list of lost strands, and only if it counts any. Its count has commas, and its band doesn't.
+- With `--length-slack`, the count of reads that were set aside ends every report, but isn't printed with exit code 2. It has commas. A read that's under a quarter of a strand only counts if the slack sets it aside.
+
+### Charts
+- `chart` refuses to run with all three rates fixed. Its trials use the seeds from `--seed` upward at every level, so `damage` can repeat any one's reads, and a trial loses the same strands at every level.
+- A rebuilt strand counts as recovered. With spares, `--csv` has a last column, `strands_rebuilt`.
+- Bars and percentages round down. The levels of noise have four decimal places, or more if that's needed for two digits of the step or of the least noise.
+
+### Outputs and signals
+- A command refuses to overwrite its own input. It replaces any other output file, all at once, including one in /dev/shm. A file that's reached through a descriptor such as `/dev/fd/3` is emptied and written in place, even if it was opened to append.
+- A tube is printed as it's made only to `/dev/stdout` or `/dev/fd/1`, under just those names. All the lines of a summary go to the same stream.
+- If standard output can't take a result, as when it's open only for reading, the exit code is 2. `damage` still reads the rest of its input, and reports a malformed line first, as it does if its output file can't be opened.
 - If standard output can't take a summary or a chart, the exit code is 101.
-- An empty file has no strands. It can be recovered, but not charted.
-- `chart` refuses to run with all three rates fixed. Its trials use the seeds from `--seed` upward at every level, so `damage` can repeat any one's reads, and a trial loses the same strands at every level. Its bars and percentages round down, and its labels have four decimal places, or more if that's needed for two digits of the step or of the least noise.
-- A label of format 2 has `spares` from 1 to 100. With `spares 0` it's malformed, since that tube is written in format 1.
-- A first line that's neither format's gets `expected 'beadlab 1'`.
-- A read of a spare that the label doesn't count, as from a tube with a higher `--spares`, is ignored.
-- All the lines of a summary go to the same stream.
-- A read that's under a quarter of a strand only counts as set aside if the slack sets it aside.
-- The hint about `--band` only follows a list of lost strands, and comes before any `set aside` line. Its expected length is the one that `--length-slack` uses. Its count has commas, and its band doesn't.
-- With `--length-slack`, the count of reads that were set aside also ends the report that the checksum disagrees. It has commas, like other counts, and isn't printed with exit code 2.
+- A command that's ended by a signal prints no message, and what has gone to a device stays there. A signal that was ignored when it started, as under `nohup`, stays ignored.
+- A cleanup that takes over 30 seconds ends as a forced kill does. The next save to the same name deletes the hidden file that's left.
